@@ -1,0 +1,42 @@
+import ./samples { all_week, starting_with }
+
+test "gaps don't pull a mean or a median toward zero" {
+  expect mean([240, none, none, 244]) == 242
+  expect median([none, 244, none, none, 230, 241]) == 241
+  expect mean([none, none]) is none and median([none]) is none
+}
+
+test "a reading of zero still counts" {
+  expect mean([0, 10, none]) == 5
+  expect median([0, 0, 10]) == 0
+}
+
+test "centering keeps the gaps where they were" {
+  expect centered(starting_with([238, none, 242])) == starting_with([-2, none, 2])
+}
+
+test "fits that were worked out by hand" {
+  rising = starting_with([1, 2, 3, 4, 5])
+  expect fit(rising, starting_with([110, 120, 130, 140, 150]), all_week) == 100
+  expect fit(rising, starting_with([5, 4, 3, 2, 1]), all_week) == -100
+  expect fit(rising, starting_with([2, 1, 4, 3, 5]), all_week) == 80
+  expect fit(rising, starting_with([2, 1, 4, 3, 5]), [0, 1]) == -100
+}
+
+test "there's no fit with a flat line, or with nothing in common" {
+  rising = starting_with([1, 2, 3])
+  expect fit(rising, starting_with([7, 7, 7]), all_week) is none
+  expect fit(rising, starting_with([none, none, none, 1, 2]), all_week) is none
+}
+
+test "a gap counts for no more than a half-hour that never was" (rows: List<(i16?, i16?)>) {
+  pairs = rows[..min(rows.size, slot_count)]
+  whole = pairs.filter(((a, b)) => a is not none and b is not none)
+  expect fit_of_pairs(pairs) == fit_of_pairs(whole)
+}
+
+fn fit_of_pairs(pairs: [(i16?, i16?)]) -> Fit? {
+  firsts = starting_with(pairs.map(pair => pair.0.map(n => Int(n))))
+  seconds = starting_with(pairs.map(pair => pair.1.map(n => Int(n))))
+  fit(firsts, seconds, all_week)
+}
