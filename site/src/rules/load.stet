@@ -1,0 +1,96 @@
+// What each transformer carries, going by the records. Energy is in whole watt-hours, so that sums
+// are exact.
+import ./plan { MeterId, TransformerId, meter_count, meters, transformers }
+import ./records { Records, groups_add_up, members }
+import ./week { Slot, slot_count }
+
+// What one home used in each half-hour, or none where its reading never arrived.
+pub type Usage = List<u16?> where it.size == slot_count
+pub type TownUsage = List<Usage> where it.size == meter_count
+
+// The energy in the readings that arrived, and the number that didn't. While any are missing,
+// `known_wh` is only the least that can have been used.
+pub data Load { known_wh: Int, missing: Int }
+
+pub fn Load.is_complete(self) -> Bool { @missing == 0 }
+
+// The average power over a half-hour.
+pub fn Load.watts(self) -> Int { 2 * @known_wh }
+
+// One meter's part in a half-hour's load.
+fn share(reading: u16?) -> Load {
+  match reading {
+    some(wh) => Load { known_wh: wh, missing: 0 }
+    none => Load { known_wh: 0, missing: 1 }
+  }
+}
+
+// The sum of the readings that a group of meters sent for one half-hour.
+pub spec fn reported_wh(usage: TownUsage, group: [MeterId], slot: Slot) -> Int {
+  group.sum(meter => if usage[meter][slot] is some(wh) { Int(wh) } else { 0 })
+}
+
+pub fn load_at(usage: TownUsage, group: [MeterId], slot: Slot) -> Load {
+  claim result.known_wh == reported_wh(usage, group, slot)
+
+  // A half-hour with a gap is never passed off as fully measured.
+  claim result.is_complete() == group.all(meter => usage[meter][slot] is not none)
+
+  Load {
+    known_wh: group.sum(meter => share(usage[meter][slot]).known_wh),
+    missing: group.sum(meter => share(usage[meter][slot]).missing),
+  }
+}
+
+// A transformer's load in each half-hour of the week.
+pub fn curve(usage: TownUsage, records: Records, transformer: TransformerId) -> List<Load> {
+  claim result.size == slot_count
+  claim every slot: Slot {
+    result[slot] == load_at(usage, members(records, transformer), slot)
+  }
+
+  group = members(records, transformer)
+  List.filled_by(slot_count, slot => load_at(usage, group, slot))
+}
+
+// All that a meter reported in the week.
+pub fn meter_wh(usage: TownUsage, meter: MeterId) -> Int {
+  usage[meter].sum(reading => share(reading).known_wh)
+}
+
+pub fn transformer_wh(usage: TownUsage, records: Records, transformer: TransformerId) -> Int {
+  members(records, transformer).sum(meter => meter_wh(usage, meter))
+}
+
+// The town's consumption, added up transformer by transformer.
+pub fn total_wh(usage: TownUsage, records: Records) -> Int {
+  // The right side has no records in it, so no move can change the total.
+  claim result == meters.sum(meter => meter_wh(usage, meter))
+
+  proof groups_add_up(records, meter => meter_wh(usage, meter))
+  transformers.sum(transformer => transformer_wh(usage, records, transformer))
+}
+
+// In every half-hour, the load charts add up to what the meters reported, whatever the records say.
+pub proof fn charts_add_up(usage: TownUsage, records: Records, slot: Slot) {
+  claim transformers.sum(transformer => reported_wh(usage, members(records, transformer), slot))
+    == reported_wh(usage, meters, slot)
+
+  groups_add_up(records, meter => if usage[meter][slot] is some(wh) { Int(wh) } else { 0 })
+}
+
+// A week of load, set against the transformer's rating.
+pub data Strain { peak_watts: Int, overloaded_slots: Int, incomplete_slots: Int }
+
+pub fn strain(loads: [Load], rated_watts: Int) -> Strain {
+  claim every load in loads { load.watts() <= result.peak_watts }
+  claim result.is_overloaded() == loads.any(load => load.watts() > rated_watts)
+
+  Strain {
+    peak_watts: loads.map(load => load.watts()).max() else 0,
+    overloaded_slots: loads.count(load => load.watts() > rated_watts),
+    incomplete_slots: loads.count(load => not load.is_complete()),
+  }
+}
+
+pub fn Strain.is_overloaded(self) -> Bool { @overloaded_slots > 0 }

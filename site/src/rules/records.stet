@@ -1,0 +1,57 @@
+// The utility's record of which transformer feeds each meter.
+import json { Json }
+import ./plan { MeterId, TransformerId, meter_count, meters, transformers }
+
+// There's one place for each meter, and it has to hold a transformer that exists. So no meter can
+// be left without one, or be given two.
+pub type Records = List<TransformerId> where it.size == meter_count
+
+pub data Move { meter: MeterId, to: TransformerId }
+pub Move is Json
+
+pub fn members(records: Records, transformer: TransformerId) -> List<MeterId> {
+  // A meter is in the group that the records name, and in no other.
+  claim every meter: MeterId { result.has(meter) == (records[meter] == transformer) }
+
+  meters.filter(meter => records[meter] == transformer)
+}
+
+// Adding up any amount group by group counts each meter exactly once.
+pub proof fn groups_add_up(records: Records, amount: fn(MeterId) -> Int) {
+  claim transformers.sum(transformer => members(records, transformer).sum(amount))
+    == meters.sum(amount)
+
+  adds_up_over(meters, records, amount)
+}
+
+// The same for any list of meters, by taking them off its end one at a time.
+proof fn adds_up_over(ids: [MeterId], records: Records, amount: fn(MeterId) -> Int) {
+  claim transformers.sum(transformer => ids.filter(id => records[id] == transformer).sum(amount))
+    == ids.sum(amount)
+
+  if ids.is_empty() { return }
+  (rest, last) = (ids[..ids.size - 1], ids[ids.size - 1])
+  adds_up_over(rest, records, amount)
+  sum_differs_at(
+    transformers,
+    records[last],
+    transformer => ids.filter(id => records[id] == transformer).sum(amount),
+    transformer => rest.filter(id => records[id] == transformer).sum(amount),
+  )
+}
+
+pub fn moved(records: Records, move: Move) -> Records {
+  claim result[move.meter] == move.to
+  claim every other: MeterId { other == move.meter or result[other] == records[other] }
+
+  var changed = copy records
+  changed[move.meter] = move.to
+  changed
+}
+
+pub fn after(original: Records, moves: [Move]) -> Records {
+  var records = copy original
+  for move in moves { records = moved(records, move) }
+
+  records
+}
