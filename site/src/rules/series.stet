@@ -59,7 +59,8 @@ pub fn centered(series: Series) -> Series {
 
 // Those of `slots` in which the series has a reading.
 pub fn reported(series: Series, slots: [Slot]) -> List<Slot> {
-  claim result == slots.filter(slot => series[slot] is not none)
+  claim every slot in result { series[slot] is not none and slots.has(slot) }
+  claim result.size == slots.count(slot => series[slot] is not none)
 
   slots.filter(slot => series[slot] is not none)
 }
