@@ -14,9 +14,9 @@ pub data Town { wiring: Wiring, volts: Lines, usage: TownUsage, rated_watts: Lis
 
 // The volts that are lost for each kilowatt in a transformer, and in one home's service line. A
 // solar roof pushes the voltage up by much more, since its inverter sits right beside the meter.
-const transformer_drop = 0.2
+const transformer_drop = 0.1
 const line_drop = 0.12
-const solar_rise = 0.85
+const solar_rise = 0.95
 
 pub fn make_up(number: Int) -> Town {
   var rng = random.new(number)
@@ -63,7 +63,7 @@ fn town_supply(edit rng: Rng) -> List<F64> {
 }
 
 fn transformer_output(edit rng: Rng, supply: [F64], load: [F64]) -> List<F64> {
-  own = drift(edit rng, 0.7, 0.65)
+  own = drift(edit rng, 0.8, 0.65)
   List.filled_by(slot_count, slot => supply[slot] + own[slot] - transformer_drop * load[slot])
 }
 

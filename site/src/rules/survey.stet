@@ -1,0 +1,61 @@
+// Examines every meter on the brushed streets, over the brushed hours.
+import ./matching { Comparison, Finding, GroupLines, examine }
+import ./plan { MeterId, Street, meters, street_of, transformers }
+import ./records { Move, Records, members }
+import ./week { Slot }
+import ./wiggles { Lines, group_line }
+
+// What the meters are compared with: a line for each transformer, and for each meter the line of
+// the others in its recorded group. These don't depend on the hours, so a drag needn't redo them.
+pub data Witnesses { groups: GroupLines, peers: Lines }
+
+pub fn witnesses(wiggles: Lines, records: Records, streets: [Street]) -> Witnesses {
+  Witnesses {
+    groups: transformers.map(id => group_line(wiggles, on_streets(members(records, id), streets))),
+    peers: meters.map(meter => group_line(wiggles, peers_of(meter, records, streets))),
+  }
+}
+
+pub fn on_streets(group: [MeterId], streets: [Street]) -> List<MeterId> {
+  group.filter(meter => streets.has(street_of(meter)))
+}
+
+pub fn peers_of(meter: MeterId, records: Records, streets: [Street]) -> List<MeterId> {
+  // A meter never vouches for its own record.
+  claim not result.has(meter)
+  claim every peer in result { records[peer] == records[meter] }
+
+  on_streets(members(records, records[meter]), streets).filter(peer => peer != meter)
+}
+
+// A finding for each meter, or none for one that's off the brushed streets.
+pub type Findings = List<Finding?> where it.size == plan.meter_count
+
+pub fn survey(
+  wiggles: Lines,
+  records: Records,
+  witnesses: Witnesses,
+  streets: [Street],
+  slots: [Slot],
+) -> Findings {
+  meters.map(meter => {
+    if not streets.has(street_of(meter)) { return none }
+    (wiggle, peers) = (wiggles[meter], witnesses.peers[meter])
+    some(examine(meter, records[meter], wiggle, peers, witnesses.groups, slots))
+  })
+}
+
+pub fn suggestion(findings: Findings, meter: MeterId) -> Move? {
+  :move(to) = (try findings[meter]).verdict else return none
+  Move { meter, to: to.transformer }
+}
+
+pub fn suggestions(findings: Findings) -> List<Move> {
+  claim every move in result {
+    findings[move.meter] is some(finding)
+      and finding.verdict is :move(to)
+      and to.transformer == move.to
+  }
+
+  meters.filter_map(meter => suggestion(findings, meter))
+}

@@ -1,0 +1,66 @@
+import ../made_up/town { Town, make_up }
+import ../made_up/wiring { Trouble, rewired_at }
+import ../model
+import ./records { after }
+import ./samples { all_week }
+import ./week { Span, slot_count, whole_week }
+
+fn findings_in(town: Town, records: Records, streets: [Street], slots: [Slot]) -> Findings {
+  lines = wiggles.wiggles(town.volts, wiggles.town_swing(town.volts))
+  survey(lines, records, witnesses(lines, records, streets), streets, slots)
+}
+
+fn moves_in(town: Town, slots: [Slot]) -> List<Move> {
+  suggestions(findings_in(town, town.wiring.recorded, Street.all, slots))
+}
+
+fn correction(town: Town, trouble: Trouble) -> Move {
+  meter = meters.first_where(it => town.wiring.trouble_at(it) == trouble) else panic("not planted")
+  Move { meter, to: town.wiring.actual[meter] }
+}
+
+// In town 290, one of the two harder mistakes shows without any brushing.
+test "the whole week finds the five plain mistakes, and every suggestion is right" {
+  town = make_up(each(261..=300))
+  moves = moves_in(town, all_week)
+  expect moves.all(move => move.to == town.wiring.actual[move.meter])
+  expect moves.count(move => town.wiring.trouble_at(move.meter) is some(:plain | :car_charger)) == 5
+}
+
+test "a solar roof's mistake shows after dark, and a rewiring after it was done" {
+  town = make_up(each(1..=40))
+  expect moves_in(town, whole_week.slots(:dark)).has(correction(town, :solar_roof))
+  weekend = Span { start: rewired_at, end: slot_count }.slots(:all_day)
+  expect moves_in(town, weekend).has(correction(town, :rewired))
+}
+
+test "a weak radio and a wrong address are reported, and not moved" {
+  town = make_up(each(1..=40))
+  findings = findings_in(town, town.wiring.recorded, Street.all, all_week)
+  expect findings[correction(town, :weak_radio).meter]?.verdict == :too_few
+  expect findings[correction(town, :wrong_address).meter]?.verdict is some(:too_far(_))
+}
+
+test "accepting every suggestion leaves none" {
+  town = make_up(each(1..=10))
+  corrected = after(town.wiring.recorded, moves_in(town, all_week))
+  expect suggestions(findings_in(town, corrected, Street.all, all_week)).is_empty()
+}
+
+test "any brush gives the fits of the plain model" (
+  number: u8,
+  span: Span,
+  left_out: List<Street>,
+) {
+  town = make_up(number)
+  (records, slots) = (town.wiring.recorded, span.slots(:all_day))
+  streets = Street.all.filter(street => not left_out.has(street))
+  (findings, lines) = (findings_in(town, records, streets, slots), model.wiggles(town))
+  for meter in meters {
+    expect (findings[meter] is none) == left_out.has(street_of(meter))
+    fit = findings[meter]?.fit else continue
+    group = meters.filter(it => records[it] == records[meter] and not left_out.has(street_of(it)))
+    expected = model.fit(lines, meter, group.map(it => Int(it)), slots.map(it => Int(it)))
+    expect F64(fit).is_near(100.0 * expected, 1.0)
+  }
+}
