@@ -53,8 +53,8 @@ pub fn examine(
   // A meter that has hardly reported is never moved, whatever its neighbors did.
   claim if slots.count(slot => wiggle[slot] is not none) < 48 { result.verdict is not :move(_) }
 
-  with_peers = reported(peers, reported(wiggle, slots))
-  fit = if with_peers.size < least_shared { none } else { correlation(wiggle, peers, with_peers) }
+  shared = reported(peers, reported(wiggle, slots)).size
+  fit = trusted_fit(wiggle, peers, slots)
   comparisons = transformers
     .filter(other => other != recorded)
     .map(other => compare(other, wiggle, peers, groups[other], slots))
@@ -65,8 +65,13 @@ pub fn examine(
     }
   }
 
-  verdict = judge(meter, with_peers.size, fit, comparisons)
-  Finding { shared: with_peers.size, fit, comparisons, verdict }
+  Finding { shared, fit, comparisons, verdict: judge(meter, shared, fit, comparisons) }
+}
+
+// The fit of two series over the half-hours that both reported, if there are enough of those.
+pub fn trusted_fit(a: Series, b: Series, slots: [Slot]) -> Fit? {
+  shared = reported(b, reported(a, slots))
+  if shared.size < least_shared { none } else { correlation(a, b, shared) }
 }
 
 spec fn is_backed_by_readings(wiggle: Series, peers: Series, other: Series, slots: [Slot]) -> Bool {

@@ -87,8 +87,3 @@ pub fn correlation(a: Series, b: Series, slots: [Slot]) -> Fit? {
   together = count * sum_xy - sum_x * sum_y
   (100.0 * together / (spread_x * spread_y).sqrt()).round().to_int_clamped(-100, 100)
 }
-
-// The fit of two series, over those of `slots` in which both have a reading.
-pub fn fit(a: Series, b: Series, slots: [Slot]) -> Fit? {
-  correlation(a, b, reported(b, reported(a, slots)))
-}

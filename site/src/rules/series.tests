@@ -1,5 +1,9 @@
 import ./samples { all_week, starting_with }
 
+fn fit(a: Series, b: Series, slots: [Slot]) -> Fit? {
+  correlation(a, b, reported(b, reported(a, slots)))
+}
+
 test "gaps don't pull a mean or a median toward zero" {
   expect mean([240, none, none, 244]) == 242
   expect median([none, 244, none, none, 230, 241]) == 241

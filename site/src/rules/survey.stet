@@ -1,7 +1,8 @@
 // Examines every meter on the brushed streets, over the brushed hours.
-import ./matching { Comparison, Finding, GroupLines, examine }
-import ./plan { MeterId, Street, meters, street_of, transformers }
+import ./matching { Finding, GroupLines, examine, trusted_fit }
+import ./plan { MeterId, Street, TransformerId, is_nearby, meters, street_of, transformers }
 import ./records { Move, Records, members }
+import ./series { Fit }
 import ./week { Slot }
 import ./wiggles { Lines, group_line }
 
@@ -58,4 +59,23 @@ pub fn suggestions(findings: Findings) -> List<Move> {
   }
 
   meters.filter_map(meter => suggestion(findings, meter))
+}
+
+// The other transformer that's most worth comparing a meter with.
+pub fn strongest_rival(
+  meter: MeterId,
+  recorded: TransformerId,
+  finding: Finding?,
+) -> TransformerId {
+  if finding?.verdict is some(:move(best) | :too_far(best)) { return best.transformer }
+  measured = (finding?.comparisons else []).filter(other => other.has_enough_readings())
+  nearby = measured.filter(other => is_nearby(meter, other.transformer))
+  if nearby.max_by(other => other.rank()) is some(best) { return best.transformer }
+  others = transformers.filter(id => id != recorded)
+  others.min_by(id => plan.squared_distance(meter, id)) else panic("there's only one transformer")
+}
+
+// One meter's fit with each of the town's meters.
+pub fn likeness(wiggles: Lines, meter: MeterId, slots: [Slot]) -> List<Fit?> {
+  wiggles.map(other => trusted_fit(wiggles[meter], other, slots))
 }

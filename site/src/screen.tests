@@ -1,0 +1,33 @@
+// Helpers for the page tests, which all begin in town 1. These are its planted mistakes:
+//
+//   8 Garden Walk, 7 Ember Lane   car chargers    recorded on T9, fed by T10
+//   9 Alder Row                   plain           recorded on T2, fed by T1
+//   9 Dynamo Way                  plain           recorded on T8, fed by T7
+//   2 Foundry St                  plain           recorded on T7, fed by T11
+//   13 Ember Lane                 solar roof      recorded on T10, fed by T6
+//   9 Beacon Hill                 rewired         recorded on T4, fed by T3 from Thursday noon
+//   11 Cooper St                  weak radio      recorded on T6, fed by T2
+//   6 Cooper St                   wrong address   recorded on T1, fed by T11
+import test_tabs { BrowserTab, css }
+import ./rules/plan { MeterId, address, meters }
+
+// The meters that are recorded on T9 and T10 before any move.
+pub const t9: List<Int> = [64, 65, 66, 67, 80, 81, 82, 83]
+pub const t10: List<Int> = [68, 69, 70, 71, 84, 85, 86, 87]
+
+pub fn meter_at(wanted: Str) -> MeterId {
+  meters.first_where(meter => address(meter) == wanted) else panic("no home at {wanted}")
+}
+
+pub fn home(wanted: Str) -> Text { css(`.home[data-meter="` + "{meter_at(wanted)}" + `"]`) }
+
+pub fn pole(name: Str) -> Text { css(".transformer", text: name) }
+
+pub fn text_of(tab: BrowserTab, selector: Str) -> Text { tab.texts(css(selector)).join(" | ") }
+
+// The homes on the map that match a selector, by their meters' numbers.
+pub fn homes_where(tab: BrowserTab, selector: Str) -> List<Int> {
+  meters
+    .filter(meter => tab.count(css(`.home[data-meter="` + "{meter}" + `"]` + selector)) > 0)
+    .map(meter => Int(meter))
+}
