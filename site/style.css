@@ -48,6 +48,13 @@ main > * { min-width: 0 }
 .key.flagged { background: var(--rival); border-radius: 50% }
 .key.doubtful { background: var(--doubt); border-radius: 50% }
 
+.standing {
+  padding: 0.1rem 0.55rem; border-radius: 1rem; background: var(--rule);
+  font-size: 0.78rem; font-weight: 600; white-space: nowrap;
+}
+.standing[data-standing="suggested"] { background: #3ddbc426; color: var(--rival) }
+.standing:is([data-standing="fits"], [data-standing="left_out"]) { color: var(--quiet) }
+
 @media (max-width: 1040px) {
   .workbench { grid-template-columns: 1fr }
 }

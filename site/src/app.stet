@@ -1,5 +1,6 @@
 import ./views/masthead { Masthead }
 import ./views/street_map { StreetMap }
+import ./views/verdict { Verdict }
 
 view Page() {
   <main class="dark">
@@ -7,6 +8,9 @@ view Page() {
     <div class="workbench">
       <div class="side">
         <StreetMap/>
+      </div>
+      <div class="side">
+        <Verdict/>
       </div>
     </div>
   </main>

@@ -31,3 +31,8 @@ pub fn homes_where(tab: BrowserTab, selector: Str) -> List<Int> {
     .filter(meter => tab.count(css(`.home[data-meter="` + "{meter}" + `"]` + selector)) > 0)
     .map(meter => Int(meter))
 }
+
+// Whether a fit on the page is the model's, to the last of its two places.
+pub fn shows_fit(shown: Str, expected: F64) -> Bool {
+  shown.replace("−", "-").to_float() is some(fit) and fit.is_near(expected, 0.01)
+}

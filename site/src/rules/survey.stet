@@ -79,3 +79,11 @@ pub fn strongest_rival(
 pub fn likeness(wiggles: Lines, meter: MeterId, slots: [Slot]) -> List<Fit?> {
   wiggles.map(other => trusted_fit(wiggles[meter], other, slots))
 }
+
+// The next meter that's worth a look, going round the town from `current`.
+pub fn next_lead(findings: Findings, current: MeterId) -> MeterId? {
+  others = meters[current + 1..] + meters[..current]
+  suggested = others.first_where(meter => findings[meter]?.verdict is some(:move(_)))
+  if suggested is not none { return suggested }
+  others.first_where(meter => findings[meter]?.verdict is some(:too_far(_) | :unclear | :too_few))
+}

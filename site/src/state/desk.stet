@@ -25,3 +25,11 @@ pub live curves = transformers.map(id => load.curve(@readings.usage, @current, i
 pub live strains = transformers.map(id => load.strain(@curves[id], @readings.rated_watts[id]))
 pub live overloaded = transformers.filter(id => @strains[id].is_overloaded())
 pub live total_wh = load.total_wh(@readings.usage, @current)
+
+pub fn record(move: Move) {
+  // Another tab may have just opened a new town, in which this move would mean nothing.
+  number = @town_number
+  @saved.change(work => if work.town_number == number { work.moves.push(move) })
+}
+
+pub fn undo_last() -> Move? { @saved.change(work => work.moves.pop()) }

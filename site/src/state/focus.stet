@@ -29,3 +29,28 @@ pub fn pick_meter(meter: MeterId) {
 pub fn pick_rival(id: TransformerId) {
   if id != @recorded { @picked_rival = id }
 }
+
+// The other suggestions come first. When there are none, the meters in doubt take their turn.
+pub live next_meter = survey.next_lead(brush.findings, @meter)
+
+pub fn go_to_next() {
+  if @next_meter is some(next) { pick_meter(next) }
+}
+
+// This takes no move of its own, so the only one that can be accepted is the one that's suggested
+// now.
+pub fn accept() {
+  move = survey.suggestion(brush.findings, @meter) else return
+  show_both(move.meter, @recorded)
+  desk.record(move)
+}
+
+pub fn undo() {
+  if desk.undo_last() is some(move) { show_both(move.meter, move.to) }
+}
+
+// Keeps the transformer that a meter is leaving in view, so that both loads are seen to change.
+fn show_both(meter: MeterId, left: TransformerId) {
+  @picked_meter = meter
+  @picked_rival = left
+}

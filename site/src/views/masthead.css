@@ -6,3 +6,4 @@ hgroup p { margin: 0; color: var(--quiet); font-size: 0.85rem }
 dl { display: flex; flex-wrap: wrap; gap: 0.5rem 1.5rem; margin: 0 }
 dt { color: var(--quiet); font-size: 0.72rem; font-weight: 400 }
 dd { margin: 0; color: var(--tone, inherit); font-size: 1.05rem; font-weight: 650 }
+.buttons { display: flex; flex-wrap: wrap; gap: 0.25rem }

@@ -1,7 +1,9 @@
-// The page's title, and its running totals.
+// The page's title, its running totals and its buttons.
+import icons { Icon }
 import ../rules/plan { transformer_name }
 import ../state/brush
 import ../state/desk
+import ../state/focus
 import ./wording { kilowatt_hours }
 
 pub view Masthead() {
@@ -23,5 +25,10 @@ pub view Masthead() {
       </div>
       <div><dt>"Metered this week"</dt><dd id="total">{kilowatt_hours(desk.total_wh)}</dd></div>
     </dl>
+    <div class="buttons">
+      <button class="ghost small" disabled={desk.moves.is_empty()} on.click={focus.undo()}>
+        <Icon name={icons.undo_2}/>"Undo"
+      </button>
+    </div>
   </header>
 }

@@ -1,0 +1,18 @@
+.panel > header #address { color: var(--meter); font-size: 1.25rem }
+.buttons { display: flex; gap: 0.4rem; margin-left: auto }
+#accept { min-width: 10.5rem }
+#verdict { margin: 0; font-size: 0.9rem }
+
+.tests {
+  display: grid; grid-template-columns: repeat(auto-fit, minmax(10.5rem, 1fr)); gap: 0.4rem;
+  margin: 0; padding: 0; list-style: none;
+}
+li {
+  display: grid; grid-template-columns: auto 1fr; column-gap: 0.4rem; margin: 0;
+  padding: 0.4rem 0.6rem; border-radius: 8px; background: #0a101d; line-height: 1.3;
+}
+.mark { grid-row: span 3; color: var(--overload) }
+.passed .mark { color: var(--rival) }
+.name { font-size: 0.8rem }
+strong { font-size: 1.05rem }
+small { color: var(--quiet); font-size: 0.72rem }

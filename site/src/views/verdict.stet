@@ -1,0 +1,102 @@
+// What the readings say about the chosen meter, and the button that accepts its move.
+import icons { Icon }
+import ../rules/matching { Comparison, Finding, clear_lead, good_fit, least_shared }
+import ../rules/plan { transformer_name }
+import ../rules/survey
+import ../state/brush
+import ../state/desk
+import ../state/focus
+import ./wording { fit_text, hundredths, standing }
+
+pub view Verdict() {
+  live status = standing(focus.finding)
+  live suggestion = survey.suggestion(brush.findings, focus.meter)
+  live original = desk.readings.wiring.recorded[focus.meter]
+
+  <section class="panel" aria-labelledby="address">
+    <header>
+      <h2 id="address">{plan.address(focus.meter)}</h2>
+      <span id="standing" class="standing" data-standing={@status.name}>{@status.label}</span>
+      <div class="buttons">
+        <button
+          class="primary small"
+          id="accept"
+          disabled={@suggestion is none}
+          on.click={focus.accept()}
+        >
+          if @suggestion is some(move) {
+            "Accept move to {transformer_name(move.to)}"
+          } else {
+            "No move to accept"
+          }
+        </button>
+        <button class="small" disabled={focus.next_meter is none} on.click={focus.go_to_next()}>
+          "Next" <Icon name={icons.arrow_right}/>
+        </button>
+      </div>
+    </header>
+    <p id="verdict" role="status">
+      if @original != focus.recorded { "Moved here from {transformer_name(@original)}. " }
+      {explanation(focus.finding, transformer_name(focus.recorded))}
+    </p>
+    <Tests/>
+  </section>
+}
+
+fn explanation(finding: Finding?, recorded: Str) -> Text {
+  found = finding else return "This home is off the brushed streets, so it isn't being compared."
+  match found.verdict {
+    :move(to) => "It's recorded on {recorded}, but its voltage moves with the homes on {transformer_name(to.transformer)}."
+    :too_far(best) => "It moves with {transformer_name(best.transformer)}, but no line runs that far. Its address may be wrong."
+    :fits => "Its voltage moves with the other homes on {recorded}, as it should."
+    :unclear =>
+      "It doesn't follow {recorded} well, and nothing else is convincing. Try other hours."
+    :too_few => "It shares {found.shared.with_noun("reading", "readings")} with {recorded}'s other homes here, and a fit needs {least_shared}."
+  }
+}
+
+// The three things that a move has to pass, for the transformer that's being compared.
+view Tests() {
+  live comparisons = focus.finding?.comparisons else []
+  live comparison = @comparisons.first_where(other => other.transformer == focus.rival)
+  live rival = transformer_name(focus.rival)
+
+  <ul class="tests" aria-label="Tests for a move to {@rival}">
+    <Test
+      name="{@rival} is nearby"
+      is_passed={plan.is_nearby(focus.meter, focus.rival)}
+      found="{plan.distance(focus.meter, focus.rival)} m"
+      needed="{plan.reach} m at most"
+    />
+    if @comparison is some(comparison) {
+      <Test
+        name="Enough shared readings"
+        is_passed={comparison.has_enough_readings()}
+        found="{comparison.shared}"
+        needed="{least_shared} at least"
+      />
+      <Test
+        name="Fits clearly better"
+        is_passed={comparison.has_enough_readings() and comparison.is_clearly_better()}
+        found={both_fits(comparison)}
+        needed="{hundredths(good_fit)}, and {hundredths(clear_lead)} ahead"
+      />
+    }
+  </ul>
+}
+
+fn both_fits(comparison: Comparison) -> Text {
+  if not comparison.has_enough_readings() { return "Unknown" }
+  "{fit_text(comparison.fit)} vs {fit_text(comparison.recorded_fit)}"
+}
+
+view Test(name: Str, is_passed: Bool, found: Str, needed: Str) {
+  <li class.passed={is_passed}>
+    <span class="mark" role="img" aria-label={if is_passed { "Passed" } else { "Failed" }}>
+      <Icon name={if is_passed { icons.check } else { icons.x }}/>
+    </span>
+    <span class="name">{name}</span>
+    <strong>{found}</strong>
+    <small>"needs {needed}"</small>
+  </li>
+}

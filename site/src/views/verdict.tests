@@ -1,0 +1,99 @@
+import test_tabs { BrowserTab, css, open_tab }
+import ../made_up/town
+import ../model
+import ../screen { home, pole, shows_fit, t10, t9, text_of }
+
+with test_tabs
+
+fn passed(tab: BrowserTab) -> List<Text> { tab.texts(css(".tests .passed .name")) }
+
+test "a suggestion shows the figures that it rests on" {
+  tab = open_tab("/")
+  expect text_of(tab, "#address, #standing") == "8 Garden Walk | Move suggested"
+  expect passed(tab) == ["T10 is nearby", "Enough shared readings", "Fits clearly better"]
+
+  readings = town.make_up(1)
+  [distance, shared, fits] = tab.texts(css(".tests strong")) else panic("there are three tests")
+  expect distance == "68 m"  // It's 65 m along the lane, and 18 m across.
+  expect shared == "{readings.volts[83].count(volts => volts is not none)}"
+  (lines, week) = (model.wiggles(readings), List.filled_by(336, slot => slot))
+  [rival_fit, _, recorded_fit] = fits.words().list() else panic("there are two fits")
+  expect shows_fit(rival_fit, model.fit(lines, 83, t10, week))
+  expect shows_fit(recorded_fit, model.fit(lines, 83, t9, week))
+}
+
+test "a distant match and a weak radio each say which test they fail" {
+  tab = open_tab("/")
+  tab.click(home("6 Cooper St"))
+  expect text_of(tab, "#verdict").starts_with("It moves with T11, but no line runs that far.")
+  expect passed(tab) == ["Enough shared readings", "Fits clearly better"]
+  expect tab.is_disabled("No move to accept")
+
+  tab.click(home("11 Cooper St"))
+  expect text_of(tab, "#verdict")
+    == "It shares 35 readings with T6's other homes here, and a fit needs 48."
+  expect passed(tab) == ["T2 is nearby"]
+  expect tab.is_disabled("No move to accept")
+}
+
+test "accepting moves the meter once, however often it's clicked, and keeps the total" {
+  tab = open_tab("/")
+  total = text_of(tab, "#total")
+  tab.double_click(css("#accept"))
+  expect text_of(tab, "#suggested, #accepted, #total") == "4 | 1 | {total}"
+  expect text_of(tab, "#verdict")
+    == "Moved here from T9. Its voltage moves with the other homes on T10, as it should."
+  expect tab.attribute(css(`[data-wire="83"]`), "d") == "M100 232Q100 214 165 214"
+}
+
+test "comparing with another transformer doesn't change where a move goes" {
+  tab = open_tab("/")
+  tab.click(pole("T4"))
+  expect passed(tab) == ["Enough shared readings"]
+  tab.click("Accept move to T10")
+  expect text_of(tab, ".transformer.recorded") == "T10"
+  expect text_of(tab, ".transformer.rival") == "T9"
+}
+
+test "Next goes round the suggestions, and then the doubts" {
+  tab = open_tab("/")
+  var visited = List<Text>()
+  for _ in 0..5 {
+    visited.push(text_of(tab, "#address"))
+    tab.click(css("#accept"))
+    tab.click("Next")
+  }
+
+  expect visited == ["8 Garden Walk", "9 Alder Row", "9 Dynamo Way", "2 Foundry St", "7 Ember Lane"]
+  expect text_of(tab, "#address, #standing") == "13 Ember Lane | No clear match"
+}
+
+test "moves outlast a reload, and Undo takes back the last one and shows it" {
+  tab = open_tab("/")
+  expect tab.is_disabled("Undo")
+  tab.click("Accept move to T10")
+  tab.click("Next")
+  tab.click("Accept move to T1")
+  tab.reload()
+  expect text_of(tab, "#suggested, #accepted") == "3 | 2"
+  tab.click("Undo")
+  expect text_of(tab, "#suggested, #accepted, #address") == "4 | 1 | 9 Alder Row"
+  expect tab.is_enabled("Accept move to T1")
+}
+
+test "two tabs add to the same list of moves" {
+  (first, second) = (open_tab("/"), open_tab("/"))
+  second.click("Next")
+  first.click("Accept move to T10")
+  second.click("Accept move to T1")
+  expect text_of(first, "#suggested, #accepted") == "3 | 2"
+}
+
+test "a saved move to a transformer that doesn't exist isn't loaded" {
+  tab = open_tab("/")
+  tab.store(:local, "work", `{"town_number":1,"moves":[{"meter":83,"to":9}]}`)
+  expect text_of(tab, "#accepted") == "1"
+  tab.store(:local, "work", `{"town_number":1,"moves":[{"meter":83,"to":12}]}`)
+  tab.reload()
+  expect text_of(tab, "#suggested, #accepted") == "5 | 0"
+}
