@@ -12,6 +12,7 @@
   --quiet: #97a4c3;
   --panel: #121a2b;
   --rule: #243049;
+  --axis-width: 2.9rem;
   --font-size: 15px;
 }
 

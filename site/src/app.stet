@@ -1,5 +1,6 @@
 import ./views/masthead { Masthead }
 import ./views/street_map { StreetMap }
+import ./views/traces { Traces }
 import ./views/verdict { Verdict }
 
 view Page() {
@@ -11,6 +12,7 @@ view Page() {
       </div>
       <div class="side">
         <Verdict/>
+        <Traces/>
       </div>
     </div>
   </main>

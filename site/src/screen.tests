@@ -36,3 +36,16 @@ pub fn homes_where(tab: BrowserTab, selector: Str) -> List<Int> {
 pub fn shows_fit(shown: Str, expected: F64) -> Bool {
   shown.replace("−", "-").to_float() is some(fit) and fit.is_near(expected, 0.01)
 }
+
+// The points of a drawn line, as a half-hour and a value.
+pub fn points(tab: BrowserTab, selector: Str) -> List<(Int, F64)> {
+  path = tab.attribute(css(selector), "d") else panic("{selector} isn't a path")
+  numbers = path
+    .replace("h0", "")
+    .replace("M", " ")
+    .replace("L", " ")
+    .words()
+    .list()
+    .map(word => word.to_float() else panic("{word} isn't a number"))
+  numbers.chunks(2).map(pair => (pair[0].floor().to_int_clamped(), -pair[1]))
+}

@@ -1,0 +1,55 @@
+import test_tabs { BrowserTab, css, open_tab }
+import ../made_up/town
+import ../model
+import ../screen { home, points, shows_fit, t10, t9, text_of }
+
+with test_tabs
+
+// The page rounds to a hundredth of a volt four times on the way to a group's line.
+fn follows(drawn: [(Int, F64)], expected: [F64?]) -> Bool {
+  drawn.size == expected.count(value => value is not none)
+    and drawn.all(
+      ((slot, value)) => expected[slot] is some(volts) and value.is_near(100.0 * volts, 3.0)
+    )
+}
+
+test "each trace is drawn from the right meters" {
+  tab = open_tab("/")
+  lines = model.wiggles(town.make_up(1))
+  rest_of_t9 = t9.filter(meter => meter != 83)
+  expect follows(points(tab, ".lane.recorded .trace.meter"), lines[83])
+  expect follows(points(tab, ".lane.rival .trace.meter"), lines[83])
+  expect follows(
+    points(tab, ".lane.recorded .trace.group"),
+    List.filled_by(336, slot => model.group_average(lines, rest_of_t9, slot)),
+  )
+  expect follows(
+    points(tab, ".lane.rival .trace.group"),
+    List.filled_by(336, slot => model.group_average(lines, t10, slot)),
+  )
+  expect text_of(tab, ".group-name") == "Rest of T9, as recorded | Homes on T10"
+
+  week = List.filled_by(336, slot => slot)
+  expect shows_fit(text_of(tab, ".lane.recorded .readout")[4..], model.fit(lines, 83, t9, week))
+  expect shows_fit(text_of(tab, ".lane.rival .readout")[4..], model.fit(lines, 83, t10, week))
+}
+
+test "the raw trace is just the readings that arrived, and changes no verdict" {
+  tab = open_tab("/")
+  tab.click(home("11 Cooper St"))
+  tab.click("Raw")
+  raw = town.make_up(1).volts[37]
+  expect points(tab, ".lane.recorded .trace.meter")
+    == List.filled_by(336, slot => slot).filter_map(slot => some((slot, F64(try raw[slot]))))
+  expect text_of(tab, ".lane .readout") == "fit – | fit –"
+  expect text_of(tab, "#suggested") == "5"
+}
+
+test "pointing at a gap says that there's no reading" {
+  tab = open_tab("/")
+  tab.click(home("11 Cooper St"))
+  tab.point_at(css(".lane.rival svg"), 0.5, 10.0)
+  expect text_of(tab, ".lane.rival .readout").starts_with("Mon 00:00: no reading vs ")
+  tab.hover(css("h1"))
+  expect text_of(tab, ".lane.rival .readout") == "fit –"
+}
