@@ -1,3 +1,4 @@
+import ./views/loads { Loads }
 import ./views/masthead { Masthead }
 import ./views/street_map { StreetMap }
 import ./views/traces { Traces }
@@ -13,6 +14,7 @@ view Page() {
       <div class="side">
         <Verdict/>
         <Traces/>
+        <Loads/>
       </div>
     </div>
   </main>

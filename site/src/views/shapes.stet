@@ -17,6 +17,13 @@ pub fn broken_line(series: Series, slots: [Slot]) -> Text {
   path
 }
 
+// A bar for each slot, standing on `floor`. There's a step even where there's no bar, so that the
+// browser can animate one week's outline into another's.
+pub fn bars(heights: [Int?], floor: Int) -> Text {
+  steps = heights.map(height => "V{-max(height else floor, floor)}h1")
+  "M0 {-floor}{steps.join("")}V{-floor}Z"
+}
+
 pub data Scale { low: Int, high: Int } where low < high
 
 // The smallest scale that holds every value, and has a whole number of steps to each side of its

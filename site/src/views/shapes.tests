@@ -19,3 +19,5 @@ test "the time axis goes from days to hours as the span narrows" {
   evening = time_ticks(Span { start: 85, end: 105 })
   expect evening.map(tick => tick.label) == ["20:00", "22:00", "Wed", "02:00", "04:00"]
 }
+
+expect bars([30, none, 5], 10) == "M0 -10V-30h1V-10h1V-10h1V-10Z"

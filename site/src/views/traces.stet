@@ -22,7 +22,9 @@ pub view Traces() {
   live peers = group_line(@lines, peers_of(focus.meter, desk.current, brush.streets))
   live rival = group_line(@lines, on_streets(members(desk.current, focus.rival), brush.streets))
   live drawn = [@own, @peers, @rival].flat_map(line => brush.slots.filter_map(slot => line[slot]))
-  live scale = scale_around(@drawn, 100)
+
+  // Wiggles are mirrored to put zero in the middle of their axis.
+  live scale = scale_around(if @is_raw { @drawn } else { @drawn + @drawn.map(it => -it) }, 100)
 
   <section class="panel traces" aria-labelledby="traces-title">
     <header>

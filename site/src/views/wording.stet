@@ -1,4 +1,5 @@
 // How the page writes its numbers and verdicts.
+import ../rules/load { Strain }
 import ../rules/matching { Finding }
 import ../rules/series { Fit }
 
@@ -11,6 +12,25 @@ pub fn fit_text(fit: Fit?) -> Text { fit.map(it => hundredths(it)) else "–" }
 
 pub fn kilowatt_hours(wh: Int) -> Text {
   "{(wh / 1000).with_commas()}.{(wh % 1000).zero_pad(3)} kWh"
+}
+
+// It's rounded down, so that "at least" stays true.
+pub fn kilowatts(watts: Int) -> Text { "{watts / 1000}.{watts % 1000 / 100} kW" }
+
+pub fn power(watts: Int, is_complete: Bool) -> Text {
+  if is_complete { kilowatts(watts) } else { "at least {kilowatts(watts)}" }
+}
+
+pub fn hours(slots: Int) -> Text { "{slots / 2}{if slots % 2 == 1 { ".5" } else { "" }} h" }
+
+// While readings are missing, nobody can say that a transformer stayed within its rating.
+pub fn strain_text(strain: Strain) -> Text {
+  match (strain.is_overloaded(), strain.incomplete_slots > 0) {
+    (true, true) => "Overloaded for {hours(strain.overloaded_slots)} or more"
+    (true, false) => "Overloaded for {hours(strain.overloaded_slots)}"
+    (false, true) => "No overload seen"
+    (false, false) => "Within its rating"
+  }
 }
 
 // A finding without its details, to color a mark by or to filter a table on.
@@ -38,3 +58,5 @@ expect [-5, 0, 97, 100, 24_003].map(it => hundredths(it))
   == ["−0.05", "0.00", "0.97", "1.00", "240.03"]
 
 expect kilowatt_hours(1_234_056) == "1,234.056 kWh"
+expect [power(35_099, true), power(900, false)] == ["35.0 kW", "at least 0.9 kW"]
+expect [hours(1), hours(8)] == ["0.5 h", "4 h"]

@@ -1,0 +1,62 @@
+import test_tabs { BrowserTab, css, open_tab }
+import ../made_up/town { Town }
+import ../screen { points, t10, t9, text_of }
+
+with test_tabs
+
+fn bar_heights(tab: BrowserTab, selector: Str) -> List<Int> {
+  path = tab.attribute(css(selector), "d") else panic("{selector} isn't a path")
+  steps = path.split('V').list()[1..=336]
+  steps.map(step => -(step.replace("h1", "").to_int() else panic("{step} isn't a step")))
+}
+
+fn watts(readings: Town, group: [Int]) -> List<Int> {
+  List.filled_by(336, slot => 2 * group.sum(meter => Int(readings.usage[meter][slot] else 0)))
+}
+
+fn is_whole(readings: Town, group: [Int], slot: Int) -> Bool {
+  group.all(meter => readings.usage[meter][slot] is not none)
+}
+
+test "accepting a move redraws both loads, and keeps their sum in every half-hour" {
+  (tab, readings) = (open_tab("/"), town.make_up(1))
+  expect bar_heights(tab, "#load-9 .partial") == watts(readings, t9)
+  expect bar_heights(tab, "#load-10 .partial") == watts(readings, t10)
+  expect tab.count(css("path.earlier")) == 0
+
+  tab.click("Accept move to T10")
+  (lost, gained) = (bar_heights(tab, "#load-9 .partial"), bar_heights(tab, "#load-10 .partial"))
+  expect gained == watts(readings, t10 + [83])
+  expect List.filled_by(336, slot => lost[slot] + gained[slot]) == watts(readings, t9 + t10)
+  expect text_of(tab, "figcaption .count") == "7 meters | 9 meters"
+  before = watts(readings, t10)
+  earlier = points(tab, "#load-10 .earlier")
+  expect earlier.size > 200 and earlier.all(((slot, value)) => value == F64(before[slot]))
+}
+
+test "a half-hour with a missing reading isn't drawn as measured" {
+  (tab, readings) = (open_tab("/"), town.make_up(1))
+  all = watts(readings, t9)
+  expected = List.filled_by(336, slot => if is_whole(readings, t9, slot) { all[slot] } else { 0 })
+  expect expected != all and bar_heights(tab, "#load-9 .measured") == expected
+  peak = all.max() else 0
+  expect text_of(tab, "#load-9 .figures")
+    .starts_with("Peak at least {peak / 1000}.{peak / 100 % 10} kW")
+}
+
+test "the first move reveals an overload, and Undo hides it again" {
+  (tab, readings) = (open_tab("/"), town.make_up(1))
+  expect text_of(tab, ".strain") == "No overload seen | No overload seen"
+  tab.click("Accept move to T10")
+
+  (rating, gained) = (readings.rated_watts[9], watts(readings, t10 + [83]))
+  over = F64(gained.count(load => load > rating)) / 2.0
+  expect text_of(tab, ".strain")
+    == "No overload seen | Overloaded for {"{over}".replace(".0", "")} h or more"
+  expect text_of(tab, "#load-10 .rated") == "Rated {rating / 1000} kW"
+  expect bar_heights(tab, "#load-10 .excess") == gained.map(load => max(load, rating))
+  expect text_of(tab, "#overloaded") == "T10" and text_of(tab, ".transformer.overloaded") == "T10"
+
+  tab.click("Undo")
+  expect text_of(tab, "#overloaded") == "None seen"
+}
