@@ -1,3 +1,4 @@
+import ./views/hours { Hours }
 import ./views/loads { Loads }
 import ./views/masthead { Masthead }
 import ./views/street_map { StreetMap }
@@ -10,6 +11,7 @@ view Page() {
     <div class="workbench">
       <div class="side">
         <StreetMap/>
+        <Hours/>
       </div>
       <div class="side">
         <Verdict/>

@@ -42,6 +42,17 @@ pub fn Span.between(one: Slot, other: Slot) -> Span {
   Span { start: min(one, other), end: max(one, other) + 1 }
 }
 
+pub fn Span.day_of(slot: Slot) -> Span {
+  midnight = slot - slot % slots_per_day
+  Span { start: midnight, end: midnight + slots_per_day }
+}
+
+// The span between two times. If they're the same, it's the half-hour next to them.
+pub fn Span.covering(from: Int, to: Int) -> Span {
+  start = from.clamp(0, slot_count - 1)
+  Span { start, end: to.clamp(start + 1, slot_count) }
+}
+
 pub fn Span.size(self) -> Int { @end - @start }
 
 // The slot that lies this share of the way along the span, or the nearest one at its ends.

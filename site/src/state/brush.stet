@@ -1,7 +1,7 @@
 // The hours and the streets that have been brushed, and what the readings there show.
 import ../rules/plan { Street }
 import ../rules/survey
-import ../rules/week { DayPart, whole_week }
+import ../rules/week { DayPart, Span, whole_week }
 import ./desk
 
 pub var span = whole_week
@@ -12,3 +12,12 @@ pub live slots = @span.slots(@day_part)
 pub live witnesses = survey.witnesses(desk.wiggle_lines, desk.current, @streets)
 pub live findings = survey.survey(desk.wiggle_lines, desk.current, @witnesses, @streets, @slots)
 pub live suggestions = survey.suggestions(@findings)
+
+pub fn set_span(span: Span) { @span = span }
+
+pub fn set_day_part(part: DayPart) { @day_part = part }
+
+pub fn clear_hours() {
+  @span = whole_week
+  @day_part = :all_day
+}

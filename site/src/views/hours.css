@@ -1,0 +1,13 @@
+.panel > header > #hours { color: inherit }
+.panel > header > #hours.short { color: var(--overload) }
+
+/* The margins line the strip up with the inner edges of the slider's thumbs. */
+.strip { position: relative; height: 3.2rem; margin: 0 16px; background: #1c2944; user-select: none }
+svg { display: block; width: 100%; height: 100%; cursor: col-resize; touch-action: pan-y }
+.swing { fill: none; stroke: #cfd8ee; stroke-width: 1.2; vector-effect: non-scaling-stroke }
+.left-out { fill: #0a101d; opacity: 0.8 }
+.day {
+  position: absolute; inset-block: 0; display: flex; align-items: end; padding-left: 0.25rem;
+  border-left: 1px solid #ffffff20; color: var(--quiet); font-size: 0.68rem; pointer-events: none;
+}
+.hint { margin: 0; color: var(--quiet); font-size: 0.75rem }

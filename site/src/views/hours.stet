@@ -1,0 +1,130 @@
+// The week, drawn as the swing that the whole town shares. Dragging over it brushes the hours.
+import widgets/range_slider { Range }
+import ../rules/matching { least_shared }
+import ../rules/series { present }
+import ../rules/week { DayPart, Slot, Span, slot_count, time_label, whole_week }
+import ../state/brush
+import ../state/desk
+import ./plot { Playhead }
+import ./shapes { bars, broken_line, percent_along, scale_around, time_ticks }
+
+pub view Hours() {
+  live count = brush.slots.size
+
+  <section class="panel" aria-labelledby="hours-title">
+    <header>
+      <h2 id="hours-title">"Hours"</h2>
+      <p id="hours" class.short={@count < least_shared}>
+        "{time_label(brush.span.start)} to {time_label(brush.span.end)} · {@count.with_noun("reading", "readings")}"
+        if @count < least_shared { ", too few" }
+      </p>
+      <button class="ghost small" disabled={@count == slot_count} on.click={brush.clear_hours()}>
+        "Reset hours"
+      </button>
+      <div class="segmented" role="group" aria-label="Time of day">
+        for part in DayPart.all {
+          <button
+            class="small"
+            title={part.hours}
+            aria-pressed={part == brush.day_part}
+            on.click={brush.set_day_part(part)}
+          >
+            {part.label}
+          </button>
+        }
+      </div>
+    </header>
+    <div>
+      <WeekStrip/>
+      <Thumbs/>
+    </div>
+  </section>
+}
+
+// `before` is put back if the browser takes the gesture away.
+data Drag { from: Slot, from_x: F64, before: Span, has_moved: Bool = false }
+
+// A hand that clicks may slip by this many pixels.
+const slip = 4.0
+
+view WeekStrip() {
+  var drag: Drag? = none
+
+  live scale = scale_around(present(desk.swing), 100)
+  live left_out =
+    List.filled_by(slot_count, slot => if brush.slots.has(slot) { none } else { some(@scale.high) })
+
+  fn press(event: PointerEvent) {
+    if event.button != 0 { return }
+    @drag = Drag { from: slot_under(event), from_x: event.x, before: brush.span }
+  }
+
+  fn move(event: PointerEvent) {
+    held = @drag else return
+    if not held.has_moved and (event.x - held.from_x).abs() < slip { return }
+    @drag = Drag { ..held, has_moved: true }
+    brush.set_span(Span.between(held.from, slot_under(event)))
+  }
+
+  fn release() {
+    if @drag.take() is some(held) and not held.has_moved { brush.set_span(Span.day_of(held.from)) }
+  }
+
+  fn cancel() {
+    if @drag.take() is some(held) { brush.set_span(held.before) }
+  }
+
+  <div class="strip">
+    <svg
+      id="week"
+      viewBox="0 {-@scale.high} {slot_count} {@scale.high - @scale.low}"
+      preserveAspectRatio="none"
+      role="img"
+      aria-label="The voltage swing that the whole town shares"
+      on.pointerdown={press(event)}
+      on.pointermove={move(event)}
+      on.pointerup={release()}
+      on.pointercancel={cancel()}
+    >
+      <path class="swing" d={broken_line(desk.swing, whole_week.slots(:all_day))}/>
+      <path class="left-out" d={bars(@left_out, @scale.low)}/>
+    </svg>
+    for tick in time_ticks(whole_week) {
+      <span class="day" style.left="{percent_along(whole_week, F64(tick.slot))}%">
+        {tick.label}
+      </span>
+    }
+    <Playhead span={whole_week}/>
+  </div>
+}
+
+fn slot_under(event: PointerEvent) -> Slot { whole_week.slot_at(event.x / event.width) }
+
+// The slider does the same as a drag, for a keyboard. It needs a var, which is kept in step with
+// the brush in both directions.
+view Thumbs() {
+  var range = Range { low: brush.span.start, high: brush.span.end }
+
+  task follow_brush {
+    restart on brush.span
+
+    @range = Range { low: brush.span.start, high: brush.span.end }
+  }
+
+  task lead_brush {
+    restart on @range
+
+    brush.set_span(Span.covering(@range.low, @range.high))
+  }
+
+  <range_slider.Slider
+    aria-label="Hours"
+    low_label="From"
+    high_label="To"
+    max={slot_count}
+    value={edit @range}
+  />
+  <p class="hint">
+    "The line is the town's common swing. Drag across it to brush, or click a day."
+  </p>
+}

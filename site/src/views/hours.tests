@@ -1,0 +1,67 @@
+import test_tabs { BrowserTab, css, open_tab }
+import ../made_up/town
+import ../model
+import ../screen { home, points, shows_fit, t9, text_of }
+
+with test_tabs
+
+const strip = css("#week")
+
+test "dragging backward over the week recalculates the fits for just those hours" {
+  tab = open_tab("/")
+  tab.point_at(strip, 143.5, 10.0)
+  tab.pointer_down()
+  tab.point_at(strip, 60.5, 10.0)
+  tab.pointer_up()
+  tab.point_at(strip, 300.5, 10.0)
+  expect text_of(tab, "#hours") == "Tue 06:00 to Thu 00:00 · 84 readings"
+  expect (tab.value("From"), tab.value("To")) == ("60", "144")
+
+  slots = List.filled_by(84, i => 60 + i)
+  expect points(tab, ".lane.recorded .trace.meter").map(point => point.0) == slots
+  expected = model.fit(model.wiggles(town.make_up(1)), 83, t9, slots)
+  expect shows_fit(text_of(tab, ".lane.recorded .readout")[4..], expected)
+}
+
+test "a click picks a day, and a touch that's interrupted puts the brush back" {
+  tab = open_tab("/")
+  tab.click(strip)
+  expect text_of(tab, "#hours") == "Thu 00:00 to Fri 00:00 · 48 readings"
+  tab.finger_down(strip, 10.5, 10.0)
+  tab.finger_move(strip, 100.5, 10.0)
+  expect text_of(tab, "#hours").starts_with("Mon 05:00 to Wed 02:30")
+  tab.cancel_touch()
+  expect text_of(tab, "#hours") == "Thu 00:00 to Fri 00:00 · 48 readings"
+}
+
+test "the hours after dark uncover the solar roof's transformer" {
+  tab = open_tab("/")
+  tab.click(home("13 Ember Lane"))
+  expect text_of(tab, "#standing") == "No clear match"
+  tab.click("Dark")
+  expect text_of(tab, "#hours") == "Mon 00:00 to Sun 24:00 · 168 readings"
+  expect tab.is_enabled("Accept move to T6")
+  tab.click("Reset hours")
+  expect tab.is_disabled("No move to accept") and tab.is_disabled("Reset hours")
+}
+
+test "the end of the week uncovers the home that was rewired" {
+  tab = open_tab("/")
+  tab.click(home("9 Beacon Hill"))
+  expect text_of(tab, "#standing") == "No clear match"
+  tab.type("From", "192")
+  expect tab.is_enabled("Accept move to T3")
+}
+
+test "too few hours suggest nothing, and can't hide an overload" {
+  tab = open_tab("/")
+  tab.click("Accept move to T10")
+  tab.type("To", "47")
+  expect text_of(tab, "#hours") == "Mon 00:00 to Mon 23:30 · 47 readings, too few"
+  expect text_of(tab, "#suggested, #overloaded") == "0 | T10"
+
+  tab.type("To", "0")
+  tab.click("Daylight")
+  expect text_of(tab, "#hours") == "Mon 00:00 to Mon 00:30 · 0 readings, too few"
+  expect text_of(tab, "#standing") == "Too few readings"
+}
