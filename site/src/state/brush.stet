@@ -21,3 +21,16 @@ pub fn clear_hours() {
   @span = whole_week
   @day_part = :all_day
 }
+
+pub live has_all_streets = @streets.size == Street.all.size
+
+// With no street chosen there'd be nothing to look at, so that counts as choosing them all.
+pub fn set_streets(chosen: [Street]) {
+  @streets = Street.all.filter(street => chosen.is_empty() or chosen.has(street))
+}
+
+// The first click singles a street out, and later ones add streets or take them away.
+pub fn toggle_street(street: Street) {
+  if @has_all_streets { return set_streets([street]) }
+  set_streets(Street.all.filter(other => @streets.has(other) != (other == street)))
+}

@@ -37,6 +37,12 @@ pub fn go_to_next() {
   if @next_meter is some(next) { pick_meter(next) }
 }
 
+// If the chosen meter has been brushed away, this picks one that's on the brushed streets.
+pub fn follow_streets() {
+  if @finding is not none { return }
+  pick_meter(@next_meter else survey.on_streets(plan.meters, brush.streets)[0])
+}
+
 // This takes no move of its own, so the only one that can be accepted is the one that's suggested
 // now.
 pub fn accept() {

@@ -1,57 +1,15 @@
 .scroller { overflow-x: auto; border-radius: 8px }
 .map { position: relative; min-width: 600px; background: #0a101d; user-select: none }
-svg { display: block; width: 100% }
-text { text-anchor: middle; font-weight: 700; pointer-events: none }
-
-.canal { fill: #10294a }
-.road { fill: #1a2338 }
-.reach {
-  fill: #ffffff06; stroke: #ffffff45; stroke-width: 0.6; stroke-dasharray: 0.1 2.5;
-  stroke-linecap: round; transition: cx 0.3s, cy 0.3s;
-}
+svg { display: block; width: 100%; cursor: crosshair }
+.box { fill: #ffffff14; stroke: white; stroke-width: 0.6; pointer-events: none }
 
 .sign {
-  position: absolute; translate: -50% -50%;
+  position: absolute; translate: -50% -50%; width: auto; padding: 0.15rem 0.6rem; background: none;
   color: var(--quiet); font-size: 0.68rem; font-weight: 600; letter-spacing: 0.1em;
-  text-transform: uppercase; white-space: nowrap;
+  text-transform: uppercase; white-space: nowrap; cursor: pointer;
 }
-
-.wire, .proposal { fill: none; stroke-linecap: round }
-.wire { stroke: #46557a; stroke-width: 0.7; transition: d 0.6s, stroke 0.3s }
-.wire.recorded, .wire.rival { stroke: var(--tone); stroke-width: 0.9 }
-.wire.chosen { stroke-width: 2 }
-.proposal { stroke: var(--rival); stroke-width: 1.1; stroke-dasharray: 2 3 }
-
-.home, .transformer { cursor: pointer }
-.target { fill: transparent; stroke-width: 1.1 }
-.home:hover .target { stroke: #ffffff60 }
-.home .target.chosen { stroke: white }
-.walls { fill: #2a3654; stroke: #4a5a80; stroke-width: 0.6; stroke-linejoin: round }
-.unknown .walls { fill: #0a101d; stroke: var(--quiet); stroke-dasharray: 1.5 1.5 }
-.light { fill: var(--meter); transition: opacity 0.3s; pointer-events: none }
-.door { fill: #0a101d }
-.unknown .door { display: none }
-
-.flag circle { fill: var(--doubt); stroke: #0a101d }
-.flag text { fill: #0a101d; font-size: 6.8px }
-[data-standing="suggested"] .flag circle { fill: var(--rival) }
-
-.transformer rect { fill: #1a2338; stroke: #6677a0; stroke-width: 0.7; transition: fill 0.3s }
-.transformer text { fill: #cfd8ee; font-size: 7.2px }
-.transformer:hover rect { stroke: white }
-.transformer:is(.recorded, .rival) rect { fill: var(--tone); stroke: var(--tone) }
-.transformer:is(.recorded, .rival) text { fill: #0a101d }
-.alarm { display: none; fill: var(--overload); fill-opacity: 0.4; stroke: var(--overload) }
-.overloaded .alarm { display: inline }
+.sign:hover, .sign[aria-pressed="true"] { color: white }
 
 .glow { background: linear-gradient(90deg, #2a3654, var(--meter)); width: 1.6rem }
 .dashed { border: 1px dashed var(--quiet) }
 .ring { border: 1px dotted var(--quiet); border-radius: 50% }
-
-@media (prefers-reduced-motion: no-preference) {
-  .proposal { animation: flow 1.2s linear infinite }
-  .overloaded .alarm { animation: throb 1s ease-in-out infinite alternate }
-}
-
-@keyframes flow { to { stroke-dashoffset: -5 } }
-@keyframes throb { to { r: 17px; fill-opacity: 0.15 } }

@@ -1,32 +1,26 @@
-// The street diagram. Its lights show which homes wiggle like the one that's being looked at.
-import ../rules/plan { MeterId, Street, TransformerId, meters, transformer_name, transformers }
+// The street diagram. Its lights show which homes wiggle like the one that's being looked at, and a
+// drag across it brushes the streets.
+import ../rules/plan { MeterId, Point, Street, TransformerId, meters, transformers }
 import ../state/brush
-import ../state/desk
 import ../state/focus
-import ./wording { standing }
+import ./map_parts { Ground, Home, Proposal, ServiceLine, Transformer }
 
 pub view StreetMap() {
   <section class="panel" aria-labelledby="map-title">
     <header>
       <h2 id="map-title">"Streets"</h2>
-      <p>"Click a home or a transformer."</p>
+      <p>"Click a home or a transformer. Drag, or click names, to brush streets."</p>
+      <button
+        class="ghost small"
+        disabled={brush.has_all_streets}
+        on.click={brush.set_streets(Street.all)}
+      >
+        "Reset streets"
+      </button>
     </header>
     <div class="scroller">
       <div class="map">
-        <svg
-          id="map"
-          viewBox="0 0 {plan.width} {plan.height}"
-          role="img"
-          aria-label="Street diagram"
-        >
-          <Ground/>
-          for meter in meters { <ServiceLine meter={meter}/> }
-          for move in brush.suggestions key move.meter {
-            <path class="proposal" d={wire(move.meter, move.to)}/>
-          }
-          for meter in meters { <Home meter={meter} on.press={focus.pick_meter(meter)}/> }
-          for id in transformers { <Transformer id={id} on.press={focus.pick_rival(id)}/> }
-        </svg>
+        <Diagram/>
         for street in Street.all { <StreetSign street={street}/> }
       </div>
     </div>
@@ -34,114 +28,99 @@ pub view StreetMap() {
   </section>
 }
 
-view Ground() {
-  live home = plan.meter_place(focus.meter)
+type Target = ground | home(MeterId) | transformer(TransformerId)
 
-  <radialGradient id="halo">
-    <stop offset="0.3" stop-color="#ffc861" stop-opacity="0.45"/>
-    <stop offset="1" stop-color="#ffc861" stop-opacity="0"/>
-  </radialGradient>
-  <rect class="canal" x={plan.width / 2 - 8} width="16" height={plan.height}/>
-  for street in Street.all {
-    middle = street.middle()
-    <rect class="road" x={middle.x - 120} y={middle.y - 6} width="240" height="12"/>
+// A press is a click on its target until it has moved far enough to have a second corner.
+data Press { target: Target, from: Point, to: Point? = none, streets_before: List<Street> }
+
+// A hand that clicks may slip by this many meters of the plan.
+const slip = 4
+
+view Diagram() {
+  var press: Press? = none
+
+  // A home or a transformer hears a press just before the diagram does, and leaves its name here.
+  var touched = Target.ground
+
+  fn begin(event: PointerEvent) {
+    target = replace(edit @touched, :ground)
+    if event.button != 0 { return }
+    @press = Press { target, from: point_under(event), streets_before: brush.streets }
   }
-  <circle class="reach" cx={@home.x} cy={@home.y} r={plan.reach}/>
+
+  fn stretch(event: PointerEvent) {
+    held = @press else return
+    to = point_under(event)
+    if held.to is none and (to.x - held.from.x).abs() + (to.y - held.from.y).abs() <= slip {
+      return
+    }
+
+    @press = Press { ..held, to }
+    brush.set_streets(plan.streets_in(held.from, to))
+  }
+
+  fn finish() {
+    held = @press.take() else return
+    if held.to is not none { return focus.follow_streets() }
+    match held.target {
+      :home(meter) => focus.pick_meter(meter)
+      :transformer(id) => focus.pick_rival(id)
+      :ground => {}
+    }
+  }
+
+  fn cancel() {
+    if @press.take() is some(held) { brush.set_streets(held.streets_before) }
+  }
+
+  <svg
+    id="map"
+    viewBox="0 0 {plan.width} {plan.height}"
+    role="img"
+    aria-label="Street diagram"
+    on.pointerdown={begin(event)}
+    on.pointermove={stretch(event)}
+    on.pointerup={finish()}
+    on.pointercancel={cancel()}
+  >
+    <Ground/>
+    for meter in meters { <ServiceLine meter={meter}/> }
+    for move in brush.suggestions key move.meter { <Proposal move={move}/> }
+    for meter in meters { <Home meter={meter} on.press={@touched = :home(meter)}/> }
+    for id in transformers {
+      <Transformer id={id} on.press={@touched = :transformer(id)}/>
+    }
+    if @press is some(held) and held.to is some(to) {
+      <path class="box" d="M{held.from.x} {held.from.y}H{to.x}V{to.y}H{held.from.x}Z"/>
+    }
+  </svg>
+}
+
+fn point_under(event: PointerEvent) -> Point {
+  scale = F64(plan.width) / event.width
+  Point {
+    x: (event.x * scale).round().to_int_clamped(0, plan.width),
+    y: (event.y * scale).round().to_int_clamped(0, plan.height),
+  }
 }
 
 view StreetSign(street: Street) {
   live middle = street.middle()
 
-  <span
-    class="sign"
+  fn toggle() {
+    brush.toggle_street(street)
+    focus.follow_streets()
+  }
+
+  <button
+    class="plain sign"
+    aria-pressed={not brush.has_all_streets and brush.streets.has(street)}
     style.left="{100.0 * F64(@middle.x) / F64(plan.width)}%"
     style.top="{100.0 * F64(@middle.y) / F64(plan.height)}%"
+    on.click={toggle()}
   >
     {street.label}
-  </span>
-}
-
-// A line leaves the house toward the pole, and then bends to run along the lane.
-fn wire(meter: MeterId, id: TransformerId) -> Text {
-  (home, pole) = (plan.meter_place(meter), plan.transformer_place(id))
-  "M{home.x} {home.y}Q{home.x} {pole.y} {pole.x} {pole.y}"
-}
-
-view ServiceLine(meter: MeterId) {
-  live id = desk.current[meter]
-
-  <path
-    class="wire"
-    class.recorded={@id == focus.recorded}
-    class.rival={@id == focus.rival}
-    class.chosen={meter == focus.meter}
-    data-wire={meter}
-    d={wire(meter, @id)}
-  />
-}
-
-const house = "M-7.5 7V-2L0 -8L7.5 -2V7Z"
-
-// From 0 to 100. Squaring the fit keeps a chance resemblance dark.
-fn brightness(meter: MeterId) -> Int? {
-  fit = max(try focus.likeness[meter], 0)
-  fit * fit / 100
-}
-
-view Home(meter: MeterId, on.press) {
-  live place = plan.meter_place(meter)
-  live light = brightness(meter)
-  live status = standing(brush.findings[meter])
-
-  <g
-    class="home"
-    class.unknown={@light is none}
-    data-meter={meter}
-    data-standing={@status.name}
-    transform="translate({@place.x} {@place.y})"
-    on.pointerdown={on.press()}
-  >
-    <title>
-      "{plan.address(meter)}, on {transformer_name(desk.current[meter])}: {@status.label}"
-    </title>
-    <circle class="target" class.chosen={meter == focus.meter} r="12.5"/>
-    <path class="walls" d={house}/>
-    <g class="light" opacity="{@light else 0}%">
-      <circle r="17" fill="url(#halo)"/>
-      <path d={house}/>
-    </g>
-    <path class="door" d="M-1.5 7V2H1.5V7Z"/>
-    match @status {
-      :suggested => <Flag symbol="!"/>
-      :too_far | :unclear => <Flag symbol="?"/>
-      else => {}
-    }
-  </g>
-}
-
-view Flag(symbol: Str) {
-  <g class="flag" transform="translate(8 -7)">
-    <circle r="4.5"/>
-    <text y="2.4">{symbol}</text>
-  </g>
-}
-
-view Transformer(id: TransformerId, on.press) {
-  live place = plan.transformer_place(id)
-
-  <g
-    class="transformer"
-    class.recorded={id == focus.recorded}
-    class.rival={id == focus.rival}
-    class.overloaded={desk.strains[id].is_overloaded()}
-    data-transformer={id}
-    transform="translate({@place.x} {@place.y})"
-    on.pointerdown={on.press()}
-  >
-    <circle class="alarm" r="14"/>
-    <rect x="-10" y="-6" width="20" height="12" rx="3"/>
-    <text y="2.6">{transformer_name(id)}</text>
-  </g>
+  </button>
 }
 
 view Legend() {

@@ -1,5 +1,7 @@
 import test_tabs { BrowserTab, css, open_tab }
-import ../screen { home, homes_where, pole, text_of }
+import ../made_up/town
+import ../model
+import ../screen { home, homes_where, pole, shows_fit, text_of }
 
 with test_tabs
 
@@ -37,4 +39,57 @@ test "any transformer but a home's own can be picked to compare with" {
   tab.click(pole("T5"))
   tab.click(pole("T9"))
   expect text_of(tab, ".transformer.rival") == "T5"
+}
+
+fn brushed(tab: BrowserTab) -> List<Text> { tab.texts(css(`.sign[aria-pressed="true"]`)) }
+
+test "brushing a street recalculates the fits from that street's homes alone" {
+  tab = open_tab("/")
+  tab.click("Ember Lane")
+  expect brushed(tab) == ["Ember Lane"] and tab.count(css(`.home[data-standing="left_out"]`)) == 80
+  expect text_of(tab, "#suggested, #address") == "1 | 7 Ember Lane"
+
+  (lines, week) = (model.wiggles(town.make_up(1)), List.filled_by(336, slot => slot))
+  [rival_fit, _, recorded_fit] =
+    tab.texts(css(".tests strong"))[2].words().list() else panic("two fits")
+  expect shows_fit(rival_fit, model.fit(lines, 67, [68, 69, 70, 71], week))
+  expect shows_fit(recorded_fit, model.fit(lines, 67, [64, 65, 66], week))
+  expect text_of(tab, ".lane .readout") == "fit {recorded_fit} | fit {rival_fit}"
+  expect text_of(tab, "figcaption .count") == "8 meters | 8 meters"
+}
+
+test "a home off the brushed streets can't be moved, and taking away the last street brings all back" {
+  tab = open_tab("/")
+  tab.click("Ember Lane")
+  tab.click("Cooper St")
+  tab.click(home("9 Dynamo Way"))
+  expect text_of(tab, "#standing") == "Not brushed" and tab.is_disabled("No move to accept")
+  tab.click("Ember Lane")
+  expect brushed(tab) == ["Cooper St"]
+  tab.click("Cooper St")
+  expect text_of(tab, "#suggested") == "5" and tab.is_disabled("Reset streets")
+}
+
+test "a drag that starts on a home brushes streets, and doesn't pick that home" {
+  tab = open_tab("/")
+  tab.point_at(css("#map"), 22.0, 232.0)
+  tab.pointer_down()
+  tab.point_at(css("#map"), 300.0, 190.0)
+  expect tab.count(css(".box")) == 1
+  tab.pointer_up()
+  expect brushed(tab) == ["Ember Lane", "Foundry St", "Garden Walk", "Harbor Road"]
+  expect text_of(tab, "#address") == "8 Garden Walk" and tab.count(css(".box")) == 0
+
+  tab.click(home("2 Foundry St"))
+  expect text_of(tab, "#address") == "2 Foundry St" and brushed(tab).size == 4
+  tab.click("Reset streets")
+  expect brushed(tab).is_empty()
+}
+
+test "a touch that turns into a scroll neither brushes nor picks" {
+  tab = open_tab("/")
+  tab.finger_down(css("#map"), 22.0, 36.0)
+  tab.finger_move(css("#map"), 29.0, 36.0)
+  tab.cancel_touch()
+  expect brushed(tab).is_empty() and text_of(tab, "#address") == "8 Garden Walk"
 }
