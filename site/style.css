@@ -56,6 +56,11 @@ main > * { min-width: 0 }
 .standing[data-standing="suggested"] { background: #3ddbc426; color: var(--rival) }
 .standing:is([data-standing="fits"], [data-standing="left_out"]) { color: var(--quiet) }
 
+/* The chosen meter's side fits the window, so that a move and its loads are seen together. */
+@media (min-width: 1041px) {
+  .case { position: sticky; top: 0.75rem; align-self: start; min-height: min(100%, 100dvh - 5.4rem) }
+}
+
 @media (max-width: 1040px) {
   .workbench { grid-template-columns: 1fr }
 }

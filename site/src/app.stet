@@ -1,3 +1,5 @@
+import widgets/tooltips { Tooltips }
+import ./views/fit_chart { FitChart }
 import ./views/hours { Hours }
 import ./views/loads { Loads }
 import ./views/masthead { Masthead }
@@ -12,12 +14,14 @@ view Page() {
       <div class="side">
         <StreetMap/>
         <Hours/>
+        <FitChart/>
       </div>
-      <div class="side">
+      <div class="side case">
         <Verdict/>
         <Traces/>
         <Loads/>
       </div>
     </div>
+    <Tooltips/>
   </main>
 }

@@ -1,4 +1,4 @@
-.loads { flex: 3 1 auto; --plot-height: 5.5rem }
+.loads { flex: 3 1 auto; --plot-height: 4rem }
 .pair, figure { display: flex; flex: 1 1 auto; flex-direction: column; gap: 0.2rem; margin: 0 }
 figcaption {
   display: flex; flex-wrap: wrap; align-items: baseline; gap: 0 0.7rem; margin: 0 0 0 var(--axis-width);

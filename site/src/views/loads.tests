@@ -51,8 +51,7 @@ test "the first move reveals an overload, and Undo hides it again" {
 
   (rating, gained) = (readings.rated_watts[9], watts(readings, t10 + [83]))
   over = F64(gained.count(load => load > rating)) / 2.0
-  expect text_of(tab, ".strain")
-    == "No overload seen | Overloaded for {"{over}".replace(".0", "")} h or more"
+  expect text_of(tab, ".strain") == "No overload seen | Overloaded ≥ {"{over}".replace(".0", "")} h"
   expect text_of(tab, "#load-10 .rated") == "Rated {rating / 1000} kW"
   expect bar_heights(tab, "#load-10 .excess") == gained.map(load => max(load, rating))
   expect text_of(tab, "#overloaded") == "T10" and text_of(tab, ".transformer.overloaded") == "T10"

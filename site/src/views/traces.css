@@ -1,4 +1,4 @@
-.traces { flex: 3 1 auto; --plot-height: 5rem }
+.traces { flex: 3 1 auto; --plot-height: 4rem }
 .lane { display: flex; flex: 1 1 auto; flex-direction: column; gap: 0.2rem }
 .caption {
   display: flex; flex-wrap: wrap; gap: 0 0.8rem; margin-left: var(--axis-width); font-size: 0.78rem;

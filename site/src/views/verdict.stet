@@ -70,16 +70,16 @@ view Tests() {
     />
     if @comparison is some(comparison) {
       <Test
-        name="Enough shared readings"
+        name="Enough readings"
         is_passed={comparison.has_enough_readings()}
-        found="{comparison.shared}"
+        found="{comparison.shared} shared"
         needed="{least_shared} at least"
       />
       <Test
         name="Fits clearly better"
         is_passed={comparison.has_enough_readings() and comparison.is_clearly_better()}
         found={both_fits(comparison)}
-        needed="{hundredths(good_fit)}, and {hundredths(clear_lead)} ahead"
+        needed="{hundredths(good_fit)}, {hundredths(clear_lead)} ahead"
       />
     }
   </ul>

@@ -10,12 +10,12 @@ fn passed(tab: BrowserTab) -> List<Text> { tab.texts(css(".tests .passed .name")
 test "a suggestion shows the figures that it rests on" {
   tab = open_tab("/")
   expect text_of(tab, "#address, #standing") == "8 Garden Walk | Move suggested"
-  expect passed(tab) == ["T10 is nearby", "Enough shared readings", "Fits clearly better"]
+  expect passed(tab) == ["T10 is nearby", "Enough readings", "Fits clearly better"]
 
   readings = town.make_up(1)
   [distance, shared, fits] = tab.texts(css(".tests strong")) else panic("there are three tests")
   expect distance == "68 m"  // It's 65 m along the lane, and 18 m across.
-  expect shared == "{readings.volts[83].count(volts => volts is not none)}"
+  expect shared == "{readings.volts[83].count(volts => volts is not none)} shared"
   (lines, week) = (model.wiggles(readings), List.filled_by(336, slot => slot))
   [rival_fit, _, recorded_fit] = fits.words().list() else panic("there are two fits")
   expect shows_fit(rival_fit, model.fit(lines, 83, t10, week))
@@ -26,7 +26,7 @@ test "a distant match and a weak radio each say which test they fail" {
   tab = open_tab("/")
   tab.click(home("6 Cooper St"))
   expect text_of(tab, "#verdict").starts_with("It moves with T11, but no line runs that far.")
-  expect passed(tab) == ["Enough shared readings", "Fits clearly better"]
+  expect passed(tab) == ["Enough readings", "Fits clearly better"]
   expect tab.is_disabled("No move to accept")
 
   tab.click(home("11 Cooper St"))
@@ -49,7 +49,7 @@ test "accepting moves the meter once, however often it's clicked, and keeps the 
 test "comparing with another transformer doesn't change where a move goes" {
   tab = open_tab("/")
   tab.click(pole("T4"))
-  expect passed(tab) == ["Enough shared readings"]
+  expect passed(tab) == ["Enough readings"]
   tab.click("Accept move to T10")
   expect text_of(tab, ".transformer.recorded") == "T10"
   expect text_of(tab, ".transformer.rival") == "T9"

@@ -26,8 +26,8 @@ pub fn hours(slots: Int) -> Text { "{slots / 2}{if slots % 2 == 1 { ".5" } else 
 // While readings are missing, nobody can say that a transformer stayed within its rating.
 pub fn strain_text(strain: Strain) -> Text {
   match (strain.is_overloaded(), strain.incomplete_slots > 0) {
-    (true, true) => "Overloaded for {hours(strain.overloaded_slots)} or more"
-    (true, false) => "Overloaded for {hours(strain.overloaded_slots)}"
+    (true, true) => "Overloaded ≥ {hours(strain.overloaded_slots)}"
+    (true, false) => "Overloaded {hours(strain.overloaded_slots)}"
     (false, true) => "No overload seen"
     (false, false) => "Within its rating"
   }

@@ -1,0 +1,38 @@
+.fits { flex: 1 1 auto }
+.chart { position: relative; flex: 1; min-height: 10.5rem; margin-left: 2.3rem }
+
+.columns-behind { position: absolute; inset: 0; display: flex; gap: 2px }
+.columns-behind span {
+  display: flex; flex: 1 1 0; align-items: end; justify-content: center; min-width: 0; border-radius: 4px;
+  background: #0a101d; color: var(--quiet); font-size: 0.68rem;
+}
+.columns-behind :is(.recorded, .rival) {
+  background: color-mix(in srgb, var(--tone) 14%, #0a101d); color: var(--tone); font-weight: 700;
+}
+
+.field { position: absolute; inset: 0.5rem 0 1.6rem }
+.level { position: absolute; inset-inline: 0; border-top: 1px solid var(--rule) }
+.level.good { border-top: 1px dashed #6677a0 }
+.level.shelf { border: none }
+.level span {
+  position: absolute; right: 100%; padding-right: 0.35rem; translate: 0 -50%;
+  color: var(--quiet); font-size: 0.68rem; white-space: nowrap;
+}
+
+.dot, .stem { position: absolute; transition: left 0.6s, top 0.25s, bottom 0.25s }
+
+/* The border is a margin for the pointer, and isn't painted. */
+.dot {
+  width: 12px; height: 12px; min-height: 0; padding: 0; border: 3px solid transparent; border-radius: 50%;
+  background: var(--dot, #7f8fb8) padding-box; translate: -50% -50%; cursor: pointer;
+}
+.dot:not([data-standing="fits"]) { z-index: 1; width: 16px; height: 16px; --dot: var(--doubt) }
+.dot[data-standing="suggested"] { --dot: var(--rival) }
+.dot.dot.chosen { z-index: 2; width: 16px; height: 16px; outline: 1.5px solid white; --dot: var(--meter) }
+.dot:hover { outline: 1.5px solid #ffffff80 }
+
+.stem { width: 1px; background: var(--rival); translate: -50% 0; pointer-events: none }
+.stem::before {
+  content: ""; position: absolute; left: 50%; translate: -50% 0;
+  border: solid transparent; border-width: 0 4px 7px; border-bottom-color: var(--rival);
+}
