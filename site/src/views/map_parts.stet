@@ -2,6 +2,7 @@
 import ../rules/plan { MeterId, Street, TransformerId, transformer_name }
 import ../rules/records { Move }
 import ../state/brush
+import ../state/cursor
 import ../state/desk
 import ../state/focus
 import ./wording { standing }
@@ -54,8 +55,12 @@ pub view ServiceLine(meter: MeterId) {
 
 const house = "M-7.5 7V-2L0 -8L7.5 -2V7Z"
 
-// From 0 to 100. Squaring the fit keeps a chance resemblance dark.
+// From 0 to 100, or none if the readings don't say.
 fn brightness(meter: MeterId) -> Int? {
+  // In a replay, a wiggle of 1.5 V either way turns a light fully on or off.
+  if cursor.replayed is some(slot) { return (50 + (try desk.wiggle_lines[meter][slot]) / 3).clamp(0, 100) }
+
+  // Squaring the fit keeps a chance resemblance dark.
   fit = max(try focus.likeness[meter], 0)
   fit * fit / 100
 }

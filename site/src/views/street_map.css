@@ -1,6 +1,6 @@
 .scroller { overflow-x: auto; border-radius: 8px }
 .map { position: relative; min-width: 600px; background: #0a101d; user-select: none }
-svg { display: block; width: 100%; cursor: crosshair }
+#map { display: block; width: 100%; cursor: crosshair }
 .box { fill: #ffffff14; stroke: white; stroke-width: 0.6; pointer-events: none }
 
 .sign {
@@ -13,3 +13,4 @@ svg { display: block; width: 100%; cursor: crosshair }
 .glow { background: linear-gradient(90deg, #2a3654, var(--meter)); width: 1.6rem }
 .dashed { border: 1px dashed var(--quiet) }
 .ring { border: 1px dotted var(--quiet); border-radius: 50% }
+.replay { min-width: 5.5rem }

@@ -1,7 +1,10 @@
 // The street diagram. Its lights show which homes wiggle like the one that's being looked at, and a
 // drag across it brushes the streets.
+import icons { Icon }
 import ../rules/plan { MeterId, Point, Street, TransformerId, meters, transformers }
+import ../rules/week { time_label }
 import ../state/brush
+import ../state/cursor
 import ../state/focus
 import ./map_parts { Ground, Home, Proposal, ServiceLine, Transformer }
 
@@ -9,13 +12,20 @@ pub view StreetMap() {
   <section class="panel" aria-labelledby="map-title">
     <header>
       <h2 id="map-title">"Streets"</h2>
-      <p>"Click a home or a transformer. Drag, or click names, to brush streets."</p>
+      <p>"Click a home or a transformer. Drag to brush streets."</p>
       <button
         class="ghost small"
         disabled={brush.has_all_streets}
         on.click={brush.set_streets(Street.all)}
       >
         "Reset streets"
+      </button>
+      <button class="small replay" on.click={cursor.toggle_replay()}>
+        if cursor.is_replaying {
+          <Icon name={icons.square}/>"Stop"
+        } else {
+          <Icon name={icons.play}/>"Replay"
+        }
       </button>
     </header>
     <div class="scroller">
@@ -125,8 +135,13 @@ view StreetSign(street: Street) {
 
 view Legend() {
   <ul class="legend" aria-label="Key to the streets">
-    <li><i class="key glow"></i>"Wiggles like this home"</li>
-    <li><i class="key dashed"></i>"Too few readings"</li>
+    if cursor.replayed is some(slot) {
+      <li id="lights"><i class="key glow"></i>"Wiggle at {time_label(slot)}"</li>
+      <li><i class="key dashed"></i>"No reading"</li>
+    } else {
+      <li id="lights"><i class="key glow"></i>"Wiggles like this home"</li>
+      <li><i class="key dashed"></i>"Too few readings"</li>
+    }
     <li><i class="key flagged">"!"</i>"Move suggested"</li>
     <li><i class="key doubtful">"?"</i>"In doubt"</li>
     <li><i class="key ring"></i>"{plan.reach} m reach"</li>

@@ -1,17 +1,17 @@
-import test_tabs { BrowserTab, css, open_tab }
+import test_tabs { BrowserTab, css, open_tab, wait }
 import ../made_up/town
 import ../model
 import ../screen { home, homes_where, pole, shows_fit, text_of }
 
 with test_tabs
 
-fn lit_homes(tab: BrowserTab) -> List<Int> {
-  bright = meters.filter(meter => {
-    opacity = tab.attribute(css(`.home[data-meter="` + "{meter}" + `"] .light`), "opacity") else ""
-    (opacity.replace("%", "").to_int() else panic("no opacity")) > 40
-  })
+fn light(tab: BrowserTab, meter: Int) -> Int {
+  opacity = tab.attribute(css(`.home[data-meter="` + "{meter}" + `"] .light`), "opacity") else ""
+  opacity.replace("%", "").to_int() else panic("no opacity")
+}
 
-  bright.map(meter => Int(meter))
+fn lit_homes(tab: BrowserTab) -> List<Int> {
+  List.filled_by(96, meter => meter).filter(meter => light(tab, meter) > 40)
 }
 
 test "the map flags the suggested moves and the doubtful meters" {
@@ -92,4 +92,26 @@ test "a touch that turns into a scroll neither brushes nor picks" {
   tab.finger_move(css("#map"), 29.0, 36.0)
   tab.cancel_touch()
   expect brushed(tab).is_empty() and text_of(tab, "#address") == "8 Garden Walk"
+}
+
+test "a replay lights each home by its wiggle, and goes round the brushed hours" {
+  tab = open_tab("/")
+  tab.type("From", "100")
+  tab.type("To", "103")
+  tab.click("Replay")
+  wait(400ms)
+  expect text_of(tab, "#lights") == "Wiggle at Wed 02:30"
+  unknown = homes_where(tab, ".unknown")
+  for meter, line in model.wiggles(town.make_up(1)) {
+    expected = line[101].map(volts => (50.0 + volts * 100.0 / 3.0).clamp(0.0, 100.0))
+    expect unknown.has(meter) == (expected is none)
+    if expected is some(percent) { expect F64(light(tab, meter)).is_near(percent, 2.0) }
+  }
+
+  wait(700ms)
+  expect text_of(tab, "#lights") == "Wiggle at Wed 02:00"
+  tab.click("Daylight")  // That leaves no hours to replay.
+  wait(1s)
+  tab.click("Stop")
+  expect text_of(tab, "#lights") == "Wiggles like this home"
 }
