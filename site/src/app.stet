@@ -4,6 +4,7 @@ import ./views/hours { Hours }
 import ./views/loads { Loads }
 import ./views/masthead { Masthead }
 import ./views/street_map { StreetMap }
+import ./views/tables { Tables }
 import ./views/traces { Traces }
 import ./views/verdict { Verdict }
 
@@ -22,6 +23,7 @@ view Page() {
         <Loads/>
       </div>
     </div>
+    <Tables/>
     <Tooltips/>
   </main>
 }

@@ -18,7 +18,7 @@ pub view Loads() {
 
   <section class="panel loads" aria-labelledby="loads-title">
     <header>
-      <h2 id="loads-title">"Load"</h2>
+      <h2 id="loads-title" tabindex="-1">"Load"</h2>
       <p>"All week, going by the records."</p>
       <ul class="legend" aria-label="Key to the loads">
         <li><i class="key partial"></i>"At least: readings missing"</li>

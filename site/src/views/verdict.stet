@@ -15,7 +15,7 @@ pub view Verdict() {
 
   <section class="panel" aria-labelledby="address">
     <header>
-      <h2 id="address">{plan.address(focus.meter)}</h2>
+      <h2 id="address" tabindex="-1">{plan.address(focus.meter)}</h2>
       <span id="standing" class="standing" data-standing={@status.name}>{@status.label}</span>
       <div class="buttons">
         <button
