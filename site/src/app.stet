@@ -1,3 +1,4 @@
+import widgets/dialog { ConfirmDialog }
 import widgets/tooltips { Tooltips }
 import ./views/fit_chart { FitChart }
 import ./views/hours { Hours }
@@ -24,6 +25,7 @@ view Page() {
       </div>
     </div>
     <Tables/>
+    <ConfirmDialog/>
     <Tooltips/>
   </main>
 }

@@ -70,3 +70,17 @@ pub fn Wiring.feeder(self, meter: MeterId, slot: Slot) -> TransformerId {
     @actual[meter]
   }
 }
+
+// What a crew finds at a home. `trouble` is none if its record was right to begin with.
+pub data Visit { key meter: MeterId, trouble: Trouble?, is_right: Bool }
+
+// The homes with a planted mistake, and any others that the moves have made wrong.
+pub fn Wiring.field_check(self, records: Records) -> List<Visit> {
+  visits = meters.map(meter => {
+    Visit { meter, trouble: @trouble_at(meter), is_right: records[meter] == @actual[meter] }
+  })
+  visits.filter(visit => visit.trouble is not none or not visit.is_right)
+}
+
+// No brush can settle these, since the rules for a move rightly refuse them.
+pub fn Visit.needs_crew(self) -> Bool { @trouble is some(:weak_radio | :wrong_address) }

@@ -33,3 +33,5 @@ pub fn record(move: Move) {
 }
 
 pub fn undo_last() -> Move? { @saved.change(work => work.moves.pop()) }
+
+pub fn open_town(number: u32) { @saved.set(Work { town_number: number }) }

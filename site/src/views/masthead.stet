@@ -1,9 +1,11 @@
 // The page's title, its running totals and its buttons.
 import icons { Icon }
+import widgets/dialog
 import ../rules/plan { transformer_name }
 import ../state/brush
 import ../state/desk
 import ../state/focus
+import ./field_check { FieldCheck }
 import ./wording { kilowatt_hours }
 
 pub view Masthead() {
@@ -25,10 +27,30 @@ pub view Masthead() {
       </div>
       <div><dt>"Metered this week"</dt><dd id="total">{kilowatt_hours(desk.total_wh)}</dd></div>
     </dl>
-    <div class="buttons">
-      <button class="ghost small" disabled={desk.moves.is_empty()} on.click={focus.undo()}>
-        <Icon name={icons.undo_2}/>"Undo"
-      </button>
-    </div>
+    <Buttons/>
   </header>
+}
+
+view Buttons() {
+  var is_checking = false
+
+  <div class="buttons">
+    <button class="ghost small" disabled={desk.moves.is_empty()} on.click={focus.undo()}>
+      <Icon name={icons.undo_2}/>"Undo"
+    </button>
+    <button class="ghost small" on.click={open_new_town()}><Icon name={icons.dices}/>"New town"</button>
+    <button class="small" on.click={@is_checking = true}><Icon name={icons.hard_hat}/>"Field check"</button>
+  </div>
+  if @is_checking { <FieldCheck on.close={@is_checking = false}/> }
+}
+
+action open_new_town() {
+  skip if running
+
+  if not desk.moves.is_empty() {
+    detail = "It has new readings and new mistakes. The moves that you've accepted here will be lost."
+    if not await dialog.confirm("Open a new town?", detail, accept: "Open it", is_destructive: true) { return }
+  }
+
+  focus.start_afresh(desk.town_number +% 1)
 }

@@ -1,0 +1,60 @@
+import test_tabs { css, open_tab, role }
+import ../screen { home, text_of }
+
+with test_tabs
+
+test "a whole audit corrects all that the readings can settle" {
+  tab = open_tab("/")
+  for _ in 0..5 {
+    tab.click(css("#accept"))
+    tab.click("Next")
+  }
+
+  tab.click("Field check")
+  expect text_of(tab, "#score")
+    == "You've corrected 5 of the 7 records that the readings can settle."
+  tab.click(css("dialog button", text: "13 Ember Lane"))
+  tab.click("Dark")
+  tab.click("Accept move to T6")
+  tab.click("Reset hours")
+  tab.type("From", "168")
+  tab.click(home("9 Beacon Hill"))
+  tab.click("Accept move to T3")
+
+  tab.click("Field check")
+  expect text_of(tab, "#score")
+    == "You've corrected 7 of the 7 records that the readings can settle."
+  expect tab.texts(css("dialog li:not(.right) .outcome")).map(text => copy text.trim())
+    == ["is recorded on T1, but fed by T11.", "is recorded on T6, but fed by T2."]
+  tab.click("Back to the desk")
+  expect text_of(tab, "#overloaded, #total") == "T10 | 20,962.049 kWh"
+}
+
+test "a move that spoils a right record is reported, and earns nothing" {
+  tab = open_tab("/")
+  tab.store(:local, "work", `{"town_number":1,"moves":[{"meter":3,"to":1},{"meter":83,"to":4}]}`)
+  tab.click("Field check")
+  expect text_of(tab, "#score")
+    == "You've corrected 0 of the 7 records that the readings can settle. You've also moved 1 meter that had the right record."
+  expect tab.count(css("dialog li")) == 10
+}
+
+test "a new town asks before it throws moves away, and starts unbrushed" {
+  tab = open_tab("/")
+  tab.click("Accept move to T10")
+  tab.click("Dark")
+  tab.click("Alder Row")
+  tab.click("New town")
+  tab.click(role(:button, "Cancel"))
+  expect text_of(tab, "#accepted") == "1"
+
+  tab.click("New town")
+  tab.click("Open it")
+  expect text_of(tab, "#suggested, #accepted, #address") == "5 | 0 | 16 Cooper St"
+  expect tab.is_disabled("Reset hours")
+    and tab.is_disabled("Reset streets")
+    and tab.is_disabled("Undo")
+  total = text_of(tab, "#total")
+  tab.reload()
+  expect total != "20,962.049 kWh" and text_of(tab, "#total") == total
+}
