@@ -62,7 +62,15 @@ main > * { min-width: 0 }
 }
 
 @media (max-width: 1040px) {
-  .workbench { grid-template-columns: 1fr }
+  .workbench { grid-template-columns: minmax(0, 1fr) }
+  .side { display: contents }
+  .panel.fits { order: 1 }
+  .panel.traces, .panel.loads { --plot-height: 6rem }
+}
+
+@media (max-width: 600px) {
+  main { padding-inline: 0.5rem }
+  .panel { padding-inline: 0.6rem }
 }
 
 @media (prefers-reduced-motion: reduce) {

@@ -1,6 +1,9 @@
+// The page: the town on one side, the chosen meter on the other, and the tables below.
 import widgets/dialog { ConfirmDialog }
+import widgets/shortcuts
 import widgets/tooltips { Tooltips }
 import ./views/fit_chart { FitChart }
+import ./views/help
 import ./views/hours { Hours }
 import ./views/loads { Loads }
 import ./views/masthead { Masthead }
@@ -10,7 +13,9 @@ import ./views/traces { Traces }
 import ./views/verdict { Verdict }
 
 view Page() {
-  <main class="dark">
+  var keys = shortcuts.Listener()
+
+  <main class="dark" on.keydown={if @keys.press(event, help.commands) is some(id) { help.run(id) }}>
     <Masthead/>
     <div class="workbench">
       <div class="side">

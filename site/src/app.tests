@@ -1,4 +1,4 @@
-import test_tabs { open_tab }
+import test_tabs { css, open_tab, role }
 import ./made_up/town
 import ./screen { text_of }
 
@@ -9,4 +9,46 @@ test "the page opens with five suggestions, no overload, and the sum of every re
   expect text_of(tab, "#suggested, #accepted, #overloaded") == "5 | 0 | None seen"
   expect text_of(tab, "#total") == "20,962.049 kWh"
   expect town.make_up(1).usage.sum(week => week.sum(wh => Int(wh else 0))) == 20_962_049
+}
+
+test "the keys do what the help says, but not while someone is typing or reading it" {
+  tab = open_tab("/")
+  for key in ["n", "a", "a"] { tab.press(key) }
+  expect text_of(tab, "#accepted, #address") == "1 | 9 Alder Row"
+  tab.press("ctrl+z")
+  tab.click("Dark")
+  tab.press("r")
+  tab.press("p")
+  expect text_of(tab, "#accepted") == "0"
+    and tab.is_disabled("Reset hours")
+    and tab.is_visible("Stop")
+
+  tab.press_in(css(`input[type="search"]`), "a")
+  tab.click("How it works")
+  expect tab.has_text(role(:dialog), "within 100 m that shares 48 readings or more")
+  tab.press("a")
+  tab.click("Got it")
+  expect text_of(tab, "#accepted") == "0"
+}
+
+test "accepting by keyboard leaves the focus on Next" {
+  tab = open_tab("/")
+  tab.press_in("Accept move to T10", "enter")
+  expect tab.is_focused("Next")
+}
+
+test "the page fits a phone, and a tap picks a home" {
+  tab = open_tab("/")
+  tab.resize(360, 740)
+  tab.click("Accept move to T10")
+  expect not tab.overflows_horizontally(css("html"))
+  tab.tap(screen.home("9 Alder Row"))
+  expect text_of(tab, "#address") == "9 Alder Row"
+}
+
+test "random use never breaks the page" {
+  set_time_limit(2m)
+  tab = open_tab("/")
+  tab.run_random_steps(60)
+  expect text_of(tab, "#total").ends_with(" kWh")
 }

@@ -34,3 +34,8 @@ pub fn toggle_street(street: Street) {
   if @has_all_streets { return set_streets([street]) }
   set_streets(Street.all.filter(other => @streets.has(other) != (other == street)))
 }
+
+pub fn clear() {
+  clear_hours()
+  @streets = Street.all
+}

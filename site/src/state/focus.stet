@@ -64,8 +64,7 @@ fn show_both(meter: MeterId, left: TransformerId) {
 // Opens a town with its original records, and nothing brushed or picked.
 pub fn start_afresh(town_number: u32) {
   desk.open_town(town_number)
-  brush.clear_hours()
-  brush.set_streets(plan.Street.all)
+  brush.clear()
   @picked_meter = none
   @picked_rival = none
 }

@@ -6,6 +6,7 @@ import ../state/brush
 import ../state/desk
 import ../state/focus
 import ./field_check { FieldCheck }
+import ./help { Help }
 import ./wording { kilowatt_hours }
 
 pub view Masthead() {
@@ -33,6 +34,7 @@ pub view Masthead() {
 
 view Buttons() {
   var is_checking = false
+  var shows_help = false
 
   <div class="buttons">
     <button class="ghost small" disabled={desk.moves.is_empty()} on.click={focus.undo()}>
@@ -40,7 +42,11 @@ view Buttons() {
     </button>
     <button class="ghost small" on.click={open_new_town()}><Icon name={icons.dices}/>"New town"</button>
     <button class="small" on.click={@is_checking = true}><Icon name={icons.hard_hat}/>"Field check"</button>
+    <button class="ghost small icon" aria-label="How it works" data-tip="How it works" on.click={@shows_help = true}>
+      <Icon name={icons.info}/>
+    </button>
   </div>
+  if @shows_help { <Help on.close={@shows_help = false}/> }
   if @is_checking { <FieldCheck on.close={@is_checking = false}/> }
 }
 

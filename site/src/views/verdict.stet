@@ -13,6 +13,12 @@ pub view Verdict() {
   live suggestion = survey.suggestion(brush.findings, focus.meter)
   live original = desk.readings.wiring.recorded[focus.meter]
 
+  // The button is about to be disabled, which would leave a keyboard nowhere.
+  fn accept() {
+    focus.accept()
+    Window.focus("next")
+  }
+
   <section class="panel" aria-labelledby="address">
     <header>
       <h2 id="address" tabindex="-1">{plan.address(focus.meter)}</h2>
@@ -22,7 +28,7 @@ pub view Verdict() {
           class="primary small"
           id="accept"
           disabled={@suggestion is none}
-          on.click={focus.accept()}
+          on.click={accept()}
         >
           if @suggestion is some(move) {
             "Accept move to {transformer_name(move.to)}"
@@ -30,7 +36,7 @@ pub view Verdict() {
             "No move to accept"
           }
         </button>
-        <button class="small" disabled={focus.next_meter is none} on.click={focus.go_to_next()}>
+        <button class="small" id="next" disabled={focus.next_meter is none} on.click={focus.go_to_next()}>
           "Next" <Icon name={icons.arrow_right}/>
         </button>
       </div>

@@ -1,0 +1,55 @@
+// How the matching works, and the keyboard's shortcuts.
+import widgets/dialog { Dialog }
+import widgets/shortcuts { Command }
+import ../rules/matching { clear_lead, good_fit, least_shared }
+import ../rules/plan
+import ../state/brush
+import ../state/cursor
+import ../state/focus
+import ./wording { hundredths }
+
+pub type Shortcut = next | accept | undo | replay | reset
+
+pub const commands: List<Command<Shortcut>> = [
+  Command { id: :next, label: "Next meter to look at", keys: "n" },
+  Command { id: :accept, label: "Accept the suggested move", keys: "a" },
+  Command { id: :undo, label: "Undo the last move", keys: "mod+z" },
+  Command { id: :replay, label: "Start or stop the replay", keys: "p" },
+  Command { id: :reset, label: "Reset the hours and the streets", keys: "r" },
+]
+
+pub fn run(shortcut: Shortcut) {
+  match shortcut {
+    :next => focus.go_to_next()
+    :accept => focus.accept()
+    :undo => focus.undo()
+    :replay => cursor.toggle_replay()
+    :reset => brush.clear()
+  }
+}
+
+pub view Help(on.close) {
+  <Dialog aria-labelledby="help-title" class="help" on.close={on.close()}>
+    <h2 id="help-title" tabindex="-1" autofocus>"How it works"</h2>
+    <p>
+      "Each meter in this made-up town reports its voltage every half-hour. Take away the swing that the whole town shares, and what's left is a "
+      <b>"wiggle"</b>
+      " that belongs to its transformer."
+    </p>
+    <p>
+      "A meter's "
+      <b>"fit"</b>
+      " with a group is how well its wiggle follows their average, where 1.00 is perfectly and 0.00 is not at all. Only the brushed hours and streets count, and missing readings are left out."
+    </p>
+    <p>
+      "A move is suggested to a transformer within {plan.reach} m that shares {least_shared} readings or more with the meter, and fits it at {hundredths(good_fit)} or better and at least {hundredths(clear_lead)} ahead of the recorded one."
+    </p>
+    <p>
+      "Not every mistake shows over the whole week. Look at the homes marked “?”, try other hours, and call for a "
+      <b>"field check"</b>
+      " when you want the answers."
+    </p>
+    <shortcuts.Sheet commands={commands}/>
+    <footer><button class="primary" on.click={on.close()}>"Got it"</button></footer>
+  </Dialog>
+}
