@@ -13,7 +13,19 @@
   --panel: #121a2b;
   --rule: #243049;
   --axis-width: 2.9rem;
-  --font-size: 15px;
+  --font-size: 0.9375rem;
+}
+
+/* The look's dialogs, tables and buttons take the same navy as the drawings. */
+:root, main.dark {
+  --background: var(--panel);
+  --card: var(--panel);
+  --popover: #18223a;
+  --secondary: var(--rule);
+  --muted: #1c2740;
+  --accent: #2a3858;
+  --border: var(--rule);
+  --muted-foreground: var(--quiet);
 }
 
 html, body { background: #0a0f1a; font-variant-numeric: tabular-nums }
@@ -59,6 +71,10 @@ main > * { min-width: 0 }
 /* The chosen meter's side fits the window, so that a move and its loads are seen together. */
 @media (min-width: 1041px) {
   .case { position: sticky; top: 0.75rem; align-self: start; min-height: min(100%, 100dvh - 5.4rem) }
+}
+
+@media (1041px <= width < 1270px) {
+  :root { font-size: 85% }
 }
 
 @media (max-width: 1040px) {

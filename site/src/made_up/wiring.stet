@@ -79,6 +79,7 @@ pub fn Wiring.field_check(self, records: Records) -> List<Visit> {
   visits = meters.map(meter => {
     Visit { meter, trouble: @trouble_at(meter), is_right: records[meter] == @actual[meter] }
   })
+
   visits.filter(visit => visit.trouble is not none or not visit.is_right)
 }
 

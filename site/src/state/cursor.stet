@@ -16,11 +16,14 @@ pub live replayed: Slot? = if @replay_steps is some(steps) and not brush.slots.i
 } else {
   none
 }
+
 pub live slot = if @is_replaying { @replayed } else { @pointed }
 
 pub fn point_at(slot: Slot?) { @pointed = slot }
 
-pub fn toggle_replay() { @replay_steps = if @is_replaying { none } else { some(0) } }
+pub fn toggle_replay() {
+  @replay_steps = if @is_replaying { none } else { some(0) }
+}
 
 task replay {
   run while @is_replaying

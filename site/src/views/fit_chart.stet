@@ -78,7 +78,7 @@ view Dot(meter: MeterId, finding: Finding, floor: Int) {
     aria-label={@label}
     data-tip={@label}
     data-dot={meter}
-    data-standing={standing(finding).name}
+    data-standing={standing(brush.findings[meter]).name}
     style.left="{@left}%"
     style.top="{@top}%"
     on.click={focus.pick_meter(meter)}

@@ -58,7 +58,9 @@ const house = "M-7.5 7V-2L0 -8L7.5 -2V7Z"
 // From 0 to 100, or none if the readings don't say.
 fn brightness(meter: MeterId) -> Int? {
   // In a replay, a wiggle of 1.5 V either way turns a light fully on or off.
-  if cursor.replayed is some(slot) { return (50 + (try desk.wiggle_lines[meter][slot]) / 3).clamp(0, 100) }
+  if cursor.replayed is some(slot) {
+    return (50 + (try desk.wiggle_lines[meter][slot]) / 3).clamp(0, 100)
+  }
 
   // Squaring the fit keeps a chance resemblance dark.
   fit = max(try focus.likeness[meter], 0)

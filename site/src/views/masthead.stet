@@ -40,9 +40,18 @@ view Buttons() {
     <button class="ghost small" disabled={desk.moves.is_empty()} on.click={focus.undo()}>
       <Icon name={icons.undo_2}/>"Undo"
     </button>
-    <button class="ghost small" on.click={open_new_town()}><Icon name={icons.dices}/>"New town"</button>
-    <button class="small" on.click={@is_checking = true}><Icon name={icons.hard_hat}/>"Field check"</button>
-    <button class="ghost small icon" aria-label="How it works" data-tip="How it works" on.click={@shows_help = true}>
+    <button class="ghost small" on.click={open_new_town()}>
+      <Icon name={icons.dices}/>"New town"
+    </button>
+    <button class="small" on.click={@is_checking = true}>
+      <Icon name={icons.hard_hat}/>"Field check"
+    </button>
+    <button
+      class="ghost small icon"
+      aria-label="How it works"
+      data-tip="How it works"
+      on.click={@shows_help = true}
+    >
       <Icon name={icons.info}/>
     </button>
   </div>
@@ -54,8 +63,16 @@ action open_new_town() {
   skip if running
 
   if not desk.moves.is_empty() {
-    detail = "It has new readings and new mistakes. The moves that you've accepted here will be lost."
-    if not await dialog.confirm("Open a new town?", detail, accept: "Open it", is_destructive: true) { return }
+    detail =
+      "It has new readings and new mistakes. The moves that you've accepted here will be lost."
+    if not await dialog.confirm(
+      "Open a new town?",
+      detail,
+      accept: "Open it",
+      is_destructive: true,
+    ) {
+      return
+    }
   }
 
   focus.start_afresh(desk.town_number +% 1)

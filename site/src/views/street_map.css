@@ -1,5 +1,5 @@
 .scroller { overflow-x: auto; border-radius: 8px }
-.map { position: relative; min-width: 600px; background: #0a101d; user-select: none }
+.map { position: relative; background: #0a101d; user-select: none }
 #map { display: block; width: 100%; cursor: crosshair }
 .box { fill: #ffffff14; stroke: white; stroke-width: 0.6; pointer-events: none }
 
@@ -14,3 +14,8 @@
 .dashed { border: 1px dashed var(--quiet) }
 .ring { border: 1px dotted var(--quiet); border-radius: 50% }
 .replay { min-width: 5.5rem }
+
+/* On a phone the map scrolls sideways, so that the homes stay large enough to tap. */
+@media (max-width: 600px) {
+  .map { min-width: 600px }
+}

@@ -12,7 +12,10 @@ pub view StreetMap() {
   <section class="panel" aria-labelledby="map-title">
     <header>
       <h2 id="map-title">"Streets"</h2>
-      <p>"Click a home or a transformer. Drag to brush streets."</p>
+      <p class="wide-only">"Click a home or a transformer. Drag to brush streets."</p>
+      <p class="narrow-only">
+        "Tap a home, or a street's name to brush it. Swipe for the east side."
+      </p>
       <button
         class="ghost small"
         disabled={brush.has_all_streets}

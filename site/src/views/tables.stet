@@ -60,7 +60,7 @@ fn meter_row(meter: MeterId) -> MeterRow? {
     transformer: transformer_name(desk.current[meter]),
     fit: finding.fit,
     shared: finding.shared,
-    finding: standing(finding).label,
+    finding: standing(brush.findings[meter]).label,
     move_to: survey.suggestion(brush.findings, meter).map(move => transformer_name(move.to)),
     wh: load.meter_wh(desk.readings.usage, meter),
   }
@@ -68,11 +68,11 @@ fn meter_row(meter: MeterId) -> MeterRow? {
 
 view MeterTable() {
   live columns = [
-    column("address", "Address"),
+    column("address", "Address", width: 180),
     column("transformer", "Recorded on"),
     column("fit", "Fit", searchable: false),
     column("shared", "Shared readings", searchable: false),
-    column("finding", "Finding", filter: true),
+    column("finding", "Finding", filter: true, width: 180),
     column("move_to", "Move to"),
     column("wh", "Metered", searchable: false),
   ]
@@ -85,7 +85,7 @@ view MeterTable() {
     Window.focus("address")
   }
 
-  <data_table.Toolbar table={@table}/>
+  <div style.margin-bottom="0.5rem"><data_table.Toolbar table={@table}/></div>
   <data_table.Table table={@table} label="Meters on the brushed streets" style.max-height="26rem">
     view cell(row, field) {
       match field {
@@ -130,7 +130,7 @@ view TransformerTable() {
     column("missing", "Missing readings"),
     column("peak", "Peak"),
     column("rating", "Rating"),
-    column("state", "Load"),
+    column("state", "Load", width: 190),
   ]
   live rows = transformers.map(id => transformer_row(id))
   live table = data_table.table(@rows, row => "{row.id}", @columns, is_paged: false)

@@ -1,10 +1,10 @@
-.panel > header #address { color: var(--meter); font-size: 1.25rem }
+.panel > header #address { color: var(--meter); font-size: 1.25rem; outline: none }
 .buttons { display: flex; gap: 0.4rem; margin-left: auto }
 #accept { min-width: 10.5rem }
 #verdict { margin: 0; font-size: 0.9rem }
 
 .tests {
-  display: grid; grid-template-columns: repeat(auto-fit, minmax(10.5rem, 1fr)); gap: 0.4rem;
+  display: grid; grid-template-columns: repeat(3, 1fr); gap: 0.4rem;
   margin: 0; padding: 0; list-style: none;
 }
 li {
@@ -14,5 +14,14 @@ li {
 .mark { grid-row: span 3; color: var(--overload) }
 .passed .mark { color: var(--rival) }
 .name { font-size: 0.8rem }
-strong { font-size: 1.05rem }
+li strong { font-size: 1.05rem }
 small { color: var(--quiet); font-size: 0.72rem }
+
+.overload { color: var(--overload) }
+
+@media (max-width: 600px) {
+  .buttons, #accept { flex: 1 1 100% }
+  .tests { grid-template-columns: 1fr }
+  li { grid-template-columns: auto 1fr auto }
+  li strong { grid-area: 1 / 3 / 3; align-self: center }
+}

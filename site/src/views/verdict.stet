@@ -25,7 +25,8 @@ pub view Verdict() {
       <span id="standing" class="standing" data-standing={@status.name}>{@status.label}</span>
       <div class="buttons">
         <button
-          class="primary small"
+          class="small"
+          class.primary={@suggestion is not none}
           id="accept"
           disabled={@suggestion is none}
           on.click={accept()}
@@ -36,14 +37,22 @@ pub view Verdict() {
             "No move to accept"
           }
         </button>
-        <button class="small" id="next" disabled={focus.next_meter is none} on.click={focus.go_to_next()}>
+        <button
+          class="small"
+          id="next"
+          disabled={focus.next_meter is none}
+          on.click={focus.go_to_next()}
+        >
           "Next" <Icon name={icons.arrow_right}/>
         </button>
       </div>
     </header>
     <p id="verdict" role="status">
-      if @original != focus.recorded { "Moved here from {transformer_name(@original)}. " }
+      if @original != focus.recorded { "Moved from {transformer_name(@original)}. " }
       {explanation(focus.finding, transformer_name(focus.recorded))}
+      if @original != focus.recorded and desk.overloaded.has(focus.recorded) {
+        <strong class="overload">" {transformer_name(focus.recorded)} is now overloaded."</strong>
+      }
     </p>
     <Tests/>
   </section>
@@ -52,9 +61,9 @@ pub view Verdict() {
 fn explanation(finding: Finding?, recorded: Str) -> Text {
   found = finding else return "This home is off the brushed streets, so it isn't being compared."
   match found.verdict {
-    :move(to) => "It's recorded on {recorded}, but its voltage moves with the homes on {transformer_name(to.transformer)}."
-    :too_far(best) => "It moves with {transformer_name(best.transformer)}, but no line runs that far. Its address may be wrong."
-    :fits => "Its voltage moves with the other homes on {recorded}, as it should."
+    :move(to) => "It's recorded on {recorded}, but its voltage follows the homes on {transformer_name(to.transformer)}."
+    :too_far(best) => "It follows {transformer_name(best.transformer)}, but no line runs that far. Its address may be wrong."
+    :fits => "It follows the other homes on {recorded}."
     :unclear =>
       "It doesn't follow {recorded} well, and nothing else is convincing. Try other hours."
     :too_few => "It shares {found.shared.with_noun("reading", "readings")} with {recorded}'s other homes here, and a fit needs {least_shared}."
@@ -82,7 +91,7 @@ view Tests() {
         needed="{least_shared} at least"
       />
       <Test
-        name="Fits clearly better"
+        name="{@rival} fits clearly better"
         is_passed={comparison.has_enough_readings() and comparison.is_clearly_better()}
         found={both_fits(comparison)}
         needed="{hundredths(good_fit)}, {hundredths(clear_lead)} ahead"

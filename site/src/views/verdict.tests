@@ -10,7 +10,7 @@ fn passed(tab: BrowserTab) -> List<Text> { tab.texts(css(".tests .passed .name")
 test "a suggestion shows the figures that it rests on" {
   tab = open_tab("/")
   expect text_of(tab, "#address, #standing") == "8 Garden Walk | Move suggested"
-  expect passed(tab) == ["T10 is nearby", "Enough readings", "Fits clearly better"]
+  expect passed(tab) == ["T10 is nearby", "Enough readings", "T10 fits clearly better"]
 
   readings = town.make_up(1)
   [distance, shared, fits] = tab.texts(css(".tests strong")) else panic("there are three tests")
@@ -25,8 +25,8 @@ test "a suggestion shows the figures that it rests on" {
 test "a distant match and a weak radio each say which test they fail" {
   tab = open_tab("/")
   tab.click(home("6 Cooper St"))
-  expect text_of(tab, "#verdict").starts_with("It moves with T11, but no line runs that far.")
-  expect passed(tab) == ["Enough readings", "Fits clearly better"]
+  expect text_of(tab, "#verdict").starts_with("It follows T11, but no line runs that far.")
+  expect passed(tab) == ["Enough readings", "T11 fits clearly better"]
   expect tab.is_disabled("No move to accept")
 
   tab.click(home("11 Cooper St"))
@@ -42,7 +42,7 @@ test "accepting moves the meter once, however often it's clicked, and keeps the 
   tab.double_click(css("#accept"))
   expect text_of(tab, "#suggested, #accepted, #total") == "4 | 1 | {total}"
   expect text_of(tab, "#verdict")
-    == "Moved here from T9. Its voltage moves with the other homes on T10, as it should."
+    == "Moved from T9. It follows the other homes on T10. T10 is now overloaded."
   expect tab.attribute(css(`[data-wire="83"]`), "d") == "M100 232Q100 214 165 214"
 }
 
