@@ -74,7 +74,12 @@ pub fn trusted_fit(a: Series, b: Series, slots: [Slot]) -> Fit? {
   if shared.size < least_shared { none } else { correlation(a, b, shared) }
 }
 
-spec fn is_backed_by_readings(wiggle: Series, peers: Series, other: Series, slots: [Slot]) -> Bool {
+pub spec fn is_backed_by_readings(
+  wiggle: Series,
+  peers: Series,
+  other: Series,
+  slots: [Slot],
+) -> Bool {
   opaque
 
   shared = reported(other, reported(peers, reported(wiggle, slots)))

@@ -39,6 +39,20 @@ pub fn survey(
   streets: [Street],
   slots: [Slot],
 ) -> Findings {
+  // Each meter is judged by its own readings and its own record.
+  claim every meter: MeterId {
+    if result[meter] is some(finding) and finding.verdict is :move(to) {
+      to.transformer != records[meter]
+        and is_nearby(meter, to.transformer)
+        and matching.is_backed_by_readings(
+          wiggles[meter],
+          witnesses.peers[meter],
+          witnesses.groups[to.transformer],
+          slots,
+        )
+    }
+  }
+
   meters.map(meter => {
     if not streets.has(street_of(meter)) { return none }
     (wiggle, peers) = (wiggles[meter], witnesses.peers[meter])
