@@ -18,6 +18,7 @@
 
 /* The look's dialogs, tables and buttons take the same navy as the drawings. */
 :root, main.dark {
+  --foreground: #eef2fb;
   --background: var(--panel);
   --card: var(--panel);
   --popover: #18223a;
@@ -28,7 +29,7 @@
   --muted-foreground: var(--quiet);
 }
 
-html, body { background: #0a0f1a; font-variant-numeric: tabular-nums }
+html, body { background: #0a0f1a; font-variant-numeric: tabular-nums; print-color-adjust: exact }
 main { display: grid; gap: 0.75rem; max-width: 1680px; margin: 0 auto; padding: 0.9rem 1.1rem 2rem; background: none }
 main > * { min-width: 0 }
 
