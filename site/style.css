@@ -9,27 +9,26 @@
   --rival: #3ddbc4;
   --overload: #ff6b5e;
   --doubt: #e8edf9;
-  --quiet: #97a4c3;
-  --panel: #121a2b;
-  --rule: #243049;
+  --quiet: light-dark(#55617e, #97a4c3);
+  --panel: light-dark(white, #121a2b);
+  --rule: light-dark(#d9dfec, #243049);
   --axis-width: 2.9rem;
   --font-size: 0.9375rem;
 }
 
-/* The look's dialogs, tables and buttons take the same navy as the drawings. */
+/* The look's dialogs, tables and buttons take the same navy as the drawings. Only paper is light. */
 :root, main.dark {
-  --foreground: #eef2fb;
   --background: var(--panel);
   --card: var(--panel);
-  --popover: #18223a;
+  --popover: light-dark(white, #18223a);
   --secondary: var(--rule);
-  --muted: #1c2740;
-  --accent: #2a3858;
+  --muted: light-dark(#f6f8fc, #1c2740);
+  --accent: light-dark(#f6f8fc, #2a3858);
   --border: var(--rule);
   --muted-foreground: var(--quiet);
 }
 
-html, body { background: #0a0f1a; font-variant-numeric: tabular-nums; print-color-adjust: exact }
+html, body { background: light-dark(white, #0a0f1a); font-variant-numeric: tabular-nums; print-color-adjust: exact }
 main { display: grid; gap: 0.75rem; max-width: 1680px; margin: 0 auto; padding: 0.9rem 1.1rem 2rem; background: none }
 main > * { min-width: 0 }
 
