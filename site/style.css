@@ -23,7 +23,7 @@
   --popover: light-dark(white, #18223a);
   --secondary: var(--rule);
   --muted: light-dark(#f6f8fc, #1c2740);
-  --accent: light-dark(#f6f8fc, #2a3858);
+  --accent: light-dark(#f6f8fc, #222e48);
   --border: var(--rule);
   --muted-foreground: var(--quiet);
 }

@@ -15,17 +15,24 @@ fn around_zero(line: [F64?]) -> Line {
   line.map(value => value.map(it => it - level))
 }
 
-pub fn wiggles(town: Town) -> List<Line> {
-  lines = town.volts.map(line => around_zero(line.map(value => value.map(it => F64(it) / 100.0))))
-  swing = List.filled_by(336, slot => {
+fn departures(town: Town) -> List<Line> {
+  town.volts.map(line => around_zero(line.map(value => value.map(it => F64(it) / 100.0))))
+}
+
+pub fn swing(town: Town) -> List<F64> {
+  lines = departures(town)
+  List.filled_by(336, slot => {
     var values = known(lines.map(line => line[slot]))
     values.sort_with((a, b) => a < b)
     values[values.size / 2]
   })
+}
 
-  lines.map(
-    line => around_zero(List.filled_by(336, slot => line[slot].map(it => it - swing[slot])))
-  )
+pub fn wiggles(town: Town) -> List<Line> {
+  common = swing(town)
+  departures(town).map(line => {
+    around_zero(List.filled_by(336, slot => line[slot].map(it => it - common[slot])))
+  })
 }
 
 pub fn group_average(lines: [Line], group: [Int], slot: Int) -> F64? {

@@ -65,3 +65,9 @@ test "too few hours suggest nothing, and can't hide an overload" {
   expect text_of(tab, "#hours") == "Mon 00:00 to Mon 00:30 · 0 readings, too few"
   expect text_of(tab, "#standing") == "Too few readings"
 }
+
+test "the strip draws the town's swing" {
+  (drawn, swing) = (points(open_tab("/"), ".swing"), model.swing(town.make_up(1)))
+  expect drawn.size == 336
+  expect drawn.all(((slot, value)) => value.is_near(100.0 * swing[slot], 1.0))
+}

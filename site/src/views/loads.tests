@@ -59,3 +59,24 @@ test "the first move reveals an overload, and Undo hides it again" {
   tab.click("Undo")
   expect text_of(tab, "#overloaded") == "None seen"
 }
+
+test "the axis and the rating line are where their labels say" {
+  tab = open_tab("/")
+  expect text_of(tab, "#load-10 .values span") == "60 kW | 30 | 0"
+  expect tab.attribute(css("#load-10 svg"), "viewBox") == "0 -60000 336 60000"
+  expect text_of(tab, "#load-10 .rated") == "Rated 30 kW"
+  expect tab.attribute(css("#load-10 .rating"), "d") == "M0 -30000H336"
+}
+
+test "pointing at a half-hour reads out its load, or the least that it can be" {
+  (tab, readings) = (open_tab("/"), town.make_up(1))
+  loads = watts(readings, t10)
+  for is_measured in [true, false] {
+    slot =
+      List.filled_by(336, it => is_whole(readings, t10, it)).find(is_measured) else panic("none")
+    tab.point_at(css("#load-10 svg"), F64(slot) + 0.5, -30_000.0)
+    amount = "{loads[slot] / 1000}.{loads[slot] / 100 % 10} kW"
+    expect text_of(tab, "#load-10 .figures")
+      .ends_with(if is_measured { ": {amount}" } else { ": at least {amount}" })
+  }
+}

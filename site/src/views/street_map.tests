@@ -115,3 +115,11 @@ test "a replay lights each home by its wiggle, and goes round the brushed hours"
   tab.click("Stop")
   expect text_of(tab, "#lights") == "Wiggles like this home"
 }
+
+test "a dashed line runs from a suggested home to the pole that it would move to" {
+  tab = open_tab("/")
+  tab.click("Foundry St")
+
+  // 2 Foundry St is at (262, 152), and T11 is at (301, 214).
+  expect tab.attribute(css(".proposal"), "d") == "M262 152Q262 214 301 214"
+}

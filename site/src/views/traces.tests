@@ -53,3 +53,15 @@ test "pointing at a gap says that there's no reading" {
   tab.hover(css("h1"))
   expect text_of(tab, ".lane.rival .readout") == "fit –"
 }
+
+test "pointing at a half-hour reads out the meter's voltage and the group's" {
+  tab = open_tab("/")
+  tab.click("Raw")
+  tab.point_at(css(".lane.rival svg"), 85.5, -24_000.0)
+  volts = town.make_up(1).volts
+  own = F64(volts[83][85] else panic("a gap")) / 100.0
+  arrived = t10.filter_map(meter => volts[meter][85])
+  group = F64(arrived.sum() / arrived.size) / 100.0
+  expect text_of(tab, ".lane.rival .readout")
+    == "Tue 18:30: {own.to_fixed(2)} V vs {group.to_fixed(2)} V"
+}
