@@ -19,6 +19,13 @@ pub type TransformerId = Int where 0 <= it < transformer_count
 pub const meters: List<MeterId> = List.filled_by(meter_count, id => id)
 pub const transformers: List<TransformerId> = List.filled_by(transformer_count, id => id)
 
+// Neither list skips an id or repeats one.
+pub proof fn ids_are_listed() {
+  claim meters == range_list(0, meter_count) and transformers == range_list(0, transformer_count)
+  claim every meter: MeterId { meters[meter] == meter and meters.has(meter) }
+  claim every id: TransformerId { transformers[id] == id and transformers.has(id) }
+}
+
 pub data Point { x: Int, y: Int }
 
 // `level` counts the streets from the north.

@@ -13,6 +13,10 @@ pub fn members(records: Records, transformer: TransformerId) -> List<MeterId> {
   // A meter is in the group that the records name, and in no other.
   claim every meter: MeterId { result.has(meter) == (records[meter] == transformer) }
 
+  // Nor is it there twice, which would double its weight in the group's average.
+  claim every i in 1..result.size { result[i - 1] < result[i] }
+
+  proof plan.ids_are_listed()
   meters.filter(meter => records[meter] == transformer)
 }
 
@@ -50,8 +54,22 @@ pub fn moved(records: Records, move: Move) -> Records {
 }
 
 pub fn after(original: Records, moves: [Move]) -> Records {
+  // A meter is where its last move sent it, or where it began if it has never been moved.
+  claim every meter: MeterId { result[meter] == last_sent(meter, original[meter], moves) }
+
   var records = copy original
-  for move in moves { records = moved(records, move) }
+  for done, move in moves {
+    invariant every meter: MeterId {
+      records[meter] == last_sent(meter, original[meter], moves[..done])
+    }
+
+    records = moved(records, move)
+  }
 
   records
+}
+
+pub spec fn last_sent(meter: MeterId, start: TransformerId, moves: [Move]) -> TransformerId {
+  last = moves.last() else return start
+  if last.meter == meter { last.to } else { last_sent(meter, start, moves[..moves.size - 1]) }
 }
