@@ -8,8 +8,10 @@
 //   9 Beacon Hill                 rewired         recorded on T4, fed by T3 from Thursday noon
 //   11 Cooper St                  weak radio      recorded on T6, fed by T2
 //   6 Cooper St                   wrong address   recorded on T1, fed by T11
+import json
 import test_tabs { BrowserTab, css }
 import ./rules/plan { MeterId, address, meters }
+import ./rules/records { Move }
 
 // The meters that are recorded on T9 and T10 before any move.
 pub const t9: List<Int> = [64, 65, 66, 67, 80, 81, 82, 83]
@@ -24,6 +26,12 @@ pub fn home(wanted: Str) -> Text { css(`.home[data-meter="` + "{meter_at(wanted)
 pub fn pole(name: Str) -> Text { css(".transformer", text: name) }
 
 pub fn text_of(tab: BrowserTab, selector: Str) -> Text { tab.texts(css(selector)).join(" | ") }
+
+// What the page keeps in the browser for a town with these moves.
+pub fn work(town_number: Int, moves: [Move]) -> Text {
+  list = moves.map(move => json.encode(move)).join(",")
+  `{"town_number":` + "{town_number}" + `,"moves":[` + list + `]}`
+}
 
 // The homes on the map that match a selector, by their meters' numbers.
 pub fn homes_where(tab: BrowserTab, selector: Str) -> List<Int> {

@@ -35,6 +35,7 @@ pub fn load_at(usage: TownUsage, group: [MeterId], slot: Slot) -> Load {
 
   // A half-hour with a gap is never passed off as fully measured.
   claim result.is_complete() == group.all(meter => usage[meter][slot] is not none)
+  claim result.missing == group.count(meter => usage[meter][slot] is none)
 
   Load {
     known_wh: group.sum(meter => share(usage[meter][slot]).known_wh),
@@ -83,8 +84,17 @@ pub proof fn charts_add_up(usage: TownUsage, records: Records, slot: Slot) {
 pub data Strain { peak_watts: Int, overloaded_slots: Int, incomplete_slots: Int }
 
 pub fn strain(loads: [Load], rated_watts: Int) -> Strain {
-  claim every load in loads { load.watts() <= result.peak_watts }
+  // The peak is a load that was really metered, and none was higher.
+  claim every load in loads { 2 * load.known_wh <= result.peak_watts }
+  claim if loads.is_empty() {
+    result.peak_watts == 0
+  } else {
+    loads.any(load => 2 * load.known_wh == result.peak_watts)
+  }
+
   claim result.is_overloaded() == loads.any(load => load.watts() > rated_watts)
+  claim result.overloaded_slots == loads.count(load => 2 * load.known_wh > rated_watts)
+  claim result.incomplete_slots == loads.count(load => load.missing != 0)
 
   Strain {
     peak_watts: loads.map(load => load.watts()).max() else 0,
@@ -94,3 +104,26 @@ pub fn strain(loads: [Load], rated_watts: Int) -> Strain {
 }
 
 pub fn Strain.is_overloaded(self) -> Bool { @overloaded_slots > 0 }
+
+pub fn Strain.is_complete(self) -> Bool { @incomplete_slots == 0 }
+
+// A transformer's week, from the readings themselves. It passes for complete only if no meter on it
+// missed a half-hour, and for overloaded just if what they reported was too much.
+pub proof fn strain_follows_readings(
+  usage: TownUsage,
+  records: Records,
+  transformer: TransformerId,
+  rated_watts: Int,
+) {
+  claim if strain(curve(usage, records, transformer), rated_watts) returns found {
+    found.is_complete() == every meter: MeterId {
+      records[meter] != transformer or every slot: Slot { usage[meter][slot] is not none }
+    }
+  }
+
+  claim if strain(curve(usage, records, transformer), rated_watts) returns found {
+    found.is_overloaded() == any slot: Slot {
+      2 * reported_wh(usage, members(records, transformer), slot) > rated_watts
+    }
+  }
+}

@@ -31,6 +31,16 @@ test "a transformer is overloaded only above its rating" {
   expect strain(loads, 11_399).overloaded_slots == 1
 }
 
+test "a half-hour is incomplete however many of its readings are missing" {
+  lost = each(1, 2, 8)
+  var usage = usage_with(100, 100)
+  for meter in members(plain_records, 0)[..lost] { usage[meter][7] = none }
+  loads = curve(usage, plain_records, 0)
+  expect loads[7] == Load { known_wh: 800 - 100 * lost, missing: lost }
+  expect strain(loads, 2000)
+    == Strain { peak_watts: 1600, overloaded_slots: 0, incomplete_slots: 1 }
+}
+
 test "a meter that's moved twice ends up where it was sent last" {
   expect after(plain_records, [Move { meter: 3, to: 1 }, Move { meter: 3, to: 4 }])[3] == 4
 }

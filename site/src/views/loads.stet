@@ -64,7 +64,7 @@ view LoadChart(id: TransformerId, scale: Scale) {
         if cursor.slot is some(slot) {
           "{time_label(slot)}: {power(@loads[slot].watts(), @loads[slot].is_complete())}"
         } else {
-          "Peak {power(@strain.peak_watts, @strain.incomplete_slots == 0)}"
+          "Peak {power(@strain.peak_watts, @strain.is_complete())}"
         }
       </span>
       <span class="strain" class.overload={@strain.is_overloaded()} role="status">

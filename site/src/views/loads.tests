@@ -1,6 +1,8 @@
 import test_tabs { BrowserTab, css, open_tab }
 import ../made_up/town { Town }
-import ../screen { points, t10, t9, text_of }
+import ../rules/plan { meters }
+import ../rules/records { Move }
+import ../screen { points, t10, t9, text_of, work }
 
 with test_tabs
 
@@ -58,6 +60,27 @@ test "the first move reveals an overload, and Undo hides it again" {
 
   tab.click("Undo")
   expect text_of(tab, "#overloaded") == "None seen"
+}
+
+test "a load is stated outright only if no meter on it missed a reading" {
+  (tab, readings) = (open_tab("/"), town.make_up(1))
+
+  // T9 keeps just the chosen meter, and T10 gets all the others that never dropped out.
+  others = meters.filter(meter => meter != 83)
+  steady = others.filter(meter => readings.usage[meter].all(wh => wh is not none))
+  moves = others.map(meter => Move { meter, to: if steady.has(meter) { 9 } else { 0 } })
+  tab.store(:local, "work", work(1, moves))
+  tab.click(screen.pole("T10"))
+
+  over = watts(readings, steady.map(meter => Int(meter))).count(load => load > 30_000)
+  expect text_of(tab, ".strain")
+    == "Within its rating | Overloaded {"{F64(over) / 2.0}".replace(".0", "")} h"
+  peak = watts(readings, [83]).max() else 0
+  expect text_of(tab, "#load-9 .figures") == "Peak {peak / 1000}.{peak / 100 % 10} kW"
+
+  tab.store(:local, "work", work(1, moves + [Move { meter: 65, to: 8 }]))
+  expect text_of(tab, "#load-9 .strain") == "No overload seen"
+  expect text_of(tab, "#load-9 .figures").starts_with("Peak at least ")
 }
 
 test "the axis and the rating line are where their labels say" {

@@ -18,6 +18,8 @@ pub fn kilowatt_hours(wh: Int) -> Text {
 pub fn kilowatts(watts: Int) -> Text { "{watts / 1000}.{watts % 1000 / 100} kW" }
 
 pub fn power(watts: Int, is_complete: Bool) -> Text {
+  claim is_complete or result.starts_with("at least ")
+
   if is_complete { kilowatts(watts) } else { "at least {kilowatts(watts)}" }
 }
 
@@ -25,11 +27,14 @@ pub fn hours(slots: Int) -> Text { "{slots / 2}{if slots % 2 == 1 { ".5" } else 
 
 // While readings are missing, nobody can say that a transformer stayed within its rating.
 pub fn strain_text(strain: Strain) -> Text {
-  match (strain.is_overloaded(), strain.incomplete_slots > 0) {
-    (true, true) => "Overloaded ≥ {hours(strain.overloaded_slots)}"
-    (true, false) => "Overloaded {hours(strain.overloaded_slots)}"
-    (false, true) => "No overload seen"
-    (false, false) => "Within its rating"
+  claim (result == "Within its rating") == (strain.is_complete() and not strain.is_overloaded())
+  claim result.starts_with("Overloaded ") == strain.is_overloaded()
+
+  match (strain.is_overloaded(), strain.is_complete()) {
+    (true, false) => "Overloaded ≥ {hours(strain.overloaded_slots)}"
+    (true, true) => "Overloaded {hours(strain.overloaded_slots)}"
+    (false, false) => "No overload seen"
+    (false, true) => "Within its rating"
   }
 }
 
