@@ -56,11 +56,42 @@ pub fn curve(usage: TownUsage, records: Records, transformer: TransformerId) -> 
 
 // All that a meter reported in the week.
 pub fn meter_wh(usage: TownUsage, meter: MeterId) -> Int {
+  claim result == usage[meter].sum(reading => if reading is some(wh) { Int(wh) } else { 0 })
+
   usage[meter].sum(reading => share(reading).known_wh)
 }
 
 pub fn transformer_wh(usage: TownUsage, records: Records, transformer: TransformerId) -> Int {
   members(records, transformer).sum(meter => meter_wh(usage, meter))
+}
+
+// A transformer's week is the sum of its own load chart.
+pub proof fn week_is_its_chart(usage: TownUsage, records: Records, transformer: TransformerId) {
+  claim if curve(usage, records, transformer) returns chart {
+    transformer_wh(usage, records, transformer) == chart.sum(load => load.known_wh)
+  }
+
+  group = members(records, transformer)
+  adds_up_both_ways(usage, group)
+  if curve(usage, records, transformer) returns chart {
+    prove chart.map(load => load.known_wh)
+      == range_list(0, slot_count).map(slot => reported_wh(usage, group, slot))
+  }
+}
+
+// A group's readings come to the same, meter by meter or half-hour by half-hour.
+proof fn adds_up_both_ways(usage: TownUsage, group: [MeterId]) {
+  claim group.sum(meter => meter_wh(usage, meter))
+    == range_list(0, slot_count).sum(slot => reported_wh(usage, group, slot))
+
+  if group.is_empty() { return }
+  (rest, last) = (group[..group.size - 1], group[group.size - 1])
+  adds_up_both_ways(usage, rest)
+  prove usage[last] == range_list(0, slot_count).map(slot => usage[last][slot])
+  prove every slot: Slot {
+    reported_wh(usage, group, slot)
+      == reported_wh(usage, rest, slot) + share(usage[last][slot]).known_wh
+  }
 }
 
 // The town's consumption, added up transformer by transformer.

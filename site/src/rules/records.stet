@@ -53,6 +53,33 @@ pub fn moved(records: Records, move: Move) -> Records {
   changed
 }
 
+// A move takes just that meter's amount, such as its load, from one group and gives it to the
+// other. No third group changes.
+pub proof fn move_shifts_one_meter(
+  records: Records,
+  move: Move,
+  transformer: TransformerId,
+  amount: fn(MeterId) -> Int,
+) {
+  claim {
+    gained = if transformer == move.to { amount(move.meter) } else { 0 }
+    lost = if transformer == records[move.meter] { amount(move.meter) } else { 0 }
+    members(moved(records, move), transformer).sum(amount)
+      == members(records, transformer).sum(amount) + gained - lost
+  }
+
+  changed = moved(records, move)
+  plan.ids_are_listed()
+  filter_sum(meters, meter => records[meter] == transformer, amount)
+  filter_sum(meters, meter => changed[meter] == transformer, amount)
+  sum_differs_at(
+    meters,
+    move.meter,
+    meter => if records[meter] == transformer { amount(meter) } else { 0 },
+    meter => if changed[meter] == transformer { amount(meter) } else { 0 },
+  )
+}
+
 pub fn after(original: Records, moves: [Move]) -> Records {
   // A meter is where its last move sent it, or where it began if it has never been moved.
   claim every meter: MeterId { result[meter] == last_sent(meter, original[meter], moves) }
