@@ -12,7 +12,32 @@ pub fn present(values: [Int?]) -> List<Int> {
   claim result.size == values.count(value => value is not none)
   claim every value in result { values.has(some(value)) }
 
+  // Each counts just as often as it arrived.
+  claim every reading: Int {
+    result.count(value => value == reading) == values.count(value => value == some(reading))
+  }
+
+  prove every reading: Int {
+    values.filter_map(value => value).count(it => it == reading)
+      == values.count(value => value is some(it) and it == reading)
+  } by {
+    gaps_are_not_counted(values, it => it == reading)
+  }
+
   values.filter_map(value => value)
+}
+
+proof fn gaps_are_not_counted(values: [Int?], passes: fn(Int) -> Bool) {
+  claim values.filter_map(value => value).count(passes)
+    == values.count(value => value is some(it) and passes(it))
+
+  if not values.is_empty() { gaps_are_not_counted(values[..values.size - 1], passes) }
+}
+
+proof fn gaps_add_nothing(values: [Int?]) {
+  claim values.filter_map(value => value).sum() == values.sum(value => value else 0)
+
+  if not values.is_empty() { gaps_add_nothing(values[..values.size - 1]) }
 }
 
 // The mean of the readings that arrived, rounded down.
@@ -22,6 +47,13 @@ pub fn mean(values: [Int?]) -> Int? {
     found == present(values).sum().floor_div(present(values).size)
   }
 
+  // A gap adds nothing to the sum, and isn't among the readings that it's divided by.
+  claim if result is some(found) {
+    (sum, count) = (values.sum(value => value else 0), values.count(value => value is not none))
+    found * count <= sum < (found + 1) * count
+  }
+
+  proof gaps_add_nothing(values)
   known = present(values)
   if known.is_empty() { return none }
   known.sum().floor_div(known.size)
@@ -34,8 +66,34 @@ pub fn median(values: [Int?]) -> Int? {
   // It's a real reading, so no number of gaps can drag it to zero.
   claim if result is not none { values.has(result) }
 
+  // At most half of the readings are below it, and more than half are at or below it.
+  claim if result is some(middle) {
+    arrived = values.count(value => value is not none)
+    2 * values.count(value => value is some(it) and it < middle) <= arrived
+      and 2 * values.count(value => value is some(it) and it <= middle) > arrived
+  }
+
   known = present(values).sorted()
+  proof if known.get(known.size / 2) is some(middle) {
+    splits_at(known, known.size / 2)
+    gaps_are_not_counted(values, it => it < middle)
+    gaps_are_not_counted(values, it => it <= middle)
+  }
+
   known.get(known.size / 2)
+}
+
+// In a sorted list, an item's position says how many are below it.
+proof fn splits_at(sorted: [Int], at: Int) {
+  require 0 <= at < sorted.size
+  require every later in 0..sorted.size {
+    every earlier in 0..later { sorted[earlier] <= sorted[later] }
+  }
+
+  claim sorted.count(it => it < sorted[at]) <= at < sorted.count(it => it <= sorted[at])
+
+  prove sorted[at..].count(it => it < sorted[at]) == 0
+  prove sorted[..at + 1].count(it => it <= sorted[at]) == at + 1
 }
 
 // What's left of `series` when `other` is taken away. A gap in either one is a gap in the result.
@@ -48,11 +106,24 @@ pub fn minus(series: Series, other: Series) -> Series {
   List.filled_by(slot_count, slot => difference(series[slot], other[slot]))
 }
 
-fn difference(a: Int?, b: Int?) -> Int? { (try a) - (try b) }
+fn difference(a: Int?, b: Int?) -> Int? {
+  claim if a is some(x) and b is some(y) {
+    result is some(left) and left == x - y
+  } else {
+    result is none
+  }
+
+  (try a) - (try b)
+}
 
 // How far each reading is from the series' own mean.
 pub fn centered(series: Series) -> Series {
   claim every slot in 0..slot_count { (result[slot] is none) == (series[slot] is none) }
+  claim every slot: Slot {
+    if series[slot] is some(reading) {
+      mean(series) is some(level) and result[slot] is some(left) and left == reading - level
+    }
+  }
 
   minus(series, List.filled(slot_count, mean(series)))
 }
@@ -61,6 +132,11 @@ pub fn centered(series: Series) -> Series {
 pub fn reported(series: Series, slots: [Slot]) -> List<Slot> {
   claim every slot in result { series[slot] is not none and slots.has(slot) }
   claim result.size == slots.count(slot => series[slot] is not none)
+
+  // None is counted twice in place of another.
+  claim every slot: Slot {
+    series[slot] is none or result.count(it => it == slot) == slots.count(it => it == slot)
+  }
 
   slots.filter(slot => series[slot] is not none)
 }

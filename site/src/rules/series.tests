@@ -1,3 +1,4 @@
+import math
 import ./samples { all_week, starting_with }
 
 fn fit(a: Series, b: Series, slots: [Slot]) -> Fit? {
@@ -43,4 +44,21 @@ fn fit_of_pairs(pairs: [(i16?, i16?)]) -> Fit? {
   firsts = starting_with(pairs.map(pair => pair.0.map(n => Int(n))))
   seconds = starting_with(pairs.map(pair => pair.1.map(n => Int(n))))
   fit(firsts, seconds, all_week)
+}
+
+test "a fit is the true correlation, to the nearest hundredth" (rows: List<(i16, i16)>) {
+  pairs = rows[..min(rows.size, slot_count)]
+  found = fit_of_pairs(pairs.map(((x, y)) => (some(x), some(y))))
+  is_flat = pairs.all(pair => pair.0 == pairs[0].0) or pairs.all(pair => pair.1 == pairs[0].1)
+  expect (found is none) == is_flat
+  if found is some(hundredths) {
+    (xs, ys) = (around_zero(pairs.map(pair => pair.0)), around_zero(pairs.map(pair => pair.1)))
+    exact = math.dot(xs, ys) / (math.dot(xs, xs) * math.dot(ys, ys)).sqrt()
+    expect F64(hundredths).is_near(100.0 * exact, 0.500_001)
+  }
+}
+
+fn around_zero(values: [i16]) -> List<F64> {
+  level = F64(values.sum(value => Int(value))) / F64(values.size)
+  values.map(value => F64(value) - level)
 }

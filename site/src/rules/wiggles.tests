@@ -34,3 +34,18 @@ test "a group's line averages those that reported, and needs two of them" {
   expect group_line(lines, [0, 1, 2]) == starting_with([30, 15])
   expect group_line(lines, []) == starting_with([])
 }
+
+test "any swing that's added to every meter leaves the wiggles as they were" (rises: List<i16>) {
+  // It falls as far as it rose, so that no meter's mean is rounded differently.
+  half = rises[..min(rises.size, slot_count / 2)].map(rise => Int(rise))
+  added = half + half.map(rise => -rise)
+  calm: Lines = meters.map(meter => {
+    List.filled_by(slot_count, slot => some(24_000 + (meter + 3) * slot % 97))
+  })
+
+  swung: Lines = calm.map(line => {
+    List.filled_by(slot_count, slot => line[slot].map(volts => volts + (added.get(slot) else 0)))
+  })
+
+  expect wiggles(swung, town_swing(swung)) == wiggles(calm, town_swing(calm))
+}
