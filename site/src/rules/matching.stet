@@ -50,6 +50,32 @@ pub fn examine(
     is_backed_by_readings(wiggle, peers, groups[to.transformer], slots)
   }
 
+  // Every other transformer is compared, once, and the figures come from its own line.
+  claim every other: TransformerId {
+    result.comparisons.count(it => it.transformer == other) == if other == recorded { 0 } else { 1 }
+  }
+
+  claim every it in result.comparisons {
+    is_measured(it, wiggle, peers, groups[it.transformer], slots)
+  }
+
+  // If any transformer in town passes the rule, a move is suggested, and none that passes fits
+  // better.
+  claim every other: TransformerId {
+    if other != recorded
+        and plan.squared_distance(meter, other) <= 100 * 100
+        and is_backed_by_readings(wiggle, peers, groups[other], slots) {
+      result.verdict is :move(to)
+        and shared_fit(wiggle, peers, groups[other], slots)
+          <= shared_fit(wiggle, peers, groups[to.transformer], slots)
+    }
+  }
+
+  claim if result.verdict is :move(to) { result.comparisons.has(to) }
+
+  // Nor is a record passed as right on too little, or on a poor fit.
+  claim if result.verdict is :fits { trusted_fit(wiggle, peers, slots) is some(own) and own >= 70 }
+
   // A meter that has hardly reported is never moved, whatever its neighbors did.
   claim if slots.count(slot => wiggle[slot] is not none) < 48 { result.verdict is not :move(_) }
 
@@ -58,6 +84,26 @@ pub fn examine(
   comparisons = transformers
     .filter(other => other != recorded)
     .map(other => compare(other, wiggle, peers, groups[other], slots))
+  proof plan.ids_are_listed()
+  prove every other: TransformerId {
+    comparisons.count(it => it.transformer == other) == if other == recorded { 0 } else { 1 }
+  } by {
+    others = transformers.filter(id => id != recorded)
+    prove comparisons.size == others.size
+      and every i, it in comparisons { it.transformer == others[i] }
+    counts_by_transformer(comparisons, others, other)
+    prove transformers.count(id => id == other) == 1
+    prove others.count(id => id == other) == if other == recorded { 0 } else { 1 }
+  }
+
+  prove every other in comparisons {
+    other.rank() == shared_fit(wiggle, peers, groups[other.transformer], slots)
+  }
+
+  prove every other: TransformerId {
+    other == recorded or comparisons.has(compare(other, wiggle, peers, groups[other], slots))
+  }
+
   prove every other in comparisons { other.transformer != recorded }
   prove every other in comparisons {
     if other.is_convincing() {
@@ -70,8 +116,19 @@ pub fn examine(
 
 // The fit of two series over the half-hours that both reported, if there are enough of those.
 pub fn trusted_fit(a: Series, b: Series, slots: [Slot]) -> Fit? {
+  claim if result is not none {
+    slots.count(slot => a[slot] is not none and b[slot] is not none) >= 48
+  }
+
   shared = reported(b, reported(a, slots))
   if shared.size < least_shared { none } else { correlation(a, b, shared) }
+}
+
+// Those of `slots` in which the meter, its recorded group and the other group all have a value.
+pub spec fn shared_slots(wiggle: Series, peers: Series, other: Series, slots: [Slot]) -> [Slot] {
+  slots.filter(
+    slot => wiggle[slot] is not none and peers[slot] is not none and other[slot] is not none
+  )
 }
 
 pub spec fn is_backed_by_readings(
@@ -82,10 +139,32 @@ pub spec fn is_backed_by_readings(
 ) -> Bool {
   opaque
 
-  shared = reported(other, reported(peers, reported(wiggle, slots)))
+  shared = shared_slots(wiggle, peers, other, slots)
   some(fit) = correlation(wiggle, other, shared) else return false
   some(recorded_fit) = correlation(wiggle, peers, shared) else return false
   shared.size >= 48 and fit >= 70 and fit >= recorded_fit + 20
+}
+
+// The fit with the other group over those half-hours. Having none is worse than any.
+pub spec fn shared_fit(wiggle: Series, peers: Series, other: Series, slots: [Slot]) -> Int {
+  opaque
+
+  correlation(wiggle, other, shared_slots(wiggle, peers, other, slots)) else -101
+}
+
+pub spec fn is_measured(
+  comparison: Comparison,
+  wiggle: Series,
+  peers: Series,
+  other: Series,
+  slots: [Slot],
+) -> Bool {
+  opaque
+
+  shared = shared_slots(wiggle, peers, other, slots)
+  comparison.shared == shared.size
+    and comparison.fit == correlation(wiggle, other, shared)
+    and comparison.recorded_fit == correlation(wiggle, peers, shared)
 }
 
 fn compare(
@@ -97,13 +176,48 @@ fn compare(
 ) -> Comparison {
   claim result.transformer == transformer
   claim result.is_convincing() == is_backed_by_readings(wiggle, peers, other, slots)
+  claim result.rank() == shared_fit(wiggle, peers, other, slots)
+  claim is_measured(result, wiggle, peers, other, slots)
 
   shared = reported(other, reported(peers, reported(wiggle, slots)))
+  proof filters_in_turn(wiggle, peers, other, slots)
   Comparison {
     transformer,
     shared: shared.size,
     fit: correlation(wiggle, other, shared),
     recorded_fit: correlation(wiggle, peers, shared),
+  }
+}
+
+// Leaving out each series' gaps in turn leaves the half-hours that they all reported.
+proof fn filters_in_turn(a: Series, b: Series, c: Series, slots: [Slot]) {
+  claim if reported(c, reported(b, reported(a, slots))) returns shared {
+    identical(shared, shared_slots(a, b, c, slots))
+  }
+
+  first = slots.filter(slot => a[slot] is not none)
+  second = first.filter(slot => b[slot] is not none)
+  filter_twice(slots, slot => a[slot] is not none, slot => b[slot] is not none)
+  filter_twice(
+    slots,
+    slot => a[slot] is not none and b[slot] is not none,
+    slot => c[slot] is not none,
+  )
+  prove second.filter(slot => c[slot] is not none) == shared_slots(a, b, c, slots)
+}
+
+proof fn filter_twice(slots: [Slot], f: fn(Slot) -> Bool, g: fn(Slot) -> Bool) {
+  claim slots.filter(f).filter(g) == slots.filter(slot => f(slot) and g(slot))
+
+  if not slots.is_empty() { filter_twice(slots[..slots.size - 1], f, g) }
+}
+
+proof fn counts_by_transformer(comparisons: [Comparison], ids: [TransformerId], id: TransformerId) {
+  require comparisons.size == ids.size and every i, it in comparisons { it.transformer == ids[i] }
+  claim comparisons.count(it => it.transformer == id) == ids.count(it => it == id)
+
+  if not ids.is_empty() {
+    counts_by_transformer(comparisons[..ids.size - 1], ids[..ids.size - 1], id)
   }
 }
 
@@ -115,6 +229,8 @@ fn judge(meter: MeterId, shared: Int, fit: Fit?, comparisons: [Comparison]) -> V
       and qualifies(meter, to)
       and comparisons.all(other => not qualifies(meter, other) or other.rank() <= to.rank())
   }
+
+  claim if result is :fits { fit is some(own) and own >= 70 }
 
   qualified = comparisons.filter(other => qualifies(meter, other))
   if qualified.max_by(other => other.rank()) is some(best) { return :move(best) }

@@ -1,6 +1,6 @@
 import ./samples { all_week, starting_with }
 
-// Meter 19 is recorded on T1. T2 and T5 are within its reach, and T12 is across the town.
+// Meter 19 is recorded on T1. T2, T5 and T6 are within its reach, and T12 is across the town.
 const meter = 19
 
 // Over any multiple of four slots, these two don't correlate at all.
@@ -29,6 +29,13 @@ test "a meter that moves with the transformer next door is sent there" {
 
 test "a perfect match across the town isn't suggested" {
   expect examine_against(quick(48), slow(48), 11, quick(48)).verdict is :too_far(_)
+}
+
+test "every other transformer is looked at" {
+  other = each(1..transformer_count)
+  finding = examine_against(quick(48), slow(48), other, quick(48))
+  found = Comparison { transformer: other, shared: 48, fit: 100, recorded_fit: 0 }
+  expect finding.verdict == if [1, 4, 5].has(other) { :move(found) } else { :too_far(found) }
 }
 
 test "one reading too few, from any of the three, stops a move" {
