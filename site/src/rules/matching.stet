@@ -1,4 +1,5 @@
 // Decides whether one meter's record looks right, and where it belongs if not.
+import ./lemmas { filter_twice }
 import ./plan { MeterId, TransformerId, is_nearby, transformer_count, transformers }
 import ./series { Fit, Series, correlation, reported }
 import ./week { Slot }
@@ -204,12 +205,6 @@ proof fn filters_in_turn(a: Series, b: Series, c: Series, slots: [Slot]) {
     slot => c[slot] is not none,
   )
   prove second.filter(slot => c[slot] is not none) == shared_slots(a, b, c, slots)
-}
-
-proof fn filter_twice(slots: [Slot], f: fn(Slot) -> Bool, g: fn(Slot) -> Bool) {
-  claim slots.filter(f).filter(g) == slots.filter(slot => f(slot) and g(slot))
-
-  if not slots.is_empty() { filter_twice(slots[..slots.size - 1], f, g) }
 }
 
 proof fn counts_by_transformer(comparisons: [Comparison], ids: [TransformerId], id: TransformerId) {

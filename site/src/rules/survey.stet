@@ -1,18 +1,60 @@
 // Examines every meter on the brushed streets, over the brushed hours.
+import ./lemmas { filter_twice }
 import ./matching { Finding, GroupLines, examine, trusted_fit }
 import ./plan { MeterId, Street, TransformerId, is_nearby, meters, street_of, transformers }
 import ./records { Move, Records, members }
-import ./series { Fit }
+import ./series { Fit, Series }
 import ./week { Slot }
 import ./wiggles { Lines, group_line }
 
 // What the meters are compared with: a line for each transformer, and for each meter the line of
 // the others in its recorded group. These don't depend on the hours, so a drag needn't redo them.
-pub data Witnesses { groups: GroupLines, peers: Lines }
+// They carry what they were made from, so that they can't be used with other records or streets.
+pub type Witnesses {
+  pub readonly wiggles: Lines,
+  pub readonly records: Records,
+  pub readonly streets: List<Street>,
+  groups: GroupLines,
+  peers: Lines,
+}
+  claim every id: TransformerId {
+    @groups[id] == line_of(@wiggles, @records, @streets, id, none)
+  }
+  claim every meter: MeterId {
+    @peers[meter] == line_of(@wiggles, @records, @streets, @records[meter], meter)
+  }
+
+// The homes that stand for a transformer are those that are recorded on it, and on a brushed
+// street. The meter that's being judged doesn't vouch for itself.
+pub spec fn standing_for(
+  records: Records,
+  streets: [Street],
+  id: TransformerId,
+  judged: MeterId?,
+) -> [MeterId] {
+  meters.filter(meter => records[meter] == id and streets.has(street_of(meter)) and judged != meter)
+}
+
+pub spec fn line_of(
+  wiggles: Lines,
+  records: Records,
+  streets: [Street],
+  id: TransformerId,
+  judged: MeterId?,
+) -> Series {
+  opaque
+
+  group_line(wiggles, standing_for(records, streets, id, judged))
+}
 
 pub fn witnesses(wiggles: Lines, records: Records, streets: [Street]) -> Witnesses {
+  claim result.wiggles == wiggles and result.records == records and result.streets == streets
+
   Witnesses {
-    groups: transformers.map(id => group_line(wiggles, on_streets(members(records, id), streets))),
+    wiggles,
+    records,
+    streets,
+    groups: transformers.map(id => group_line(wiggles, homes_on(id, records, streets))),
     peers: meters.map(meter => group_line(wiggles, peers_of(meter, records, streets))),
   }
 }
@@ -21,46 +63,106 @@ pub fn on_streets(group: [MeterId], streets: [Street]) -> List<MeterId> {
   group.filter(meter => streets.has(street_of(meter)))
 }
 
+pub fn homes_on(id: TransformerId, records: Records, streets: [Street]) -> List<MeterId> {
+  claim result == standing_for(records, streets, id, none)
+
+  proof filter_twice(meters, meter => records[meter] == id, meter => streets.has(street_of(meter)))
+  on_streets(members(records, id), streets)
+}
+
 pub fn peers_of(meter: MeterId, records: Records, streets: [Street]) -> List<MeterId> {
+  claim result == standing_for(records, streets, records[meter], meter)
+
   // A meter never vouches for its own record.
   claim not result.has(meter)
   claim every peer in result { records[peer] == records[meter] }
 
-  on_streets(members(records, records[meter]), streets).filter(peer => peer != meter)
+  proof filter_twice(
+    meters,
+    peer => records[peer] == records[meter] and streets.has(street_of(peer)),
+    peer => peer != meter,
+  )
+  homes_on(records[meter], records, streets).filter(peer => peer != meter)
 }
 
-// A finding for each meter, or none for one that's off the brushed streets.
-pub type Findings = List<Finding?> where it.size == plan.meter_count
-
-pub fn survey(
+// The whole rule for a move, from the wiggles, the records and the brush.
+pub spec fn passes_rule(
   wiggles: Lines,
   records: Records,
-  witnesses: Witnesses,
   streets: [Street],
   slots: [Slot],
-) -> Findings {
-  // Each meter is judged by its own readings and its own record.
-  claim every meter: MeterId {
-    if result[meter] is some(finding) and finding.verdict is :move(to) {
-      to.transformer != records[meter]
-        and is_nearby(meter, to.transformer)
-        and matching.is_backed_by_readings(
-          wiggles[meter],
-          witnesses.peers[meter],
-          witnesses.groups[to.transformer],
-          slots,
-        )
+  move: Move,
+) -> Bool {
+  streets.has(street_of(move.meter))
+    and move.to != records[move.meter]
+    and plan.squared_distance(move.meter, move.to) <= 100 * 100
+    and matching.is_backed_by_readings(
+      wiggles[move.meter],
+      line_of(wiggles, records, streets, records[move.meter], move.meter),
+      line_of(wiggles, records, streets, move.to, none),
+      slots,
+    )
+}
+
+pub spec fn Witnesses.allows(self, move: Move, slots: [Slot]) -> Bool {
+  passes_rule(@wiggles, @records, @streets, slots, move)
+}
+
+// How well a meter fits the transformer that a move would send it to.
+pub spec fn Witnesses.fit_after(self, move: Move, slots: [Slot]) -> Int {
+  matching.shared_fit(
+    @wiggles[move.meter],
+    line_of(@wiggles, @records, @streets, @records[move.meter], move.meter),
+    line_of(@wiggles, @records, @streets, move.to, none),
+    slots,
+  )
+}
+
+// It's none for a meter that's off the brushed streets.
+pub fn Witnesses.finding(self, meter: MeterId, slots: [Slot]) -> Finding? {
+  claim (result is none) == not @streets.has(street_of(meter))
+
+  // Whatever is suggested passes the rule.
+  claim if result is some(finding) and finding.verdict is :move(to) {
+    @allows(Move { meter, to: to.transformer }, slots)
+  }
+
+  // If any move passes it, one is suggested that fits at least as well.
+  claim every other: TransformerId {
+    if @allows(Move { meter, to: other }, slots) {
+      result is some(finding)
+        and finding.verdict is :move(to)
+        and @fit_after(Move { meter, to: other }, slots)
+          <= @fit_after(Move { meter, to: to.transformer }, slots)
     }
   }
 
-  meters.map(meter => {
-    if not streets.has(street_of(meter)) { return none }
-    (wiggle, peers) = (wiggles[meter], witnesses.peers[meter])
-    some(examine(meter, records[meter], wiggle, peers, witnesses.groups, slots))
-  })
+  if not @streets.has(street_of(meter)) { return none }
+  examine(meter, @records[meter], @wiggles[meter], @peers[meter], @groups, slots)
+}
+
+pub type Findings = List<Finding?> where it.size == plan.meter_count
+
+pub fn survey(witnesses: Witnesses, slots: [Slot]) -> Findings {
+  claim every meter: MeterId { result[meter] == witnesses.finding(meter, slots) }
+
+  // Each meter is judged by its own readings and its own record.
+  claim every meter: MeterId {
+    if result[meter] is some(finding) and finding.verdict is :move(to) {
+      witnesses.allows(Move { meter, to: to.transformer }, slots)
+    }
+  }
+
+  meters.map(meter => witnesses.finding(meter, slots))
 }
 
 pub fn suggestion(findings: Findings, meter: MeterId) -> Move? {
+  claim if findings[meter] is some(finding) and finding.verdict is :move(to) {
+    result == Move { meter, to: to.transformer }
+  } else {
+    result is none
+  }
+
   :move(to) = (try findings[meter]).verdict else return none
   Move { meter, to: to.transformer }
 }
@@ -70,6 +172,11 @@ pub fn suggestions(findings: Findings) -> List<Move> {
     findings[move.meter] is some(finding)
       and finding.verdict is :move(to)
       and to.transformer == move.to
+  }
+
+  // None is left off the list.
+  claim every meter: MeterId {
+    if suggestion(findings, meter) is some(move) { result.has(move) }
   }
 
   meters.filter_map(meter => suggestion(findings, meter))

@@ -3,11 +3,11 @@ import ../made_up/wiring { Trouble, rewired_at }
 import ../model
 import ./records { after }
 import ./samples { all_week }
-import ./week { Span, slot_count, whole_week }
+import ./week { DayPart, Span, slot_count, whole_week }
 
 fn findings_in(town: Town, records: Records, streets: [Street], slots: [Slot]) -> Findings {
   lines = wiggles.wiggles(town.volts, wiggles.town_swing(town.volts))
-  survey(lines, records, witnesses(lines, records, streets), streets, slots)
+  survey(witnesses(lines, records, streets), slots)
 }
 
 fn moves_in(town: Town, slots: [Slot]) -> List<Move> {
@@ -62,5 +62,42 @@ test "any brush gives the fits of the plain model" (
     group = meters.filter(it => records[it] == records[meter] and not left_out.has(street_of(it)))
     expected = model.fit(lines, meter, group.map(it => Int(it)), slots.map(it => Int(it)))
     expect F64(fit).is_near(100.0 * expected, 1.0)
+  }
+}
+
+test "after any moves, a meter is compared with the groups of the plain model" (
+  number: u8,
+  moves: List<Move>,
+  meter: MeterId,
+  part: DayPart,
+  left_out: Street,
+) {
+  town = make_up(number)
+  (records, slots) = (after(town.wiring.recorded, moves), whole_week.slots(part))
+  streets = Street.all.filter(street => street != left_out or street == street_of(meter))
+  finding = findings_in(town, records, streets, slots)[meter] else panic("it's on a brushed street")
+
+  lines = model.wiggles(town)
+  groups = List.filled_by(12, id => {
+    List.filled_by(96, it => it).filter(it => {
+      it != meter and records[it] == id and streets.has(street_of(it))
+    })
+  })
+
+  peers = groups[records[meter]]
+  expect finding.comparisons.size == 11
+  for found in finding.comparisons {
+    rivals = groups[found.transformer]
+    shared = slots.map(slot => Int(slot)).filter(slot => {
+      lines[meter][slot] is not none
+        and model.group_average(lines, peers, slot) is not none
+        and model.group_average(lines, rivals, slot) is not none
+    })
+
+    expect found.shared == shared.size
+    if shared.size < 48 { continue }
+    (some(fit), some(recorded_fit)) = (found.fit, found.recorded_fit) else panic("a flat line")
+    expect F64(fit).is_near(100.0 * model.fit(lines, meter, rivals, shared), 1.0)
+    expect F64(recorded_fit).is_near(100.0 * model.fit(lines, meter, peers, shared), 1.0)
   }
 }

@@ -10,7 +10,7 @@ pub var streets: List<Street> = Street.all
 
 pub live slots = @span.slots(@day_part)
 pub live witnesses = survey.witnesses(desk.wiggle_lines, desk.current, @streets)
-pub live findings = survey.survey(desk.wiggle_lines, desk.current, @witnesses, @streets, @slots)
+pub live findings = survey.survey(@witnesses, @slots)
 pub live suggestions = survey.suggestions(@findings)
 
 pub fn set_span(span: Span) { @span = span }

@@ -1,9 +1,8 @@
 // The chosen meter's voltage, laid over that of its recorded group and then that of the rival.
 import ../rules/matching { trusted_fit }
 import ../rules/plan { transformer_name }
-import ../rules/records { members }
 import ../rules/series { Series }
-import ../rules/survey { on_streets, peers_of }
+import ../rules/survey { homes_on, peers_of }
 import ../rules/week { time_label }
 import ../rules/wiggles { group_line }
 import ../state/brush
@@ -20,7 +19,7 @@ pub view Traces() {
   live lines = if @is_raw { desk.readings.volts } else { desk.wiggle_lines }
   live own = @lines[focus.meter]
   live peers = group_line(@lines, peers_of(focus.meter, desk.current, brush.streets))
-  live rival = group_line(@lines, on_streets(members(desk.current, focus.rival), brush.streets))
+  live rival = group_line(@lines, homes_on(focus.rival, desk.current, brush.streets))
   live drawn = [@own, @peers, @rival].flat_map(line => brush.slots.filter_map(slot => line[slot]))
 
   // Wiggles are mirrored to put zero in the middle of their axis.
