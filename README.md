@@ -60,6 +60,8 @@ of the fits. They also play a whole audit, interrupt drags, and use two tabs at 
   brushing the days before that suggests moving it back.
 - Only a suggested move can be accepted. Two of the nine mistakes, a weak radio and a wrong address,
   can't pass the rules, and are left for the crew.
+- A tab that has missed another tab's change refuses Accept, Undo and New town. It catches up and
+  says so, and the next click acts on what it now shows.
 
 ## The code
 
@@ -70,7 +72,7 @@ of the fits. They also play a whole audit, interrupt drags, and use two tabs at 
 | state/ | The saved moves, the brush, the chosen meter and the replay. |
 | views/ | The panels, each with its styles and its page tests. |
 
-The page uses Stet's look, data table, tabs, dialogs, tooltips, shortcuts, range slider and icons. It
+The page uses Stet's look, data table, tabs, dialogs, toasts, tooltips, shortcuts, range slider and icons. It
 leaves out extra/zoomable, since a drag on the map brushes streets and can't also pan. It leaves out
-extra/undo, since the saved list of moves is already the history, and outlasts a reload. It leaves
-out toasts, since they would cover the load charts just as those change.
+extra/undo, since the saved list of moves is already the history, and outlasts a reload. A toast
+only tells of a refusal, since one for a move would cover the load charts just as those change.

@@ -1,6 +1,7 @@
 // The page: the town on one side, the chosen meter on the other, and the tables below.
 import widgets/dialog { ConfirmDialog }
 import widgets/shortcuts
+import widgets/toasts { ToastList }
 import widgets/tooltips { Tooltips }
 import ./views/fit_chart { FitChart }
 import ./views/help
@@ -31,6 +32,7 @@ view Page() {
     </div>
     <Tables/>
     <ConfirmDialog/>
+    <ToastList/>
     <Tooltips/>
   </main>
 }

@@ -1,18 +1,18 @@
 // The town that's being audited, and the moves that have been accepted in it. Only the town's
 // number and the moves are saved. Everything else is worked out from those two.
-import json { Json }
 import storage
 import ../made_up/town
 import ../rules/load
-import ../rules/plan { transformers }
+import ../rules/plan { MeterId, transformers }
 import ../rules/records { Move }
+import ../rules/survey { Witnesses }
+import ../rules/week { DayPart, Span }
 import ../rules/wiggles
+import ../rules/work { Shown, Work }
 
-data Work { town_number: u32 = 1, moves: List<Move> = [] }
-Work is Json
+live saved = storage.slot("work", Work())
 
-live saved = storage.slot("work", Work {})
-
+pub live audit = @saved.value
 pub live town_number = @saved.value.town_number
 pub live moves = @saved.value.moves
 
@@ -26,12 +26,16 @@ pub live strains = transformers.map(id => load.strain(@curves[id], @readings.rat
 pub live overloaded = transformers.filter(id => @strains[id].is_overloaded())
 pub live total_wh = load.total_wh(@readings.usage, @current)
 
-pub fn record(move: Move) {
-  // Another tab may have just opened a new town, in which this move would mean nothing.
-  number = @town_number
-  @saved.change(work => if work.town_number == number { work.moves.push(move) })
+// Each of these changes nothing if another tab has got ahead of this one, which then catches up.
+pub fn accept(meter: MeterId, witnesses: Witnesses, span: Span, day_part: DayPart) -> Move? {
+  original = @readings.wiring.recorded
+  shown = Shown { town_number: @town_number, original, witnesses, span, day_part }
+  @saved.change(latest => latest.accept(shown, meter))
 }
 
-pub fn undo_last() -> Move? { @saved.change(work => work.moves.pop()) }
+pub fn undo_last() -> Move? {
+  seen = @audit
+  @saved.change(latest => latest.undo(seen))
+}
 
-pub fn open_town(number: u32) { @saved.set(Work { town_number: number }) }
+pub fn open_next_town(seen: Work) -> Bool { @saved.change(latest => latest.open_next_town(seen)) }

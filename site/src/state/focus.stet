@@ -1,6 +1,8 @@
 // The meter that's being looked at, and the other transformer that it's being compared with.
+import widgets/toasts
 import ../rules/plan { MeterId, TransformerId }
 import ../rules/survey
+import ../rules/work { Work }
 import ./brush
 import ./desk
 
@@ -46,13 +48,23 @@ pub fn follow_streets() {
 // This takes no move of its own, so the only one that can be accepted is the one that's suggested
 // now.
 pub fn accept() {
-  move = survey.suggestion(brush.findings, @meter) else return
-  show_both(move.meter, @recorded)
-  desk.record(move)
+  if survey.suggestion(brush.findings, @meter) is none { return }
+  left = @recorded
+  move = desk.accept(@meter, brush.witnesses, brush.span, brush.day_part) else return say_behind()
+  show_both(move.meter, left)
 }
 
 pub fn undo() {
-  if desk.undo_last() is some(move) { show_both(move.meter, move.to) }
+  if desk.moves.is_empty() { return }
+  move = desk.undo_last() else return say_behind()
+  show_both(move.meter, move.to)
+}
+
+fn say_behind() {
+  toasts.show(
+    "Another tab has changed this audit, so nothing was done. Look again.",
+    kind: :warning,
+  )
 }
 
 // Keeps the transformer that a meter is leaving in view, so that both loads are seen to change.
@@ -61,9 +73,9 @@ fn show_both(meter: MeterId, left: TransformerId) {
   @picked_rival = left
 }
 
-// Opens a town with its original records, and nothing brushed or picked.
-pub fn start_afresh(town_number: u32) {
-  desk.open_town(town_number)
+// Gives up `seen` for the next town, with its original records and nothing brushed or picked.
+pub fn start_afresh(seen: Work) {
+  if not desk.open_next_town(seen) { return say_behind() }
   brush.clear()
   @picked_meter = none
   @picked_rival = none

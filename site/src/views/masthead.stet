@@ -62,7 +62,8 @@ view Buttons() {
 action open_new_town() {
   skip if running
 
-  if not desk.moves.is_empty() {
+  seen = desk.audit
+  if not seen.moves.is_empty() {
     detail =
       "It has new readings and new mistakes. The moves that you've accepted here will be lost."
     if not await dialog.confirm(
@@ -75,5 +76,5 @@ action open_new_town() {
     }
   }
 
-  focus.start_afresh(desk.town_number +% 1)
+  focus.start_afresh(seen)
 }

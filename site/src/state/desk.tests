@@ -1,0 +1,88 @@
+// A tab that's frozen, or in the back/forward cache, doesn't hear what another tab saves.
+import test_tabs { BrowserTab, open_tab }
+import ../screen { text_of, work }
+
+with test_tabs
+
+// The first two suggestions in town 1.
+const garden_walk = Move { meter: 83, to: 9 }
+const alder_row = Move { meter: 4, to: 0 }
+
+fn save_unheard(tab: BrowserTab, text: Str) { tab.store(:local, "work", text, is_heard: false) }
+
+fn saved_work(tab: BrowserTab) -> Text { tab.stored(:local, "work") else "" }
+
+fn says_behind(tab: BrowserTab) -> Bool {
+  tab.is_visible("Another tab has changed this audit, so nothing was done. Look again.")
+}
+
+test "a move that another tab has accepted isn't saved again" {
+  tab = open_tab("/")
+  save_unheard(tab, work(1, [garden_walk]))
+  tab.click("Accept move to T10")
+  expect saved_work(tab) == work(1, [garden_walk])
+  expect text_of(tab, "#suggested, #accepted") == "4 | 1" and says_behind(tab)
+  tab.click("Undo")
+  expect text_of(tab, "#suggested, #accepted") == "5 | 0"
+}
+
+test "a move isn't saved in a town that it wasn't suggested for" {
+  tab = open_tab("/")
+  save_unheard(tab, work(2, []))
+  tab.click("Accept move to T10")
+  expect saved_work(tab) == work(2, [])
+  expect text_of(tab, "#address") == "16 Cooper St" and says_behind(tab)
+}
+
+test "a move waits until the tab has shown what another tab moved" {
+  tab = open_tab("/")
+  save_unheard(tab, work(1, [alder_row]))
+  tab.click("Accept move to T10")
+  expect saved_work(tab) == work(1, [alder_row]) and says_behind(tab)
+  tab.click("Accept move to T10")
+  expect saved_work(tab) == work(1, [alder_row, garden_walk])
+}
+
+test "a key with nothing to do saves nothing, and blames no other tab" {
+  tab = open_tab("/")
+  tab.click(screen.home("6 Cooper St"))
+  for key in ["a", "ctrl+z"] { tab.press(key) }
+  expect tab.stored(:local, "work") is none and not says_behind(tab)
+}
+
+test "Undo takes back no move that this tab hasn't shown" {
+  (tab, newer) = (open_tab("/"), each(work(2, [garden_walk]), work(1, [garden_walk, alder_row])))
+  tab.click("Accept move to T10")
+  save_unheard(tab, newer)
+  tab.click("Undo")
+  expect saved_work(tab) == newer and says_behind(tab)
+}
+
+test "a new town doesn't throw away another tab's moves without asking" {
+  tab = open_tab("/")
+  save_unheard(tab, work(1, [garden_walk]))
+  tab.click("New town")
+  expect saved_work(tab) == work(1, [garden_walk]) and says_behind(tab)
+  tab.click("New town")
+  tab.click("Open it")
+  expect saved_work(tab) == work(2, [])
+}
+
+test "a yes to a new town doesn't cover what's saved while the question is open" {
+  tab = open_tab("/")
+  tab.click("Accept move to T10")
+  tab.click("New town")
+  tab.store(:local, "work", work(2, [alder_row]))
+  tab.click("Open it")
+  expect saved_work(tab) == work(2, [alder_row]) and says_behind(tab)
+}
+
+test "the audit goes on when the browser's storage is full" {
+  tab = open_tab("/")
+  tab.set_storage_full(true)
+  tab.click("Accept move to T10")
+  tab.click("Next")
+  tab.click("Accept move to T1")
+  tab.click("Undo")
+  expect text_of(tab, "#suggested, #accepted") == "4 | 1"
+}
