@@ -3,6 +3,7 @@ import widgets/dialog { ConfirmDialog }
 import widgets/shortcuts
 import widgets/toasts { ToastList }
 import widgets/tooltips { Tooltips }
+import ./state/desk
 import ./views/fit_chart { FitChart }
 import ./views/help
 import ./views/hours { Hours }
@@ -12,6 +13,12 @@ import ./views/street_map { StreetMap }
 import ./views/tables { Tables }
 import ./views/traces { Traces }
 import ./views/verdict { Verdict }
+
+// No handler saves anything except through these three, which each make one of Work's changes.
+claim never uses Storage.set except [desk.accept, desk.undo_last, desk.open_next_town]
+
+// Moves are never thrown away without a yes.
+claim before desk.open_next_town(seen) { seen.moves.is_empty() or dialog.confirm returned true }
 
 view Page() {
   var keys = shortcuts.Listener()

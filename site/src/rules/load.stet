@@ -1,7 +1,7 @@
 // What each transformer carries, going by the records. Energy is in whole watt-hours, so that sums
 // are exact.
 import ./plan { MeterId, TransformerId, meter_count, meters, transformers }
-import ./records { Records, groups_add_up, members }
+import ./records { Move, Records, groups_add_up, members, move_shifts_one_meter, moved }
 import ./week { Slot, slot_count }
 
 // What one home used in each half-hour, or none where its reading never arrived.
@@ -109,6 +109,29 @@ pub proof fn charts_add_up(usage: TownUsage, records: Records, slot: Slot) {
     == reported_wh(usage, meters, slot)
 
   groups_add_up(records, meter => if usage[meter][slot] is some(wh) { Int(wh) } else { 0 })
+}
+
+// A move takes just that meter's reading off one chart and puts it on the other.
+pub proof fn move_redraws_two_charts(
+  usage: TownUsage,
+  records: Records,
+  move: Move,
+  transformer: TransformerId,
+  slot: Slot,
+) {
+  claim {
+    own = if usage[move.meter][slot] is some(wh) { Int(wh) } else { 0 }
+    gained = if transformer == move.to { own } else { 0 }
+    lost = if transformer == records[move.meter] { own } else { 0 }
+    reported_wh(usage, members(moved(records, move), transformer), slot)
+      == reported_wh(usage, members(records, transformer), slot) + gained - lost
+  }
+
+  move_shifts_one_meter(records, move, transformer, meter => if usage[meter][slot] is some(wh) {
+    Int(wh)
+  } else {
+    0
+  })
 }
 
 // A week of load, set against the transformer's rating.
