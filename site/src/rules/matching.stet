@@ -74,8 +74,9 @@ pub fn examine(
 
   claim if result.verdict is :move(to) { result.comparisons.has(to) }
 
-  // Nor is a record passed as right on too little, or on a poor fit.
-  claim if result.verdict is :fits { trusted_fit(wiggle, peers, slots) is some(own) and own >= 70 }
+  // A record isn't passed as right on too few readings, or on a poor fit.
+  claim result.fit == trusted_fit(wiggle, peers, slots)
+  claim if result.verdict is :fits { result.fit is some(own) and own >= 70 }
 
   // A meter that has hardly reported is never moved, whatever its neighbors did.
   claim if slots.count(slot => wiggle[slot] is not none) < 48 { result.verdict is not :move(_) }
@@ -117,11 +118,12 @@ pub fn examine(
 
 // The fit of two series over the half-hours that both reported, if there are enough of those.
 pub fn trusted_fit(a: Series, b: Series, slots: [Slot]) -> Fit? {
-  claim if result is not none {
-    slots.count(slot => a[slot] is not none and b[slot] is not none) >= 48
-  }
+  spec both = slots.filter(slot => a[slot] is not none and b[slot] is not none)
+  claim result == if both.size >= 48 { correlation(a, b, both) } else { none }
 
+  proof filter_twice(slots, slot => a[slot] is not none, slot => b[slot] is not none)
   shared = reported(b, reported(a, slots))
+  prove identical(shared, both)
   if shared.size < least_shared { none } else { correlation(a, b, shared) }
 }
 

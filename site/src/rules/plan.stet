@@ -45,6 +45,10 @@ pub fn Street.middle(self) -> Point {
 }
 
 pub fn street_of(meter: MeterId) -> Street {
+  // A home stands beside its street on the plan.
+  claim (meter_place(meter).x - result.middle().x).abs() <= 100
+  claim (meter_place(meter).y - result.middle().y).abs() <= 22
+
   Street.all[(meter / columns + 1) / 2 * 2 + meter % columns / 8]
 }
 

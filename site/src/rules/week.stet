@@ -24,6 +24,9 @@ pub table DayPart | label: Str | hours: Str {
 }
 
 pub fn DayPart.has(self, slot: Slot) -> Bool {
+  spec minutes = slot * 30 % (24 * 60)
+  claim result == (self == :all_day or (self == :daylight) == (6 * 60 <= minutes < 18 * 60))
+
   is_light = 6 <= slot % slots_per_day / 2 < 18
   match self {
     :all_day => true

@@ -123,3 +123,22 @@ test "a dashed line runs from a suggested home to the pole that it would move to
   // 2 Foundry St is at (262, 152), and T11 is at (301, 214).
   expect tab.attribute(css(".proposal"), "d") == "M262 152Q262 214 301 214"
 }
+
+fn place(tab: BrowserTab, selector: Str) -> (F64, F64) {
+  transform = tab.attribute(css(selector), "transform") else ""
+  numbers = transform.replace("translate(", "").replace(")", "").words().list()
+  [some(x), some(y)] = numbers.map(word => word.to_float()) else panic("{selector} has no place")
+  (x, y)
+}
+
+test "the distance that the rule goes by is the one on the map" {
+  tab = open_tab("/")
+  poles = transformers.map(id => place(tab, `.transformer[data-transformer="` + "{id}" + `"]`))
+  for meter in meters {
+    (x, y) = place(tab, `.home[data-meter="` + "{meter}" + `"]`)
+    for id in transformers {
+      drawn = (x - poles[id].0).hypot(y - poles[id].1)
+      expect F64(plan.squared_distance(meter, id)).sqrt().is_near(drawn, 0.001)
+    }
+  }
+}
