@@ -46,6 +46,18 @@ test "a half-hour with a missing reading isn't drawn as measured" {
     .starts_with("Peak at least {peak / 1000}.{peak / 100 % 10} kW")
 }
 
+test "nor is one with several missing" {
+  (tab, readings) = (open_tab("/"), town.make_up(1))
+  group = List.filled_by(60, meter => meter) + t9
+  tab.store(:local, "work", work(1, meters[..60].map(meter => Move { meter, to: 8 })))
+  all = watts(readings, group)
+  expected =
+    List.filled_by(336, slot => if is_whole(readings, group, slot) { all[slot] } else { 0 })
+  lost = List.filled_by(336, slot => group.count(meter => readings.usage[meter][slot] is none))
+  expect lost.has(0) and lost.has(2)
+  expect bar_heights(tab, "#load-9 .measured") == expected
+}
+
 test "the first move reveals an overload, and Undo hides it again" {
   (tab, readings) = (open_tab("/"), town.make_up(1))
   expect text_of(tab, ".strain") == "No overload seen | No overload seen"

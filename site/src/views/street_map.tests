@@ -34,6 +34,17 @@ test "a home lights up the ones that share its real transformer" {
     and text_of(tab, ".transformer.rival") == "T7"
 }
 
+test "the lights go by the brushed hours" {
+  // By day, this home's solar roof drowns what it shares with the others.
+  tab = open_tab("/")
+  tab.click(home("13 Ember Lane"))
+  expect lit_homes(tab) == [70]
+  tab.click("Dark")
+  actual = town.make_up(1).wiring.actual
+  lit = lit_homes(tab)
+  expect lit.size > 5 and lit.all(meter => actual[meter] == actual[70])
+}
+
 test "any transformer but a home's own can be picked to compare with" {
   tab = open_tab("/")
   tab.click(pole("T5"))

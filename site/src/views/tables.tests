@@ -1,6 +1,7 @@
 import test_tabs { BrowserTab, css, open_tab, role }
 import ../made_up/town
-import ../screen { t10, text_of }
+import ../rules/records { Move }
+import ../screen { t10, text_of, work }
 
 with test_tabs
 
@@ -43,4 +44,37 @@ test "the transformers add up to the town's total after a move" {
 
   tab.click(role(:button, "T3"))
   expect text_of(tab, "figcaption strong") == "T3 | T10"
+}
+
+test "each transformer's row follows the readings, with no gaps, a few, many, or no meters" {
+  (tab, readings) = (open_tab("/"), town.make_up(1))
+  gaps = readings.usage.map(week => week.count(wh => wh is none))
+
+  // The meters are sorted by how many readings they lost, and one that lost two stands alone.
+  alone = gaps.find(2) else panic("no meter lost just two")
+  moves =
+    meters.map(meter => Move { meter, to: if meter == alone { 11 } else { min(gaps[meter], 9) } })
+  tab.store(:local, "work", work(1, moves))
+  tab.click(role(:tab, "Transformers"))
+
+  var overloads = List<Text>()
+  for id in transformers {
+    group = moves.filter(move => move.to == id).map(move => move.meter)
+    loads = List.filled_by(336, slot => group.sum(meter => Int(readings.usage[meter][slot] else 0)))
+    (peak, missing) = (2 * (loads.max() else 0), group.sum(meter => gaps[meter]))
+    [count, wh, lost, shown_peak, state] =
+      [2, 3, 4, 5, 7].map(place => cells(tab, place)[id]) else panic("five cells were read")
+    expect (count, watt_hours(wh), lost) == ("{group.size}", loads.sum(), "{missing}")
+    expect shown_peak
+      == "{if missing > 0 { "at least " } else { "" }}{peak / 1000}.{peak / 100 % 10} kW"
+    if peak > readings.rated_watts[id] {
+      expect state.starts_with("Overloaded") and state.contains("≥") == (missing > 0)
+      overloads.push(state)
+    } else {
+      expect state == if missing > 0 { "No overload seen" } else { "Within its rating" }
+    }
+  }
+
+  expect not overloads.is_empty() and tab.texts(css("tbody .danger")) == overloads
+  expect text_of(tab, "#total") == "20,962.049 kWh"
 }

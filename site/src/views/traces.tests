@@ -34,6 +34,22 @@ test "each trace is drawn from the right meters" {
   expect shows_fit(text_of(tab, ".lane.rival .readout")[4..], model.fit(lines, 83, t10, week))
 }
 
+test "the groups' traces follow the accepted moves" {
+  tab = open_tab("/")
+  tab.click("Accept move to T10")
+  tab.click(home("7 Ember Lane"))
+  lines = model.wiggles(town.make_up(1))
+  rest_of_t9 = t9.filter(meter => meter != 83 and meter != 67)
+  expect follows(
+    points(tab, ".lane.recorded .trace.group"),
+    List.filled_by(336, slot => model.group_average(lines, rest_of_t9, slot)),
+  )
+  expect follows(
+    points(tab, ".lane.rival .trace.group"),
+    List.filled_by(336, slot => model.group_average(lines, t10 + [83], slot)),
+  )
+}
+
 test "the raw trace is just the readings that arrived, and changes no verdict" {
   tab = open_tab("/")
   tab.click(home("11 Cooper St"))
