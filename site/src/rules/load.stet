@@ -4,6 +4,8 @@ import ./plan { MeterId, TransformerId, meter_count, meters, transformers }
 import ./records { Move, Records, groups_add_up, members, move_shifts_one_meter, moved }
 import ./week { Slot, slot_count }
 
+part proofs/load
+
 // What one home used in each half-hour, or none where its reading never arrived.
 pub type Usage = List<u16?> where it.size == slot_count
 pub type TownUsage = List<Usage> where it.size == meter_count
@@ -76,21 +78,6 @@ pub proof fn week_is_its_chart(usage: TownUsage, records: Records, transformer: 
   if curve(usage, records, transformer) returns chart {
     prove chart.map(load => load.known_wh)
       == range_list(0, slot_count).map(slot => reported_wh(usage, group, slot))
-  }
-}
-
-// A group's readings come to the same, meter by meter or half-hour by half-hour.
-proof fn adds_up_both_ways(usage: TownUsage, group: [MeterId]) {
-  claim group.sum(meter => meter_wh(usage, meter))
-    == range_list(0, slot_count).sum(slot => reported_wh(usage, group, slot))
-
-  if group.is_empty() { return }
-  (rest, last) = (group[..group.size - 1], group[group.size - 1])
-  adds_up_both_ways(usage, rest)
-  prove usage[last] == range_list(0, slot_count).map(slot => usage[last][slot])
-  prove every slot: Slot {
-    reported_wh(usage, group, slot)
-      == reported_wh(usage, rest, slot) + share(usage[last][slot]).known_wh
   }
 }
 

@@ -85,13 +85,7 @@ pub fn after(original: Records, moves: [Move]) -> Records {
   claim every meter: MeterId { result[meter] == last_sent(meter, original[meter], moves) }
 
   var records = copy original
-  for done, move in moves {
-    invariant every meter: MeterId {
-      records[meter] == last_sent(meter, original[meter], moves[..done])
-    }
-
-    records = moved(records, move)
-  }
+  for move in moves { records = moved(records, move) }
 
   records
 }

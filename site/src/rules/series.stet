@@ -2,6 +2,8 @@
 // without first saying what to do about it. Everything here leaves it out.
 import ./week { Slot, slot_count }
 
+part proofs/series
+
 pub type Series = List<Int?> where it.size == slot_count
 
 // How closely two series rise and dip together. It's their correlation, in hundredths.
@@ -25,19 +27,6 @@ pub fn present(values: [Int?]) -> List<Int> {
   }
 
   values.filter_map(value => value)
-}
-
-proof fn gaps_are_not_counted(values: [Int?], passes: fn(Int) -> Bool) {
-  claim values.filter_map(value => value).count(passes)
-    == values.count(value => value is some(it) and passes(it))
-
-  if not values.is_empty() { gaps_are_not_counted(values[..values.size - 1], passes) }
-}
-
-proof fn gaps_add_nothing(values: [Int?]) {
-  claim values.filter_map(value => value).sum() == values.sum(value => value else 0)
-
-  if not values.is_empty() { gaps_add_nothing(values[..values.size - 1]) }
 }
 
 // The mean of the readings that arrived, rounded down.
@@ -81,19 +70,6 @@ pub fn median(values: [Int?]) -> Int? {
   }
 
   known.get(known.size / 2)
-}
-
-// In a sorted list, an item's position says how many are below it.
-proof fn splits_at(sorted: [Int], at: Int) {
-  require 0 <= at < sorted.size
-  require every later in 0..sorted.size {
-    every earlier in 0..later { sorted[earlier] <= sorted[later] }
-  }
-
-  claim sorted.count(it => it < sorted[at]) <= at < sorted.count(it => it <= sorted[at])
-
-  prove sorted[at..].count(it => it < sorted[at]) == 0
-  prove sorted[..at + 1].count(it => it <= sorted[at]) == at + 1
 }
 
 // What's left of `series` when `other` is taken away. A gap in either one is a gap in the result.

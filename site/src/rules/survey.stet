@@ -141,6 +141,7 @@ pub fn Witnesses.finding(self, meter: MeterId, slots: [Slot]) -> Finding? {
   examine(meter, @records[meter], @wiggles[meter], @peers[meter], @groups, slots)
 }
 
+// A finding for each meter, or none for one that's off the brushed streets.
 pub type Findings = List<Finding?> where it.size == plan.meter_count
 
 pub fn survey(witnesses: Witnesses, slots: [Slot]) -> Findings {
