@@ -26,29 +26,54 @@ departure from its own mean. Its *fit* with a group is the correlation of its wi
 average, rounded to two places. A meter is left out of its own group's average.
 
 **A move is suggested only to a nearby transformer that fits clearly better over enough shared
-readings.** It's proved that every suggestion is for another transformer within 100 m, with a fit of
-0.70 or more that's at least 0.20 above the recorded group's, over 48 or more half-hours in which
-the meter and both groups all have a value. It's also proved that, of the comparisons made for a
-meter, the best that qualifies is suggested. The correlation itself, the town's swing, the places on
-the plan, and which homes stand for each group are only tested.
+readings.** It's proved that:
+
+- The swing is that median, and each wiggle is the reading less the swing and one level for the week.
+- A group's average is of just the meters that are recorded on it and on a brushed street, each
+  counted once, without the meter that's being judged.
+- Every suggestion is for another transformer within 100 m, with a fit of 0.70 or more that's at
+  least 0.20 above the recorded group's, over 48 or more brushed half-hours in which the meter and
+  both groups all have a value.
+- A meter on a brushed street is compared with every other transformer. If any passes that rule, a
+  move is suggested, and none that passes fits better.
+- A meter is said to fit its record only at 0.70 or more, over 48 or more half-hours.
+
+These proofs take the correlation and the distance as the code works them out. Both are only tested,
+against a second formula and against the map. So is the choice among the other verdicts, such as
+"too far" and "no clear match".
+
+**Only a suggested move can be accepted.** It's proved that Accept adds a move only if it passes that
+rule on the records that the saved moves give, so never the same move twice running, and that a tab
+that's up to date isn't refused such a move. Undo takes off just the last move, and Undo and New town
+do nothing unless what's saved is what the tab showed. New town asks before it drops any moves. The
+compiler checks that the page saves in no other way. That each of the three hands the rules what's on
+the screen is only tested. Moves that are edited into the browser's storage by hand aren't held to
+the rule, and since that storage has no lock, two saves within a few milliseconds may lose one.
 
 **Missing readings are never treated as zero.** It's proved that a missing reading gets no wiggle,
-that a correlation is only taken where both sides have a value, that a mean or a median uses only
-the readings that arrived, and that a half-hour's load counts as complete only if every meter in the
-group reported. It's only tested that the page then breaks its traces at gaps, and marks an
-incomplete load as "at least". Totals of energy are of what was metered, and fill in no gaps.
+that a correlation is only taken where both sides have a value, and that a mean or a median is that
+of the readings that arrived. A half-hour's load counts as complete only if every meter in the group
+reported, and a week only if all its half-hours are. The words "Within its rating" are given just for
+a complete week with no half-hour over the rating. The peak, and the counts of overloaded and
+incomplete half-hours, are proved exact. It's only tested that the page then breaks its traces at
+gaps, and marks an incomplete load as "at least". Totals of energy are of what was metered, and fill
+in no gaps.
 
 **Every meter belongs to one transformer.** The records' type has exactly one transformer for each
-meter, and saved moves that don't fit it aren't loaded. It's proved that a move changes no other
-meter's record, and that a meter is in just the group that its record names.
+meter. Saved moves are checked as they're read, and none is loaded if one names a meter or a
+transformer that doesn't exist. It's proved that, after any number of moves, each meter is where its
+last move sent it or else where it began, and that it's in just the group that its record names, once.
 
 **Moves leave total consumption exactly unchanged.** Energy is in whole watt-hours. It's proved that
-the transformers' totals add up to the meters' total whatever the records say, both for the week and
-for each half-hour.
+the transformers' totals add up to the readings that arrived whatever the records say, both for the
+week and for each half-hour. A transformer's week is the sum of its own load chart, and a move takes
+just that meter's readings off one chart and puts them on the other.
 
-Nothing that's drawn is proved, and nor is the made-up town. Page tests read back the figures,
-traces, loads, dots and lights, and compare them with the raw readings or with a second, plain model
-of the fits. They also play a whole audit, interrupt drags, and use two tabs at once.
+The proofs are about calls that return, so they don't rule out a panic. Nothing that's drawn is
+proved, and nor is the made-up town, or the code in state/ that feeds one rule's answer to the next.
+Page tests read back the figures, traces, loads, dots and lights, and compare them with the raw
+readings or with a second, plain model of the fits. They also play a whole audit, interrupt drags,
+use two tabs at once, and use a tab that has missed another's saves.
 
 ## Choices that the brief left open
 
@@ -58,8 +83,8 @@ of the fits. They also play a whole audit, interrupt drags, and use two tabs at 
   Kilowatts are compared directly with a transformer's rating.
 - A move applies to the whole week. So after the home that was rewired on Thursday has been moved,
   brushing the days before that suggests moving it back.
-- Only a suggested move can be accepted. Two of the nine mistakes, a weak radio and a wrong address,
-  can't pass the rules, and are left for the crew.
+- Two of the nine mistakes, a weak radio and a wrong address, can't pass the rules, and are left for
+  the crew.
 - A tab that has missed another tab's change refuses Accept, Undo and New town. It catches up and
   says so, and the next click acts on what it now shows.
 
@@ -67,12 +92,12 @@ of the fits. They also play a whole audit, interrupt drags, and use two tabs at 
 
 | In site/src | What's there |
 |-|-|
-| rules/ | The rules and their claims, with no vars or views. Begin at matching.stet. |
+| rules/ | The rules and their claims, with no vars or views. Begin at matching.stet. Longer lemmas are in rules/proofs/. |
 | made_up/ | The town's wiring, homes and readings, from a seed. |
 | state/ | The saved moves, the brush, the chosen meter and the replay. |
 | views/ | The panels, each with its styles and its page tests. |
 
-The page uses Stet's look, data table, tabs, dialogs, toasts, tooltips, shortcuts, range slider and icons. It
-leaves out extra/zoomable, since a drag on the map brushes streets and can't also pan. It leaves out
-extra/undo, since the saved list of moves is already the history, and outlasts a reload. A toast
-only tells of a refusal, since one for a move would cover the load charts just as those change.
+The page uses Stet's look, data table, tabs, dialogs, toasts, tooltips, shortcuts, range slider and
+icons. It leaves out extra/zoomable, since a drag on the map brushes streets and can't also pan. It
+leaves out extra/undo, since the saved list of moves is already the history, and outlasts a reload. A
+toast only tells of a refusal, since one for a move would cover the load charts just as those change.
