@@ -137,6 +137,12 @@ pub fn Witnesses.finding(self, meter: MeterId, slots: [Slot]) -> Finding? {
     }
   }
 
+  // A record is passed as right only on a good fit with the rest of its group.
+  claim if result is some(finding) and finding.verdict is :fits {
+    rest = line_of(@wiggles, @records, @streets, @records[meter], meter)
+    trusted_fit(@wiggles[meter], rest, slots) is some(own) and own >= 70
+  }
+
   if not @streets.has(street_of(meter)) { return none }
   examine(meter, @records[meter], @wiggles[meter], @peers[meter], @groups, slots)
 }
