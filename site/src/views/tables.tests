@@ -1,4 +1,4 @@
-import test_tabs { BrowserTab, css, open_tab, role }
+import test_tabs { BrowserTab, css, open_tab, role, wait }
 import ../made_up/town
 import ../rules/records { Move }
 import ../screen { t10, text_of, work }
@@ -77,4 +77,13 @@ test "each transformer's row follows the readings, with no gaps, a few, many, or
 
   expect not overloads.is_empty() and tab.texts(css("tbody .danger")) == overloads
   expect text_of(tab, "#total") == "20,962.049 kWh"
+}
+
+test "a week with gaps isn't passed off as all that a home used" {
+  // This home's radio got 35 of its 336 readings through.
+  tab = open_tab("/")
+  tab.type(css(`input[type="search"]`), "11 Cooper St")
+  wait(1s)
+  row = cells(tab, 1).find("11 Cooper St") else panic("it isn't listed")
+  expect cells(tab, 7)[row].starts_with("at least ")
 }
