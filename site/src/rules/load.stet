@@ -57,13 +57,13 @@ pub fn curve(usage: TownUsage, records: Records, transformer: TransformerId) -> 
 }
 
 // All that a meter reported in the week.
-pub fn meter_wh(usage: TownUsage, meter: MeterId) -> Int {
+fn meter_wh(usage: TownUsage, meter: MeterId) -> Int {
   claim result == usage[meter].sum(reading => if reading is some(wh) { Int(wh) } else { 0 })
 
   usage[meter].sum(reading => share(reading).known_wh)
 }
 
-pub fn transformer_wh(usage: TownUsage, records: Records, transformer: TransformerId) -> Int {
+fn transformer_wh(usage: TownUsage, records: Records, transformer: TransformerId) -> Int {
   members(records, transformer).sum(meter => meter_wh(usage, meter))
 }
 
@@ -82,12 +82,52 @@ pub proof fn week_is_its_chart(usage: TownUsage, records: Records, transformer: 
 }
 
 // The town's consumption, added up transformer by transformer.
-pub fn total_wh(usage: TownUsage, records: Records) -> Int {
+fn total_wh(usage: TownUsage, records: Records) -> Int {
   // The right side has no records in it, so no move can change the total.
   claim result == meters.sum(meter => meter_wh(usage, meter))
 
   proof groups_add_up(records, meter => meter_wh(usage, meter))
   transformers.sum(transformer => transformer_wh(usage, records, transformer))
+}
+
+// A week's energy. Other files get no sum without the count of readings that it lacks.
+pub type Energy { pub readonly known_wh: Int, pub readonly missing: Size }
+
+pub fn Energy.is_complete(self) -> Bool { @missing == 0 }
+
+pub fn meter_week(usage: TownUsage, meter: MeterId) -> Energy {
+  claim result.known_wh == meter_wh(usage, meter)
+  claim result.is_complete() == every slot: Slot { usage[meter][slot] is not none }
+
+  Energy { known_wh: meter_wh(usage, meter), missing: gaps(usage, meter) }
+}
+
+pub fn transformer_week(usage: TownUsage, records: Records, transformer: TransformerId) -> Energy {
+  claim result.known_wh == transformer_wh(usage, records, transformer)
+  claim result.is_complete() == every meter: MeterId {
+    records[meter] != transformer or every slot: Slot { usage[meter][slot] is not none }
+  }
+
+  Energy {
+    known_wh: transformer_wh(usage, records, transformer),
+    missing: members(records, transformer).sum(meter => gaps(usage, meter)),
+  }
+}
+
+pub fn town_week(usage: TownUsage, records: Records) -> Energy {
+  claim result.known_wh == meters.sum(meter => meter_wh(usage, meter))
+  claim result.is_complete() == every meter: MeterId {
+    every slot: Slot { usage[meter][slot] is not none }
+  }
+
+  proof plan.ids_are_listed()
+  Energy { known_wh: total_wh(usage, records), missing: meters.sum(meter => gaps(usage, meter)) }
+}
+
+fn gaps(usage: TownUsage, meter: MeterId) -> Size {
+  claim (result == 0) == every slot: Slot { usage[meter][slot] is not none }
+
+  usage[meter].count(reading => reading is none)
 }
 
 // In every half-hour, the load charts add up to what the meters reported, whatever the records say.

@@ -1,5 +1,5 @@
 // How the page writes its numbers and verdicts.
-import ../rules/load { Strain }
+import ../rules/load { Energy, Strain }
 import ../rules/matching { Finding }
 import ../rules/series { Fit }
 
@@ -10,12 +10,19 @@ pub fn hundredths(number: Int) -> Text {
 
 pub fn fit_text(fit: Fit?) -> Text { fit.map(it => hundredths(it)) else "–" }
 
-pub fn kilowatt_hours(wh: Int) -> Text {
+fn kilowatt_hours(wh: Int) -> Text {
   "{(wh / 1000).with_commas()}.{(wh % 1000).zero_pad(3)} kWh"
 }
 
+pub fn energy(week: Energy) -> Text {
+  claim week.is_complete() or result.starts_with("at least ")
+
+  amount = kilowatt_hours(week.known_wh)
+  if week.is_complete() { amount } else { "at least {amount}" }
+}
+
 // It's rounded down, so that "at least" stays true.
-pub fn kilowatts(watts: Int) -> Text { "{watts / 1000}.{watts % 1000 / 100} kW" }
+fn kilowatts(watts: Int) -> Text { "{watts / 1000}.{watts % 1000 / 100} kW" }
 
 pub fn power(watts: Int, is_complete: Bool) -> Text {
   claim is_complete or result.starts_with("at least ")
