@@ -55,9 +55,9 @@ that a correlation is only taken where both sides have a value, and that a mean 
 of the readings that arrived. A half-hour's load counts as complete only if every meter in the group
 reported, and a week only if all its half-hours are. The words "Within its rating" are given just for
 a complete week with no half-hour over the rating. The peak, and the counts of overloaded and
-incomplete half-hours, are proved exact. It's only tested that the page then breaks its traces at
-gaps, and marks an incomplete load as "at least". Totals of energy are of what was metered, and fill
-in no gaps.
+incomplete half-hours, are proved exact. A home's, a transformer's or the town's energy counts as
+complete just if every reading behind it arrived, and is otherwise worded as "at least". It's only
+tested that the page uses those words, and breaks its traces at gaps.
 
 **Every meter belongs to one transformer.** The records' type has exactly one transformer for each
 meter. Saved moves are checked as they're read, and none is loaded if one names a meter or a

@@ -110,7 +110,7 @@ pub fn transformer_week(usage: TownUsage, records: Records, transformer: Transfo
 
   Energy {
     known_wh: transformer_wh(usage, records, transformer),
-    missing: members(records, transformer).sum(meter => gaps(usage, meter)),
+    missing: group_gaps(usage, members(records, transformer)),
   }
 }
 
@@ -121,7 +121,13 @@ pub fn town_week(usage: TownUsage, records: Records) -> Energy {
   }
 
   proof plan.ids_are_listed()
-  Energy { known_wh: total_wh(usage, records), missing: meters.sum(meter => gaps(usage, meter)) }
+  Energy { known_wh: total_wh(usage, records), missing: group_gaps(usage, meters) }
+}
+
+fn group_gaps(usage: TownUsage, group: [MeterId]) -> Size {
+  claim (result == 0) == every meter in group { gaps(usage, meter) == 0 }
+
+  group.sum(meter => gaps(usage, meter))
 }
 
 fn gaps(usage: TownUsage, meter: MeterId) -> Size {

@@ -24,7 +24,7 @@ pub live current = records.after(@readings.wiring.recorded, @moves)
 pub live curves = transformers.map(id => load.curve(@readings.usage, @current, id))
 pub live strains = transformers.map(id => load.strain(@curves[id], @readings.rated_watts[id]))
 pub live overloaded = transformers.filter(id => @strains[id].is_overloaded())
-pub live total_wh = load.total_wh(@readings.usage, @current)
+pub live total = load.town_week(@readings.usage, @current)
 
 // Each of these changes nothing if another tab has got ahead of this one, which then catches up.
 pub fn accept(meter: MeterId, witnesses: Witnesses, span: Span, day_part: DayPart) -> Move? {

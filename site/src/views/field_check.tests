@@ -27,7 +27,7 @@ test "a whole audit corrects all that the readings can settle" {
   expect tab.texts(css("dialog li:not(.right) .outcome")).map(text => copy text.trim())
     == ["is recorded on T1, but fed by T11.", "is recorded on T6, but fed by T2."]
   tab.click("Back to the desk")
-  expect text_of(tab, "#overloaded, #total") == "T10 | 20,962.049 kWh"
+  expect text_of(tab, "#overloaded, #total") == "T10 | at least 20,962.049 kWh"
 }
 
 test "a move that spoils a right record is reported, and earns nothing" {
@@ -56,5 +56,5 @@ test "a new town asks before it throws moves away, and starts unbrushed" {
     and tab.is_disabled("Undo")
   total = text_of(tab, "#total")
   tab.reload()
-  expect total != "20,962.049 kWh" and text_of(tab, "#total") == total
+  expect total != "at least 20,962.049 kWh" and text_of(tab, "#total") == total
 }

@@ -1,4 +1,4 @@
-header { display: flex; flex-wrap: wrap; align-items: center; gap: 0.75rem 2rem }
+header { display: flex; flex-wrap: wrap; align-items: center; gap: 0.75rem 1rem }
 hgroup { margin-right: auto }
 h1 { font-size: 1.35rem; letter-spacing: -0.02em; line-height: 1.25 }
 hgroup p { margin: 0; color: var(--quiet); font-size: 0.85rem }

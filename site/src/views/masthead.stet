@@ -7,7 +7,7 @@ import ../state/desk
 import ../state/focus
 import ./field_check { FieldCheck }
 import ./help { Help }
-import ./wording { kilowatt_hours }
+import ./wording { energy }
 
 pub view Masthead() {
   live overloaded = desk.overloaded.map(id => transformer_name(id))
@@ -26,7 +26,7 @@ pub view Masthead() {
           if @overloaded.is_empty() { "None seen" } else { {@overloaded.join(", ")} }
         </dd>
       </div>
-      <div><dt>"Metered this week"</dt><dd id="total">{kilowatt_hours(desk.total_wh)}</dd></div>
+      <div><dt>"Used this week"</dt><dd id="total">{energy(desk.total)}</dd></div>
     </dl>
     <Buttons/>
   </header>

@@ -2,7 +2,7 @@
 import fields { Fields }
 import extra/data_table { column }
 import widgets/tabs
-import ../rules/load
+import ../rules/load { Energy }
 import ../rules/plan { MeterId, TransformerId, meters, transformer_name, transformers }
 import ../rules/records { members }
 import ../rules/series { Fit }
@@ -10,7 +10,7 @@ import ../rules/survey
 import ../state/brush
 import ../state/desk
 import ../state/focus
-import ./wording { fit_text, kilowatt_hours, power, standing, strain_text }
+import ./wording { energy, fit_text, power, standing, strain_text }
 
 table Sheet    | label: Str {
   meters       | "Meters"
@@ -62,9 +62,11 @@ fn meter_row(meter: MeterId) -> MeterRow? {
     shared: finding.shared,
     finding: standing(brush.findings[meter]).label,
     move_to: survey.suggestion(brush.findings, meter).map(move => transformer_name(move.to)),
-    wh: load.meter_wh(desk.readings.usage, meter),
+    wh: meter_week(meter).known_wh,
   }
 }
+
+fn meter_week(meter: MeterId) -> Energy { load.meter_week(desk.readings.usage, meter) }
 
 view MeterTable() {
   live columns = [
@@ -74,7 +76,7 @@ view MeterTable() {
     column("shared", "Shared readings", searchable: false),
     column("finding", "Finding", filter: true, width: 180),
     column("move_to", "Move to"),
-    column("wh", "Metered", searchable: false),
+    column("wh", "Used", width: 190, searchable: false),
   ]
   live rows = meters.filter_map(meter => meter_row(meter))
   live table =
@@ -91,7 +93,7 @@ view MeterTable() {
       match field {
         "address" => <button class="link" on.click={show(row.meter)}>{row.address}</button>
         "fit" => "{fit_text(row.fit)}"
-        "wh" => "{kilowatt_hours(row.wh)}"
+        "wh" => "{energy(meter_week(row.meter))}"
         else => "{@table.cell_text(row, field)}"
       }
     }
@@ -114,19 +116,23 @@ fn transformer_row(id: TransformerId) -> TransformerRow {
   TransformerRow {
     id,
     meters: members(desk.current, id).size,
-    wh: load.transformer_wh(desk.readings.usage, desk.current, id),
-    missing: desk.curves[id].sum(load => load.missing),
+    wh: transformer_week(id).known_wh,
+    missing: transformer_week(id).missing,
     peak: desk.strains[id].peak_watts,
     rating: desk.readings.rated_watts[id],
     state: strain_text(desk.strains[id]),
   }
 }
 
+fn transformer_week(id: TransformerId) -> Energy {
+  load.transformer_week(desk.readings.usage, desk.current, id)
+}
+
 view TransformerTable() {
   live columns = [
     column("id", "Transformer"),
     column("meters", "Meters"),
-    column("wh", "Metered"),
+    column("wh", "Used", width: 190),
     column("missing", "Missing readings"),
     column("peak", "Peak"),
     column("rating", "Rating"),
@@ -144,7 +150,7 @@ view TransformerTable() {
     view cell(row, field) {
       match field {
         "id" => <button class="link" on.click={show(row.id)}>{transformer_name(row.id)}</button>
-        "wh" => "{kilowatt_hours(row.wh)}"
+        "wh" => "{energy(transformer_week(row.id))}"
         "peak" => "{power(row.peak, row.missing == 0)}"
         "rating" => "{row.rating / 1000} kW"
         "state" => <span class.danger={row.peak > row.rating}>{row.state}</span>

@@ -10,7 +10,7 @@ fn cells(tab: BrowserTab, place: Int) -> List<Text> {
 }
 
 fn watt_hours(shown: Str) -> Int {
-  shown.replace(" kWh", "").replace(",", "").replace(".", "").to_int()
+  shown.replace("at least ", "").replace(" kWh", "").replace(",", "").replace(".", "").to_int()
     else panic("{shown} isn't in kWh")
 }
 
@@ -65,6 +65,7 @@ test "each transformer's row follows the readings, with no gaps, a few, many, or
     [count, wh, lost, shown_peak, state] =
       [2, 3, 4, 5, 7].map(place => cells(tab, place)[id]) else panic("five cells were read")
     expect (count, watt_hours(wh), lost) == ("{group.size}", loads.sum(), "{missing}")
+    expect wh.starts_with("at least ") == (missing > 0)
     expect shown_peak
       == "{if missing > 0 { "at least " } else { "" }}{peak / 1000}.{peak / 100 % 10} kW"
     if peak > readings.rated_watts[id] {
@@ -76,7 +77,7 @@ test "each transformer's row follows the readings, with no gaps, a few, many, or
   }
 
   expect not overloads.is_empty() and tab.texts(css("tbody .danger")) == overloads
-  expect text_of(tab, "#total") == "20,962.049 kWh"
+  expect text_of(tab, "#total") == "at least 20,962.049 kWh"
 }
 
 test "a week with gaps isn't passed off as all that a home used" {
@@ -85,5 +86,16 @@ test "a week with gaps isn't passed off as all that a home used" {
   tab.type(css(`input[type="search"]`), "11 Cooper St")
   wait(1s)
   row = cells(tab, 1).find("11 Cooper St") else panic("it isn't listed")
-  expect cells(tab, 7)[row].starts_with("at least ")
+  expect cells(tab, 7)[row] == "at least 20.286 kWh"
+}
+
+test "a home's week is stated outright just if all its readings arrived" {
+  (tab, readings) = (open_tab("/"), town.make_up(1))
+  tab.click("Alder Row")
+  weeks = cells(tab, 1).map(address => readings.usage[screen.meter_at(address)])
+  has_gaps = weeks.map(week => week.has(none))
+  expect has_gaps.has(true) and has_gaps.has(false)
+  expect cells(tab, 7).map(shown => shown.starts_with("at least ")) == has_gaps
+  expect cells(tab, 7).map(shown => watt_hours(shown))
+    == weeks.map(week => week.sum(wh => Int(wh else 0)))
 }

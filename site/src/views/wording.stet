@@ -10,9 +10,7 @@ pub fn hundredths(number: Int) -> Text {
 
 pub fn fit_text(fit: Fit?) -> Text { fit.map(it => hundredths(it)) else "–" }
 
-fn kilowatt_hours(wh: Int) -> Text {
-  "{(wh / 1000).with_commas()}.{(wh % 1000).zero_pad(3)} kWh"
-}
+fn kilowatt_hours(wh: Int) -> Text { "{(wh / 1000).with_commas()}.{(wh % 1000).zero_pad(3)} kWh" }
 
 pub fn energy(week: Energy) -> Text {
   claim week.is_complete() or result.starts_with("at least ")
