@@ -86,3 +86,10 @@ test "the audit goes on when the browser's storage is full" {
   tab.click("Undo")
   expect text_of(tab, "#suggested, #accepted") == "4 | 1"
 }
+
+// A page test can't kill the browser. Of its storage, only the area :unsent outlasts that.
+test "an accepted move is kept where a killed browser won't lose it" {
+  tab = open_tab("/")
+  tab.click("Accept move to T10")
+  expect tab.stored(:unsent, "work") == work(1, [garden_walk])
+}
