@@ -1,4 +1,4 @@
-import test_tabs { css, open_tab, role }
+import test_tabs { TabStorageArea, css, open_tab, role }
 import ./made_up/town
 import ./screen { text_of }
 
@@ -46,9 +46,14 @@ test "the page fits a phone, and a tap picks a home" {
   expect text_of(tab, "#address") == "9 Alder Row"
 }
 
-test "random use never breaks the page" {
+test "random use never breaks the page, or saves where a crash could lose it" {
   set_time_limit(2m)
   tab = open_tab("/")
+  for step in ["Accept move to T10", "Undo", "New town"] { tab.click(step) }
   tab.run_random_steps(60)
+  for area in [TabStorageArea.local, :device, :session, :tab] {
+    expect tab.stored_keys(area).is_empty()
+  }
+
   expect text_of(tab, "#total").ends_with(" kWh")
 }
