@@ -10,7 +10,10 @@ import ../rules/week { DayPart, Span }
 import ../rules/wiggles
 import ../rules/work { Shown, Work }
 
-live saved = storage.slot("work", Work())
+// Only the area :unsent outlasts a browser that's killed. Earlier versions of the page saved in the
+// plain area, so what's there stands in until the first save.
+live saved_earlier = storage.slot("work", Work())
+live saved = storage.slot("work", @saved_earlier.value, area: :unsent)
 
 pub live audit = @saved.value
 pub live town_number = @saved.value.town_number

@@ -1,5 +1,5 @@
 // A tab that's frozen, or in the back/forward cache, doesn't hear what another tab saves.
-import test_tabs { BrowserTab, open_tab }
+import test_tabs { BrowserTab, open_blank_tab, open_tab }
 import ../screen { text_of, work }
 
 with test_tabs
@@ -8,9 +8,9 @@ with test_tabs
 const garden_walk = Move { meter: 83, to: 9 }
 const alder_row = Move { meter: 4, to: 0 }
 
-fn save_unheard(tab: BrowserTab, text: Str) { tab.store(:local, "work", text, is_heard: false) }
+fn save_unheard(tab: BrowserTab, text: Str) { tab.store(:unsent, "work", text, is_heard: false) }
 
-fn saved_work(tab: BrowserTab) -> Text { tab.stored(:local, "work") else "" }
+fn saved_work(tab: BrowserTab) -> Text { tab.stored(:unsent, "work") else "" }
 
 fn says_behind(tab: BrowserTab) -> Bool {
   tab.is_visible("Another tab has changed this audit, so nothing was done. Look again.")
@@ -47,7 +47,7 @@ test "a key with nothing to do saves nothing, and blames no other tab" {
   tab = open_tab("/")
   tab.click(screen.home("6 Cooper St"))
   for key in ["a", "ctrl+z"] { tab.press(key) }
-  expect tab.stored(:local, "work") is none and not says_behind(tab)
+  expect tab.stored(:unsent, "work") is none and not says_behind(tab)
 }
 
 test "Undo takes back no move that this tab hasn't shown" {
@@ -72,7 +72,7 @@ test "a yes to a new town doesn't cover what's saved while the question is open"
   tab = open_tab("/")
   tab.click("Accept move to T10")
   tab.click("New town")
-  tab.store(:local, "work", work(2, [alder_row]))
+  tab.store(:unsent, "work", work(2, [alder_row]))
   tab.click("Open it")
   expect saved_work(tab) == work(2, [alder_row]) and says_behind(tab)
 }
@@ -92,4 +92,15 @@ test "an accepted move is kept where a killed browser won't lose it" {
   tab = open_tab("/")
   tab.click("Accept move to T10")
   expect tab.stored(:unsent, "work") == work(1, [garden_walk])
+}
+
+test "an audit that an earlier version saved goes on, and doesn't come back once it's undone" {
+  tab = open_blank_tab()
+  tab.store(:local, "work", work(1, [alder_row]))
+  tab.visit("/")
+  tab.click("Accept move to T10")
+  expect saved_work(tab) == work(1, [alder_row, garden_walk])
+  for _ in 0..2 { tab.click("Undo") }
+  tab.reload()
+  expect text_of(tab, "#suggested, #accepted") == "5 | 0"
 }

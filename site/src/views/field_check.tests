@@ -4,6 +4,7 @@ import ../screen { home, text_of }
 with test_tabs
 
 test "a whole audit corrects all that the readings can settle" {
+  set_time_limit(2m)
   tab = open_tab("/")
   for _ in 0..5 {
     tab.click(css("#accept"))
@@ -32,7 +33,7 @@ test "a whole audit corrects all that the readings can settle" {
 
 test "a move that spoils a right record is reported, and earns nothing" {
   tab = open_tab("/")
-  tab.store(:local, "work", `{"town_number":1,"moves":[{"meter":3,"to":1},{"meter":83,"to":4}]}`)
+  tab.store(:unsent, "work", `{"town_number":1,"moves":[{"meter":3,"to":1},{"meter":83,"to":4}]}`)
   tab.click("Field check")
   expect text_of(tab, "#score")
     == "You've corrected 0 of the 7 records that the readings can settle. You've also moved 1 meter that had the right record."

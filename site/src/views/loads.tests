@@ -49,7 +49,7 @@ test "a half-hour with a missing reading isn't drawn as measured" {
 test "nor is one with several missing" {
   (tab, readings) = (open_tab("/"), town.make_up(1))
   group = List.filled_by(60, meter => meter) + t9
-  tab.store(:local, "work", work(1, meters[..60].map(meter => Move { meter, to: 8 })))
+  tab.store(:unsent, "work", work(1, meters[..60].map(meter => Move { meter, to: 8 })))
   all = watts(readings, group)
   expected =
     List.filled_by(336, slot => if is_whole(readings, group, slot) { all[slot] } else { 0 })
@@ -81,7 +81,7 @@ test "a load is stated outright only if no meter on it missed a reading" {
   others = meters.filter(meter => meter != 83)
   steady = others.filter(meter => readings.usage[meter].all(wh => wh is not none))
   moves = others.map(meter => Move { meter, to: if steady.has(meter) { 9 } else { 0 } })
-  tab.store(:local, "work", work(1, moves))
+  tab.store(:unsent, "work", work(1, moves))
   tab.click(screen.pole("T10"))
 
   over = watts(readings, steady.map(meter => Int(meter))).count(load => load > 30_000)
@@ -90,7 +90,7 @@ test "a load is stated outright only if no meter on it missed a reading" {
   peak = watts(readings, [83]).max() else 0
   expect text_of(tab, "#load-9 .figures") == "Peak {peak / 1000}.{peak / 100 % 10} kW"
 
-  tab.store(:local, "work", work(1, moves + [Move { meter: 65, to: 8 }]))
+  tab.store(:unsent, "work", work(1, moves + [Move { meter: 65, to: 8 }]))
   expect text_of(tab, "#load-9 .strain") == "No overload seen"
   expect text_of(tab, "#load-9 .figures").starts_with("Peak at least ")
 }

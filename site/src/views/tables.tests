@@ -54,7 +54,7 @@ test "each transformer's row follows the readings, with no gaps, a few, many, or
   alone = gaps.find(2) else panic("no meter lost just two")
   moves =
     meters.map(meter => Move { meter, to: if meter == alone { 11 } else { min(gaps[meter], 9) } })
-  tab.store(:local, "work", work(1, moves))
+  tab.store(:unsent, "work", work(1, moves))
   tab.click(role(:tab, "Transformers"))
 
   var overloads = List<Text>()

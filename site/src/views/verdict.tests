@@ -91,9 +91,9 @@ test "two tabs add to the same list of moves" {
 
 test "a saved move to a transformer that doesn't exist isn't loaded" {
   tab = open_tab("/")
-  tab.store(:local, "work", `{"town_number":1,"moves":[{"meter":83,"to":9}]}`)
+  tab.store(:unsent, "work", `{"town_number":1,"moves":[{"meter":83,"to":9}]}`)
   expect text_of(tab, "#accepted") == "1"
-  tab.store(:local, "work", `{"town_number":1,"moves":[{"meter":83,"to":12}]}`)
+  tab.store(:unsent, "work", `{"town_number":1,"moves":[{"meter":83,"to":12}]}`)
   tab.reload()
   expect text_of(tab, "#suggested, #accepted") == "5 | 0"
 }
