@@ -1,5 +1,5 @@
 // A tab that's frozen, or in the back/forward cache, doesn't hear what another tab saves.
-import test_tabs { BrowserTab, open_blank_tab, open_tab }
+import test_tabs { BrowserTab, open_blank_tab, open_tab, role }
 import ../screen { text_of, work }
 
 with test_tabs
@@ -103,4 +103,17 @@ test "an audit that an earlier version saved goes on, and doesn't come back once
   for _ in 0..2 { tab.click("Undo") }
   tab.reload()
   expect text_of(tab, "#suggested, #accepted") == "5 | 0"
+}
+
+fn says_unreadable(tab: BrowserTab) -> Bool {
+  tab.count(role(:alert), showing: "The audit that's saved in this browser can't be read") == 1
+}
+
+test "an audit that can't be read doesn't vanish without a word" {
+  tab = open_tab("/")
+  tab.store(:unsent, "work", `{"town_number":7,"moves":[{"meter":4,"to":0},{"meter":83,"to":12}]}`)
+  tab.reload()
+  expect text_of(tab, "#accepted") == "0" and says_unreadable(tab)
+  tab.click("Accept move to T10")
+  expect saved_work(tab) == work(1, [garden_walk]) and not says_unreadable(tab)
 }
