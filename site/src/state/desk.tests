@@ -1,5 +1,5 @@
 // A tab that's frozen, or in the back/forward cache, doesn't hear what another tab saves.
-import test_tabs { BrowserTab, open_blank_tab, open_tab, role }
+import test_tabs { BrowserTab, TabStorageArea, open_blank_tab, open_tab, role }
 import ../screen { text_of, work }
 
 with test_tabs
@@ -116,4 +116,21 @@ test "an audit that can't be read doesn't vanish without a word" {
   expect text_of(tab, "#accepted") == "0" and says_unreadable(tab)
   tab.click("Accept move to T10")
   expect saved_work(tab) == work(1, [garden_walk]) and not says_unreadable(tab)
+}
+
+test "whatever is saved, in either place, is shown in full or else reported" {
+  whole = work(1, [garden_walk, alder_row])
+  texts = [
+    whole, whole[..whole.size - 1], whole.replace("83", "96"), whole.replace("9\}", "-1\}"),
+    whole.replace(":1,", ":-1,"), whole.replace("meter", "home"), "[]", "",
+  ]
+  (tab, area) = (open_tab("/"), each(TabStorageArea.local, TabStorageArea.unsent))
+  for text in texts {
+    tab.store(area, "work", text)
+    expect says_unreadable(tab) == (text != whole)
+    expect text_of(tab, "#accepted") == if text == whole { "2" } else { "0" }
+  }
+
+  tab.click("Accept move to T10")
+  expect not says_unreadable(tab)
 }
