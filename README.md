@@ -61,9 +61,10 @@ complete just if every reading behind it arrived, and is otherwise worded as "at
 tested that the page uses those words, and breaks its traces at gaps.
 
 **Every meter belongs to one transformer.** The records' type has exactly one transformer for each
-meter. Saved moves are checked as they're read, and none is loaded if one names a meter or a
-transformer that doesn't exist. It's proved that, after any number of moves, each meter is where its
-last move sent it or else where it began, and that it's in just the group that its record names, once.
+meter. Saved moves are checked as they're read. If one names a meter or a transformer that doesn't
+exist, none is loaded, and the page says so. It's proved that, after any number of moves, each meter
+is where its last move sent it or else where it began, and that it's in just the group that its
+record names, once.
 
 **Moves leave total consumption exactly unchanged.** Energy is in whole watt-hours. It's proved that
 the transformers' totals add up to the readings that arrived whatever the records say, both for the

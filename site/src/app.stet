@@ -25,6 +25,11 @@ view Page() {
 
   <main class="dark" on.keydown={if @keys.press(event, help.commands) is some(id) { help.run(id) }}>
     <Masthead/>
+    if desk.is_unreadable {
+      <p class="alert warning" role="alert">
+        "The audit that's saved in this browser can't be read, so it isn't shown. Your next change will take its place."
+      </p>
+    }
     <div class="workbench">
       <div class="side">
         <StreetMap/>

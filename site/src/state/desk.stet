@@ -15,6 +15,9 @@ import ../rules/work { Shown, Work }
 live saved_earlier = storage.slot("work", Work())
 live saved = storage.slot("work", @saved_earlier.value, area: :unsent)
 
+pub live is_unreadable =
+  @saved.is_unreadable or (@saved.found is none and @saved_earlier.is_unreadable)
+
 pub live audit = @saved.value
 pub live town_number = @saved.value.town_number
 pub live moves = @saved.value.moves

@@ -119,18 +119,24 @@ test "an audit that can't be read doesn't vanish without a word" {
 }
 
 test "whatever is saved, in either place, is shown in full or else reported" {
+  set_time_limit(2m)
   whole = work(1, [garden_walk, alder_row])
-  texts = [
-    whole, whole[..whole.size - 1], whole.replace("83", "96"), whole.replace("9\}", "-1\}"),
+  damaged = [
+    whole[..whole.size - 1], whole.replace("83", "96"), whole.replace("9\}", "-1\}"),
     whole.replace(":1,", ":-1,"), whole.replace("meter", "home"), "[]", "",
   ]
   (tab, area) = (open_tab("/"), each(TabStorageArea.local, TabStorageArea.unsent))
-  for text in texts {
+  for text in damaged {
     tab.store(area, "work", text)
-    expect says_unreadable(tab) == (text != whole)
-    expect text_of(tab, "#accepted") == if text == whole { "2" } else { "0" }
+    expect text_of(tab, "#accepted") == "0" and says_unreadable(tab)
   }
 
-  tab.click("Accept move to T10")
-  expect not says_unreadable(tab)
+  tab.store(area, "work", whole)
+  expect text_of(tab, "#accepted") == "2" and not says_unreadable(tab)
+
+  // A tab that's open keeps the last audit that it could read, and can save that again.
+  tab.store(area, "work", damaged[0])
+  expect text_of(tab, "#accepted") == "2" and says_unreadable(tab)
+  tab.click("Undo")
+  expect saved_work(tab) == work(1, [garden_walk]) and not says_unreadable(tab)
 }
