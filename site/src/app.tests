@@ -57,3 +57,11 @@ test "random use never breaks the page, or saves where a crash could lose it" {
 
   expect text_of(tab, "#total").ends_with(" kWh")
 }
+
+test "holding the keys for Undo takes back one move, and not the whole audit" {
+  tab = open_tab("/")
+  for key in ["a", "n", "a", "n", "a"] { tab.press(key) }
+  for key in ["ctrl", "z"] { tab.key_down(key) }
+  for _ in 0..3 { tab.key_repeat("z") }
+  expect text_of(tab, "#accepted") == "2"
+}
