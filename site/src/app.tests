@@ -65,3 +65,21 @@ test "holding the keys for Undo takes back one move, and not the whole audit" {
   for _ in 0..3 { tab.key_repeat("z") }
   expect text_of(tab, "#accepted") == "2"
 }
+
+test "a shortcut acts once, however long its key is held" {
+  set_time_limit(2m)
+  tab = open_tab("/")
+  for key in ["a", "n", "a", "n"] { tab.press(key) }
+  tab.click("Dark")
+  shown = "#accepted, #address, #hours, .replay"
+  for command in help.commands {
+    keys = command.keys.replace("mod", "ctrl").split('+').list()
+    before = text_of(tab, shown)
+    for key in keys { tab.key_down(key) }
+    after = text_of(tab, shown)
+    expect after != before
+    tab.key_repeat(keys[keys.size - 1])
+    expect text_of(tab, shown) == after
+    for key in keys { tab.key_up(key) }
+  }
+}
