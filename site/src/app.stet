@@ -23,7 +23,12 @@ claim before desk.open_next_town(seen) { seen.moves.is_empty() or dialog.confirm
 view Page() {
   var keys = shortcuts.Listener()
 
-  <main class="dark" on.keydown={if @keys.press(event, help.commands) is some(id) { help.run(id) }}>
+  // A key that's held acts once, since Undo would otherwise run through the whole audit.
+  fn press(event: KeyEvent) {
+    if @keys.press(event, help.commands) is some(id) and not event.repeat { help.run(id) }
+  }
+
+  <main class="dark" on.keydown={press(event)}>
     <Masthead/>
     if desk.is_unreadable {
       <p class="alert warning" role="alert">
