@@ -44,3 +44,83 @@ test "a finger brushes streets on a tablet, as the hint there says" {
   tab.finger_up()
   expect streets(tab) == "Alder Row | Beacon Hill"
 }
+
+// Where a press begins, where a drag from there ends, and where a stray finger lands. They're in
+// the drawing's own units, of which it has `width`.
+data Surface { target: Text, width: F64, from: (F64, F64), to: (F64, F64), stray: (F64, F64) }
+
+const surfaces: List<Surface> = [
+  Surface {
+    target: map,
+    width: 466.0,
+    from: (74.0, 116.0),
+    to: (300.0, 152.0),
+    stray: (48.0, 232.0),
+  },
+  Surface {
+    target: week,
+    width: 336.0,
+    from: (70.5, 10.0),
+    to: (200.5, 10.0),
+    stray: (300.5, 10.0),
+  },
+]
+
+// What a gesture leaves chosen and brushed, starting from the same place each time.
+fn outcome(tab: BrowserTab, gesture: fn()) -> Text {
+  tab.press("r")
+  tab.click(screen.home("8 Garden Walk"))
+  gesture()
+  "{text_of(tab, "#address, #hours")} | {streets(tab)}"
+}
+
+fn mouse_drag(tab: BrowserTab, target: Str, from: (F64, F64), to: (F64, F64)) {
+  tab.point_at(target, from.0, from.1)
+  tab.pointer_down()
+  tab.point_at(target, to.0, to.1)
+  tab.pointer_up()
+}
+
+test "a tap does what a click does, whichever way it slips" {
+  set_time_limit(2m)
+  (tab, surface) = (open_touch_screen(each(390, 820)), each(surfaces[0], surfaces[1]))
+  (target, (x, y)) = (surface.target, surface.from)
+  clicked = outcome(tab, () => mouse_drag(tab, target, (x, y), (x, y)))
+  expect clicked != outcome(tab, () => {})
+
+  pixel = surface.width / tab.bounding_box(target).width
+  for (right, down) in [(9.0, 0.0), (-9.0, 0.0), (6.0, 6.0), (0.0, -9.0)] {
+    tapped = outcome(tab, () => {
+      tab.finger_down(target, x, y)
+      tab.finger_move(target, x + right * pixel, y + down * pixel)
+      tab.finger_up()
+    })
+
+    expect tapped == clicked
+  }
+}
+
+type Mishap = nothing | stray_tap | stray_drag | stray_then_interrupted
+
+test "a finger's drag does what a mouse's does, whatever another finger does meanwhile" {
+  set_time_limit(2m)
+  (tab, surface) = (open_touch_screen(820), each(surfaces[0], surfaces[1]))
+  Surface { target, from, to, stray, .. } = surface
+  untouched = outcome(tab, () => {})
+  dragged = outcome(tab, () => mouse_drag(tab, target, from, to))
+  expect dragged != untouched
+
+  for mishap in Mishap.all {
+    touched = outcome(tab, () => {
+      tab.finger_down(target, from.0, from.1)
+      tab.finger_move(target, to.0, to.1)
+      if mishap != :nothing { tab.finger_down(target, stray.0, stray.1, finger: 2) }
+      if mishap == :stray_drag { tab.finger_move(target, stray.0 + 30.0, stray.1, finger: 2) }
+      if mishap == :stray_then_interrupted { return tab.cancel_touch() }
+      if mishap != :nothing { tab.finger_up(finger: 2) }
+      tab.finger_up()
+    })
+
+    expect touched == if mishap == :stray_then_interrupted { untouched } else { dragged }
+  }
+}
