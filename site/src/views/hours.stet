@@ -6,6 +6,7 @@ import ../rules/week { DayPart, Slot, Span, slot_count, time_label, whole_week }
 import ../state/brush
 import ../state/desk
 import ./plot { Playhead }
+import ./pointer { slip }
 import ./shapes { bars, broken_line, percent_along, scale_around, time_ticks }
 
 pub view Hours() {
@@ -42,10 +43,7 @@ pub view Hours() {
 }
 
 // `before` is put back if the browser takes the gesture away.
-data Drag { from: Slot, from_x: F64, before: Span, has_moved: Bool = false }
-
-// A hand that clicks may slip by this many pixels.
-const slip = 4.0
+data Drag { pointer: Int, from: Slot, from_x: F64, before: Span, has_moved: Bool = false }
 
 view WeekStrip() {
   var drag: Drag? = none
@@ -54,19 +52,24 @@ view WeekStrip() {
   live left_out =
     List.filled_by(slot_count, slot => if brush.slots.has(slot) { none } else { some(@scale.high) })
 
+  // A drag belongs to the finger that began it.
+  fn is_stray(event: PointerEvent) -> Bool { @drag is some(held) and held.pointer != event.id }
+
   fn press(event: PointerEvent) {
-    if event.button != 0 { return }
-    @drag = Drag { from: slot_under(event), from_x: event.x, before: brush.span }
+    if event.button != 0 or is_stray(event) { return }
+    @drag = Drag { pointer: event.id, from: slot_under(event), from_x: event.x, before: brush.span }
   }
 
   fn move(event: PointerEvent) {
     held = @drag else return
-    if not held.has_moved and (event.x - held.from_x).abs() < slip { return }
+    if is_stray(event) { return }
+    if not held.has_moved and (event.x - held.from_x).abs() < slip(event) { return }
     @drag = Drag { ..held, has_moved: true }
     brush.set_span(Span.between(held.from, slot_under(event)))
   }
 
-  fn release() {
+  fn release(event: PointerEvent) {
+    if is_stray(event) { return }
     if @drag.take() is some(held) and not held.has_moved { brush.set_span(Span.day_of(held.from)) }
   }
 
@@ -83,7 +86,7 @@ view WeekStrip() {
       aria-label="The voltage swing that the whole town shares"
       on.pointerdown={press(event)}
       on.pointermove={move(event)}
-      on.pointerup={release()}
+      on.pointerup={release(event)}
       on.pointercancel={cancel()}
     >
       <path class="swing" d={broken_line(desk.swing, whole_week.slots(:all_day))}/>

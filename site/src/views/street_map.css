@@ -1,6 +1,6 @@
 .scroller { overflow-x: auto; border-radius: 8px }
 .map { position: relative; background: #0a101d; user-select: none }
-#map { display: block; width: 100%; cursor: crosshair }
+#map { display: block; width: 100%; cursor: crosshair; touch-action: pan-y pinch-zoom }
 .box { fill: #ffffff14; stroke: white; stroke-width: 0.6; pointer-events: none }
 
 .sign {
@@ -18,4 +18,5 @@
 /* On a phone the map scrolls sideways, so that the homes stay large enough to tap. */
 @media (max-width: 600px) {
   .map { min-width: 600px }
+  #map { touch-action: auto }
 }

@@ -7,6 +7,7 @@ import ../state/brush
 import ../state/cursor
 import ../state/focus
 import ./map_parts { Ground, Home, Proposal, ServiceLine, Transformer }
+import ./pointer { slip }
 
 pub view StreetMap() {
   <section class="panel" aria-labelledby="map-title">
@@ -44,10 +45,13 @@ pub view StreetMap() {
 type Target = ground | home(MeterId) | transformer(TransformerId)
 
 // A press is a click on its target until it has moved far enough to have a second corner.
-data Press { target: Target, from: Point, to: Point? = none, streets_before: List<Street> }
-
-// A hand that clicks may slip by this many meters of the plan.
-const slip = 4
+data Press {
+  pointer: Int,
+  target: Target,
+  from: Point,
+  to: Point? = none,
+  streets_before: List<Street>,
+}
 
 view Diagram() {
   var press: Press? = none
@@ -55,24 +59,32 @@ view Diagram() {
   // A home or a transformer hears a press just before the diagram does, and leaves its name here.
   var touched = Target.ground
 
+  // A press belongs to the finger that began it.
+  fn is_stray(event: PointerEvent) -> Bool { @press is some(held) and held.pointer != event.id }
+
   fn begin(event: PointerEvent) {
     target = replace(edit @touched, :ground)
-    if event.button != 0 { return }
-    @press = Press { target, from: point_under(event), streets_before: brush.streets }
+    if event.button != 0 or is_stray(event) { return }
+    @press = Press {
+      pointer: event.id,
+      target,
+      from: point_under(event),
+      streets_before: brush.streets,
+    }
   }
 
   fn stretch(event: PointerEvent) {
     held = @press else return
+    if is_stray(event) { return }
     to = point_under(event)
-    if held.to is none and (to.x - held.from.x).abs() + (to.y - held.from.y).abs() <= slip {
-      return
-    }
-
+    meters_moved = F64(to.x - held.from.x).hypot(F64(to.y - held.from.y))
+    if held.to is none and meters_moved * event.width / F64(plan.width) <= slip(event) { return }
     @press = Press { ..held, to }
     brush.set_streets(plan.streets_in(held.from, to))
   }
 
-  fn finish() {
+  fn finish(event: PointerEvent) {
+    if is_stray(event) { return }
     held = @press.take() else return
     if held.to is not none { return focus.follow_streets() }
     match held.target {
@@ -93,7 +105,7 @@ view Diagram() {
     aria-label="Street diagram"
     on.pointerdown={begin(event)}
     on.pointermove={stretch(event)}
-    on.pointerup={finish()}
+    on.pointerup={finish(event)}
     on.pointercancel={cancel()}
   >
     <Ground/>

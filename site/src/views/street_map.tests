@@ -100,7 +100,8 @@ test "a drag that starts on a home brushes streets, and doesn't pick that home" 
 test "a touch that turns into a scroll neither brushes nor picks" {
   tab = open_tab("/")
   tab.finger_down(css("#map"), 22.0, 36.0)
-  tab.finger_move(css("#map"), 29.0, 36.0)
+  tab.finger_move(css("#map"), 60.0, 36.0)
+  expect brushed(tab) == ["Alder Row"]
   tab.cancel_touch()
   expect brushed(tab).is_empty() and text_of(tab, "#address") == "8 Garden Walk"
 }

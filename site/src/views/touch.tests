@@ -124,3 +124,12 @@ test "a finger's drag does what a mouse's does, whatever another finger does mea
     expect touched == if mishap == :stray_then_interrupted { untouched } else { dragged }
   }
 }
+
+test "on a phone, a swipe still scrolls the map to its east side" {
+  tab = open_touch_screen(390)
+  before = tab.bounding_box(map).x
+  tab.finger_down(map, 204.0, 36.0)
+  tab.finger_move(map, 22.0, 36.0)
+  tab.finger_up()
+  expect tab.bounding_box(map).x < before - 100.0 and streets(tab) == ""
+}
