@@ -1,4 +1,4 @@
-import test_tabs { BrowserTab, css, open_tab }
+import test_tabs { BrowserTab, css, open_tab, role, wait }
 import ../made_up/town
 import ../model
 import ../screen { home, points, shows_fit, t9, text_of }
@@ -70,4 +70,17 @@ test "the strip draws the town's swing" {
   (drawn, swing) = (points(open_tab("/"), ".swing"), model.swing(town.make_up(1)))
   expect drawn.size == 336
   expect drawn.all(((slot, value)) => value.is_near(100.0 * swing[slot], 1.0))
+}
+
+test "a keyboard can find out which hours each time of day covers" {
+  tab = open_tab("/")
+  tab.focus("Dark")
+  for hours in ["06–18", "00–24"] {
+    tab.press("shift+tab")
+    wait(1s)
+    expect tab.texts(role(:tooltip)) == [hours]
+  }
+
+  // The browser shows a title only to a mouse.
+  expect tab.count(css("[title]")) == 0
 }
