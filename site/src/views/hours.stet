@@ -26,7 +26,7 @@ pub view Hours() {
         for part in DayPart.all {
           <button
             class="small"
-            title={part.hours}
+            data-tip={part.hours}
             aria-pressed={part == brush.day_part}
             on.click={brush.set_day_part(part)}
           >
