@@ -84,3 +84,12 @@ test "a keyboard can find out which hours each time of day covers" {
   // The browser shows a title only to a mouse.
   expect tab.count(css("[title]")) == 0
 }
+
+test "the thumbs don't close on a half-hour that's still brushed" {
+  tab = open_tab("/")
+  tab.type("From", "10")
+  tab.type("To", "11")
+  tab.press_in("To", "left")
+  expect text_of(tab, "#hours").starts_with("Mon 05:00 to Mon 05:30")
+  expect (tab.value("From"), tab.value("To")) == ("10", "11")
+}
