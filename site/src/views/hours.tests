@@ -93,3 +93,18 @@ test "the thumbs don't close on a half-hour that's still brushed" {
   expect text_of(tab, "#hours").starts_with("Mon 05:00 to Mon 05:30")
   expect (tab.value("From"), tab.value("To")) == ("10", "11")
 }
+
+test "after any keys, at either end of the week, the thumbs are at the ends of the brush" {
+  set_time_limit(2m)
+  (tab, start) = (open_tab("/"), each(0, 100, 334))
+  tab.type("From", "{start}")
+  tab.type("To", "{start + 2}")
+  for thumb in ["To", "From"] {
+    for key in ["left", "left", "home", "right", "right", "right", "end", "end"] {
+      tab.press_in(thumb, key)
+      [some(from), some(to)] =
+        ["From", "To"].map(name => tab.value(name).to_int()) else panic("there are two thumbs")
+      expect text_of(tab, "#hours").starts_with("{time_label(from)} to {time_label(to)}")
+    }
+  }
+}
