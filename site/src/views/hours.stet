@@ -103,21 +103,26 @@ view WeekStrip() {
 
 fn slot_under(event: PointerEvent) -> Slot { whole_week.slot_at(event.x / event.width) }
 
+fn brushed_range() -> Range { Range { low: brush.span.start, high: brush.span.end } }
+
 // The slider does the same as a drag, for a keyboard. It needs a var, which is kept in step with
 // the brush in both directions.
 view Thumbs() {
-  var range = Range { low: brush.span.start, high: brush.span.end }
+  var range = brushed_range()
 
   task follow_brush {
     restart on brush.span
 
-    @range = Range { low: brush.span.start, high: brush.span.end }
+    @range = brushed_range()
   }
 
   task lead_brush {
     restart on @range
 
     brush.set_span(Span.covering(@range.low, @range.high))
+
+    // Thumbs that have met are parted again, even if the brush stays as it was.
+    @range = brushed_range()
   }
 
   <range_slider.Slider
