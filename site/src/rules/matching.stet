@@ -80,6 +80,13 @@ pub fn examine(
   claim result.fit == trusted_fit(wiggle, peers, slots)
   claim if result.verdict is :fits { result.fit is some(own) and own >= 70 }
 
+  // Nor while any other transformer fits clearly better, however far away that is.
+  claim every other: TransformerId {
+    if other != recorded and is_backed_by_readings(wiggle, peers, groups[other], slots) {
+      result.verdict is :move(_) | :too_far(_)
+    }
+  }
+
   // A meter that has hardly reported is never moved, whatever its neighbors did.
   claim if slots.count(slot => wiggle[slot] is not none) < 48 { result.verdict is not :move(_) }
 
@@ -203,6 +210,7 @@ fn judge(meter: MeterId, shared: Int, fit: Fit?, comparisons: [Comparison]) -> V
       and comparisons.all(other => not qualifies(meter, other) or other.rank() <= to.rank())
   }
 
+  claim (result is :move(_) | :too_far(_)) == comparisons.any(other => other.is_convincing())
   claim if result is :fits { fit is some(own) and own >= 70 }
 
   qualified = comparisons.filter(other => qualifies(meter, other))

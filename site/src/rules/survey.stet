@@ -143,6 +143,18 @@ pub fn Witnesses.finding(self, meter: MeterId, slots: [Slot]) -> Finding? {
     trusted_fit(@wiggles[meter], rest, slots) is some(own) and own >= 70
   }
 
+  // And only if no other transformer fits clearly better, however far away it is.
+  claim every other: TransformerId {
+    if other != @records[meter] and result is some(finding) and finding.verdict is :fits {
+      not matching.is_backed_by_readings(
+        @wiggles[meter],
+        line_of(@wiggles, @records, @streets, @records[meter], meter),
+        line_of(@wiggles, @records, @streets, other, none),
+        slots,
+      )
+    }
+  }
+
   if not @streets.has(street_of(meter)) { return none }
   examine(meter, @records[meter], @wiggles[meter], @peers[meter], @groups, slots)
 }

@@ -41,7 +41,14 @@ pub fn Work.accept(edit self, shown: Shown, meter: MeterId) -> Move? {
       and passes_rule(shown.witnesses.wiggles, records, shown.witnesses.streets, slots, move)
   }
 
-  // So it always changes a record, and the same move is never saved twice running.
+  // Of the moves that pass, it's the one that's suggested.
+  claim if result is some(move) {
+    shown.witnesses.finding(meter, slots) is some(finding)
+      and finding.verdict is :move(to)
+      and to.transformer == move.to
+  }
+
+  // It always changes a record, and the same move is never saved twice running.
   claim if result is some(move) { records[meter] != move.to and (old @moves).last() != move }
 
   // A tab that's up to date is refused only if no move passes.
