@@ -27,6 +27,14 @@ test "the whole week finds the five plain mistakes, and every suggestion is righ
   expect moves.count(move => town.wiring.trouble_at(move.meter) is some(:plain | :car_charger)) == 5
 }
 
+test "no single day sends a meter to a transformer that never fed it" {
+  town = make_up(each(1..=10))
+  for day in 0..7 {
+    moves = moves_in(town, Span.day_of(48 * day).slots(:all_day))
+    expect not moves.is_empty() and moves.all(move => move.to == town.wiring.actual[move.meter])
+  }
+}
+
 test "a solar roof's mistake shows after dark, and a rewiring after it was done" {
   town = make_up(each(1..=40))
   expect moves_in(town, whole_week.slots(:dark)).has(correction(town, :solar_roof))

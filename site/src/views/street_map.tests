@@ -1,7 +1,8 @@
 import test_tabs { BrowserTab, css, open_tab, wait }
 import ../made_up/town
 import ../model
-import ../screen { home, homes_where, pole, shows_fit, text_of }
+import ../rules/records { Move }
+import ../screen { home, homes_where, pole, shows_fit, text_of, work }
 
 with test_tabs
 
@@ -153,4 +154,23 @@ test "the distance that the rule goes by is the one on the map" {
       expect F64(plan.squared_distance(meter, id)).sqrt().is_near(drawn, 0.001)
     }
   }
+}
+
+test "Accept goes by the brushed streets, as the suggestion does" {
+  // With half of the town wrongly on T10, only Ember Lane's own homes still stand for it.
+  tab = open_tab("/")
+  crowding = meters[..48].map(meter => Move { meter, to: 9 })
+  tab.store(:unsent, "work", work(1, crowding))
+  tab.click(home("7 Ember Lane"))
+  expect tab.is_disabled("No move to accept")
+  tab.click("Ember Lane")
+  tab.click("Accept move to T10")
+  expect tab.stored(:unsent, "work") == work(1, crowding + [Move { meter: 67, to: 9 }])
+}
+
+test "brushing other streets can't hide an overload" {
+  tab = open_tab("/")
+  tab.click("Accept move to T10")
+  tab.click("Beacon Hill")
+  expect text_of(tab, "#overloaded, .transformer.overloaded") == "T10 | T10"
 }
