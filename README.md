@@ -9,6 +9,21 @@ pages are experimental and have been tried mostly in Chromium.
     stet test           # runs the tests, some of them in Chromium
     stet prove          # proves the claims
 
+## Open questions for the owner
+
+1. **Is one day enough evidence?** A narrow brush can find a chance resemblance that passes the rule.
+   In town 10, with just Foundry St and Monday brushed, the page offers to move 14 Foundry St off
+   the transformer that really feeds it, at 0.72 against 0.49. Over 200 towns, 5 of the 11,200
+   brushes of one street and one day had such a suggestion, and none did over the whole week. The
+   page could ask for more readings or more witnesses, or refuse a move that the whole week
+   contradicts, but it would then find fewer real mistakes.
+2. **Should a move have a date?** It applies to the whole week. So once the home that was rewired on
+   Thursday has been moved, its earlier load counts on the new transformer too, and brushing the
+   days before Thursday offers to move it back.
+3. **Does the browser's storage need guarding?** Moves that are edited into it by hand aren't held to
+   the rule. It has no lock either, so if two tabs save within about 5 ms, one change may be lost
+   without a word. Saving each move with its brush, under a key of its own, could close both gaps.
+
 ## Using it
 
 - **Click a home,** and the homes whose voltage wiggles like it light up. Its traces are laid over
@@ -37,19 +52,21 @@ readings.** It's proved that:
   both groups all have a value.
 - A meter on a brushed street is compared with every other transformer. If any passes that rule, a
   move is suggested, and none that passes fits better.
-- A meter is said to fit its record only at 0.70 or more, over 48 or more half-hours.
+- A meter is said to fit its record only at 0.70 or more, over 48 or more half-hours, and only if no
+  other transformer, however far away, fits clearly better.
 
 These proofs take the correlation and the distance as the code works them out. Both are only tested,
 against a second formula and against the map. So is the choice among the other verdicts, such as
-"too far" and "no clear match".
+"too few readings" and "no clear match". Nothing proves that a suggested move is the true wiring.
+That's tested on made-up towns, with every street brushed, for the week and for each day.
 
-**Only a suggested move can be accepted.** It's proved that Accept adds a move only if it passes that
-rule on the records that the saved moves give, so never the same move twice running, and that a tab
-that's up to date isn't refused such a move. Undo takes off just the last move, and Undo and New town
-do nothing unless what's saved is what the tab showed. New town asks before it drops any moves. The
-compiler checks that the page saves in no other way. That each of the three hands the rules what's on
-the screen is only tested. Moves that are edited into the browser's storage by hand aren't held to
-the rule, and since that storage has no lock, two saves within a few milliseconds may lose one.
+**Only a suggested move can be accepted.** It's proved that Accept adds only the suggested move, and
+only if it passes that rule on the records that the saved moves give, so never the same move twice
+running, and that a tab that's up to date isn't refused such a move. Undo takes off just the last
+move, and Undo and New town do nothing unless what's saved is what the tab showed. New town asks
+before it drops any moves. The compiler checks that the page saves in no other way. That each of the
+three hands the rules what's on the screen is only tested. So is saving where a crash can't reach,
+and the crash itself was tried only by hand.
 
 **Missing readings are never treated as zero.** It's proved that a missing reading gets no wiggle,
 that a correlation is only taken where both sides have a value, and that a mean or a median is that
@@ -58,7 +75,8 @@ reported, and a week only if all its half-hours are. The words "Within its ratin
 a complete week with no half-hour over the rating. The peak, and the counts of overloaded and
 incomplete half-hours, are proved exact. A home's, a transformer's or the town's energy counts as
 complete just if every reading behind it arrived, and is otherwise worded as "at least". It's only
-tested that the page uses those words, and breaks its traces at gaps.
+tested that the page uses those words, marks an incomplete load likewise, and breaks its traces at
+gaps.
 
 **Every meter belongs to one transformer.** The records' type has exactly one transformer for each
 meter. Saved moves are checked as they're read. If one names a meter or a transformer that doesn't
@@ -75,7 +93,7 @@ The proofs are about calls that return, so they don't rule out a panic. Nothing 
 proved, and nor is the made-up town, or the code in state/ that feeds one rule's answer to the next.
 Page tests read back the figures, traces, loads, dots and lights, and compare them with the raw
 readings or with a second, plain model of the fits. They also play a whole audit, interrupt drags,
-use two tabs at once, and use a tab that has missed another's saves.
+compare a finger with a mouse, use two tabs at once, and use a tab that has missed another's saves.
 
 ## Choices that the brief left open
 
@@ -83,12 +101,11 @@ use two tabs at once, and use a tab that has missed another's saves.
   transformer. A group needs two of them reporting. The town's swing always comes from every street.
 - Loads always cover the whole week and every street, so that a brush can't hide an overload.
   Kilowatts are compared directly with a transformer's rating.
-- A move applies to the whole week. So after the home that was rewired on Thursday has been moved,
-  brushing the days before that suggests moving it back.
-- Two of the nine mistakes, a weak radio and a wrong address, can't pass the rules, and are left for
-  the crew.
+- Two of the nine mistakes, a weak radio and a wrong address, can't be corrected under the rules,
+  and are left for the crew.
 - A tab that has missed another tab's change refuses Accept, Undo and New town. It catches up and
   says so, and the next click acts on what it now shows.
+- A shortcut acts once for each press, however long its key is held.
 
 ## The code
 
