@@ -1,4 +1,5 @@
-import ./samples { all_week, starting_with }
+import ./samples { starting_with }
+import ./week { all_week }
 
 // Meter 19 is recorded on T1. T2, T5 and T6 are within its reach, and T12 is across the town.
 const meter = 19

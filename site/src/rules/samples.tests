@@ -1,8 +1,6 @@
 // Small, hand-made readings for the tests of the rules.
 import ./series { Series }
-import ./week { Slot, slot_count, whole_week }
-
-pub const all_week: List<Slot> = whole_week.slots(:all_day)
+import ./week { slot_count }
 
 // A week that begins with these values, and has only gaps after them.
 pub fn starting_with(values: [Int?]) -> Series {

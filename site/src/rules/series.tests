@@ -1,5 +1,6 @@
 import math
-import ./samples { all_week, starting_with }
+import ./samples { starting_with }
+import ./week { all_week }
 
 fn fit(a: Series, b: Series, slots: [Slot]) -> Fit? {
   correlation(a, b, reported(b, reported(a, slots)))

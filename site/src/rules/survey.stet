@@ -4,7 +4,7 @@ import ./matching { Finding, GroupLines, examine, trusted_fit }
 import ./plan { MeterId, Street, TransformerId, is_nearby, meters, street_of, transformers }
 import ./records { Move, Records, members }
 import ./series { Fit, Series }
-import ./week { Slot }
+import ./week { Slot, all_week }
 import ./wiggles { Lines, group_line }
 
 // What the meters are compared with: a line for each transformer, and for each meter the line of
@@ -104,6 +104,50 @@ pub spec fn passes_rule(
     )
 }
 
+// Whether another transformer, however far away, fits a meter clearly better than its record does.
+spec fn is_better_match(
+  wiggles: Lines,
+  records: Records,
+  streets: [Street],
+  slots: [Slot],
+  meter: MeterId,
+  other: TransformerId,
+) -> Bool {
+  other != records[meter]
+    and matching.is_backed_by_readings(
+      wiggles[meter],
+      line_of(wiggles, records, streets, records[meter], meter),
+      line_of(wiggles, records, streets, other, none),
+      slots,
+    )
+}
+
+spec fn has_better_match(
+  wiggles: Lines,
+  records: Records,
+  streets: [Street],
+  slots: [Slot],
+  meter: MeterId,
+) -> Bool {
+  any other: TransformerId {
+    is_better_match(wiggles, records, streets, slots, meter, other)
+  }
+}
+
+// Whether a meter fits the rest of its recorded group well, and has no better match.
+pub spec fn fits_record(
+  wiggles: Lines,
+  records: Records,
+  streets: [Street],
+  slots: [Slot],
+  meter: MeterId,
+) -> Bool {
+  rest = line_of(wiggles, records, streets, records[meter], meter)
+  trusted_fit(wiggles[meter], rest, slots) is some(own)
+    and own >= 70
+    and not has_better_match(wiggles, records, streets, slots, meter)
+}
+
 pub spec fn Witnesses.allows(self, move: Move, slots: [Slot]) -> Bool {
   passes_rule(@wiggles, @records, @streets, slots, move)
 }
@@ -153,6 +197,16 @@ pub fn Witnesses.finding(self, meter: MeterId, slots: [Slot]) -> Finding? {
         slots,
       )
     }
+  }
+
+  // Whatever is brushed, a record that fits over the whole week is never called wrong.
+  claim if fits_record(@wiggles, @records, Street.all, all_week, meter) {
+    result?.verdict is not some(:move(_) | :too_far(_))
+  }
+
+  // Nor is a record passed while the whole week finds a clearly better transformer.
+  claim if has_better_match(@wiggles, @records, Street.all, all_week, meter) {
+    result?.verdict is not some(:fits)
   }
 
   if not @streets.has(street_of(meter)) { return none }

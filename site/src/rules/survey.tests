@@ -2,12 +2,14 @@ import ../made_up/town { Town, make_up }
 import ../made_up/wiring { Trouble, rewired_at }
 import ../model
 import ./records { after }
-import ./samples { all_week }
 import ./week { DayPart, Span, slot_count, whole_week }
 
+fn witnesses_in(town: Town, records: Records, streets: [Street]) -> Witnesses {
+  witnesses(wiggles.wiggles(town.volts, wiggles.town_swing(town.volts)), records, streets)
+}
+
 fn findings_in(town: Town, records: Records, streets: [Street], slots: [Slot]) -> Findings {
-  lines = wiggles.wiggles(town.volts, wiggles.town_swing(town.volts))
-  survey(witnesses(lines, records, streets), slots)
+  survey(witnesses_in(town, records, streets), slots)
 }
 
 fn moves_in(town: Town, slots: [Slot]) -> List<Move> {
@@ -32,6 +34,22 @@ test "no single day sends a meter to a transformer that never fed it" {
   for day in 0..7 {
     moves = moves_in(town, Span.day_of(48 * day).slots(:all_day))
     expect not moves.is_empty() and moves.all(move => move.to == town.wiring.actual[move.meter])
+  }
+}
+
+test "no street's day calls a record wrong that the week passes, or the other way round" {
+  town = make_up(each(1..=10))
+  records = town.wiring.recorded
+  over_the_week = findings_in(town, records, Street.all, all_week)
+  for street in Street.all {
+    standing = witnesses_in(town, records, [street])
+    for day in 0..7 {
+      for meter, finding in survey(standing, Span.day_of(48 * day).slots(:all_day)) {
+        verdicts = (finding?.verdict, over_the_week[meter]?.verdict)
+        expect verdicts is not (some(:move(_) | :too_far(_)), some(:fits))
+        expect verdicts is not (some(:fits), some(:move(_) | :too_far(_)))
+      }
+    }
   }
 }
 

@@ -39,6 +39,7 @@ pub fn DayPart.has(self, slot: Slot) -> Bool {
 pub data Span { start: Int, end: Int } where 0 <= start < end <= slot_count
 
 pub const whole_week = Span { start: 0, end: slot_count }
+pub const all_week: List<Slot> = whole_week.slots(:all_day)
 
 // The span that a drag from one slot to another covers, whichever way it went.
 pub fn Span.between(one: Slot, other: Slot) -> Span {

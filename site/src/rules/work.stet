@@ -2,10 +2,10 @@
 // may have missed what another tab saved, so each change says what that tab was showing, and is
 // refused if that's out of date.
 import json { Json }
-import ./plan { MeterId, TransformerId }
+import ./plan { MeterId, Street, TransformerId }
 import ./records { Move, Records, after }
-import ./survey { Witnesses, passes_rule }
-import ./week { DayPart, Span }
+import ./survey { Witnesses, fits_record, passes_rule }
+import ./week { DayPart, Span, all_week }
 
 // Other files can't write the fields, so every change is made here.
 pub type Work { pub readonly town_number: u32 = 1, pub readonly moves: List<Move> = [] }
@@ -39,6 +39,11 @@ pub fn Work.accept(edit self, shown: Shown, meter: MeterId) -> Move? {
     is_current
       and move.meter == meter
       and passes_rule(shown.witnesses.wiggles, records, shown.witnesses.streets, slots, move)
+  }
+
+  // Whatever is brushed, a meter that fits its record over the whole week stays where it is.
+  claim if result is not none {
+    not fits_record(shown.witnesses.wiggles, records, Street.all, all_week, meter)
   }
 
   // Of the moves that pass, it's the one that's suggested.

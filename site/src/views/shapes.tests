@@ -1,5 +1,5 @@
-import ../rules/samples { all_week, starting_with }
-import ../rules/week { whole_week }
+import ../rules/samples { starting_with }
+import ../rules/week { all_week, whole_week }
 
 test "a line breaks at a missing reading, and at an hour that's left out" {
   series = starting_with([5, 6, none, -2, 0])
