@@ -9,20 +9,18 @@ pages are experimental and have been tried mostly in Chromium.
     stet test           # runs the tests, some of them in Chromium
     stet prove          # proves the claims
 
-## Open questions for the owner
+## Limits
 
-1. **Is one day enough evidence?** A narrow brush can find a chance resemblance that passes the rule.
-   In town 10, with just Foundry St and Monday brushed, the page offers to move 14 Foundry St off
-   the transformer that really feeds it, at 0.72 against 0.49. Over 200 towns, 5 of the 11,200
-   brushes of one street and one day had such a suggestion, and none did over the whole week. The
-   page could ask for more readings or more witnesses, or refuse a move that the whole week
-   contradicts, but it would then find fewer real mistakes.
-2. **Should a move have a date?** It applies to the whole week. So once the home that was rewired on
-   Thursday has been moved, its earlier load counts on the new transformer too, and brushing the
-   days before Thursday offers to move it back.
-3. **Does the browser's storage need guarding?** Moves that are edited into it by hand aren't held to
-   the rule. It has no lock either, so if two tabs save within about 5 ms, one change may be lost
-   without a word. Saving each move with its brush, under a key of its own, could close both gaps.
+- **Where the whole week is itself unclear, a narrow brush can still mislead.** The week overrules a
+  brush only when it passes the record or finds a clearly better transformer. Otherwise a chance
+  resemblance in a few hours can still suggest a wrong move, or pass a wrong record. And if both find
+  a better transformer, the brush's is the one that's offered.
+- **A move applies to the whole week.** So once the home that was rewired on Thursday has been moved,
+  its earlier load counts on the new transformer too, and brushing the days before Thursday offers to
+  move it back.
+- **Saved moves are trusted.** They load without being held to the rules again, even if they were
+  edited into the browser's storage by hand. If two tabs save within about 5 ms, one change may be
+  lost without a word.
 
 ## Using it
 
@@ -51,17 +49,31 @@ readings.** It's proved that:
   least 0.20 above the recorded group's, over 48 or more brushed half-hours in which the meter and
   both groups all have a value.
 - A meter on a brushed street is compared with every other transformer. If any passes that rule, a
-  move is suggested, and none that passes fits better.
+  move is suggested unless the week disagrees, and none that passes fits better.
 - A meter is said to fit its record only at 0.70 or more, over 48 or more half-hours, and only if no
   other transformer, however far away, fits clearly better.
 
 These proofs take the correlation and the distance as the code works them out. Both are only tested,
-against a second formula and against the map. So is the choice among the other verdicts, such as
-"too few readings" and "no clear match". Nothing proves that a suggested move is the true wiring.
-That's tested on made-up towns, with every street brushed, for the week and for each day.
+against a second formula and against the map. So is the choice between "too few readings" and "no
+clear match". Nothing proves that a suggested move is the true wiring. That's tested on made-up
+towns, with every street brushed, for the week and for each day.
+
+**A brush can't overrule the whole week.** The *week's finding* is what the rules above say of a
+meter over every hour and every street, on the records as they now stand. If one of the brush and the
+week passes the record, and the other finds a clearly better transformer, near or far, the finding is
+"The week disagrees". Such a meter is in doubt, and has no move to accept. It's proved that, whatever
+is brushed:
+
+- A meter that fits its record over the whole week is never offered a move, and Accept adds none.
+- A meter is never said to fit its record while the whole week finds a clearly better transformer.
+- The week disagrees in just those cases, and the finding then has the week's fit with the recorded
+  group. Any other verdict is the brush's own, and so are the figures in every case.
+
+Which transformer its sentence names is only tested, and so are its marks on the map, in the table
+and for Next.
 
 **Only a suggested move can be accepted.** It's proved that Accept adds only the suggested move, and
-only if it passes that rule on the records that the saved moves give, so never the same move twice
+only if it passes both rules on the records that the saved moves give, so never the same move twice
 running, and that a tab that's up to date isn't refused such a move. Undo takes off just the last
 move, and Undo and New town do nothing unless what's saved is what the tab showed. New town asks
 before it drops any moves. The compiler checks that the page saves in no other way. That each of the

@@ -30,11 +30,26 @@ fn Comparison.is_convincing(self) -> Bool { @has_enough_readings() and @is_clear
 // A comparison that has no fit ranks below all that have one.
 pub fn Comparison.rank(self) -> Int { @fit else -101 }
 
-pub type Verdict = move(to: Comparison) | too_far(from: Comparison) | fits | unclear | too_few
+// What the whole week finds against a brush. If it passes the record, this keeps the match that the
+// brush had found.
+pub type Objection =
+  | fits(despite: Comparison)
+  | move(to: TransformerId)
+  | too_far(from: TransformerId)
+
+// `week_fit` is the whole week's fit with the recorded group.
+pub type Verdict =
+  | move(to: Comparison)
+  | too_far(from: Comparison)
+  | fits
+  | unclear
+  | too_few
+  | week_disagrees(objection: Objection, week_fit: Fit?)
 
 // `fit` is with the recorded group. It's none unless there are enough `shared` readings to trust.
 pub data Finding { shared: Int, fit: Fit?, comparisons: List<Comparison>, verdict: Verdict }
 
+// This goes by `slots` alone, and leaves it to `reconcile` to weigh that against the whole week.
 // `peers` is the line of the meter's recorded group, with the meter itself left out.
 pub fn examine(
   meter: MeterId,
@@ -87,6 +102,18 @@ pub fn examine(
     }
   }
 
+  // Only such a transformer counts against a record, and without one a good fit passes it.
+  claim if result.verdict is :move(best) | :too_far(best) {
+    best.transformer != recorded
+      and is_backed_by_readings(wiggle, peers, groups[best.transformer], slots)
+  }
+
+  claim if result.fit is some(own) and own >= 70 {
+    result.verdict is :fits | :move(_) | :too_far(_)
+  }
+
+  claim result.verdict is not :week_disagrees(_, _)
+
   // A meter that has hardly reported is never moved, whatever its neighbors did.
   claim if slots.count(slot => wiggle[slot] is not none) < 48 { result.verdict is not :move(_) }
 
@@ -115,6 +142,7 @@ pub fn examine(
     other == recorded or comparisons.has(compare(other, wiggle, peers, groups[other], slots))
   }
 
+  prove fit is none or shared >= 48
   prove every other in comparisons { other.transformer != recorded }
   prove every other in comparisons {
     if other.is_convincing() {
@@ -123,6 +151,17 @@ pub fn examine(
   }
 
   Finding { shared, fit, comparisons, verdict: judge(meter, shared, fit, comparisons) }
+}
+
+// Where just one of a brush and the whole week passes a record, and the other finds a better match,
+// neither has its way.
+pub fn reconcile(brushed: Verdict, week: Finding) -> Verdict {
+  match (brushed, week.verdict) {
+    (:move(best) | :too_far(best), :fits) => :week_disagrees(:fits(best), week.fit)
+    (:fits, :move(best)) => :week_disagrees(:move(best.transformer), week.fit)
+    (:fits, :too_far(best)) => :week_disagrees(:too_far(best.transformer), week.fit)
+    else => brushed
+  }
 }
 
 // The fit of two series over the half-hours that both reported, if there are enough of those.
@@ -211,7 +250,10 @@ fn judge(meter: MeterId, shared: Int, fit: Fit?, comparisons: [Comparison]) -> V
   }
 
   claim (result is :move(_) | :too_far(_)) == comparisons.any(other => other.is_convincing())
+  claim if result is :too_far(best) { comparisons.has(best) and best.is_convincing() }
   claim if result is :fits { fit is some(own) and own >= 70 }
+  claim if shared >= 48 and fit is some(own) and own >= 70 { result is not :unclear | :too_few }
+  claim result is not :week_disagrees(_, _)
 
   qualified = comparisons.filter(other => qualifies(meter, other))
   if qualified.max_by(other => other.rank()) is some(best) { return :move(best) }

@@ -74,3 +74,22 @@ test "the best nearby fit wins, even over a better one that's too far" {
 
   expect judge(meter, 300, 10, rivals) == :move(rivals[1])
 }
+
+test "the week overrules a brush only where one passes the record and the other has a better match" {
+  (near, far) = (
+    Comparison { transformer: 1, shared: 48, fit: 90, recorded_fit: 10 },
+    Comparison { transformer: 11, shared: 48, fit: 90, recorded_fit: 10 },
+  )
+  verdicts: List<Verdict> = [:move(near), :too_far(far), :fits, :unclear, :too_few]
+  (brushed, weekly) = (each(0..5), each(0..5))
+  expected: Verdict = match (brushed, weekly) {
+    (0, 2) => :week_disagrees(:fits(near), 33)
+    (1, 2) => :week_disagrees(:fits(far), 33)
+    (2, 0) => :week_disagrees(:move(1), 33)
+    (2, 1) => :week_disagrees(:too_far(11), 33)
+    else => verdicts[brushed]
+  }
+
+  over_the_week = Finding { shared: 336, fit: 33, comparisons: [], verdict: verdicts[weekly] }
+  expect reconcile(verdicts[brushed], over_the_week) == expected
+}

@@ -1,21 +1,25 @@
 // Examines every meter on the brushed streets, over the brushed hours.
 import ./lemmas { filter_twice }
-import ./matching { Finding, GroupLines, examine, trusted_fit }
+import ./matching { Finding, GroupLines, examine, reconcile, trusted_fit }
 import ./plan { MeterId, Street, TransformerId, is_nearby, meters, street_of, transformers }
 import ./records { Move, Records, members }
 import ./series { Fit, Series }
-import ./week { Slot, all_week }
+import ./week { Slot, all_week, slot_count }
 import ./wiggles { Lines, group_line }
+
+part proofs/survey
 
 // What the meters are compared with: a line for each transformer, and for each meter the line of
 // the others in its recorded group. These don't depend on the hours, so a drag needn't redo them.
 // They carry what they were made from, so that they can't be used with other records or streets.
+// `week` is each meter's finding over every hour and every street, which no brush changes.
 pub type Witnesses {
   pub readonly wiggles: Lines,
   pub readonly records: Records,
   pub readonly streets: List<Street>,
   groups: GroupLines,
   peers: Lines,
+  week: WeekFindings,
 }
   claim every id: TransformerId {
     @groups[id] == line_of(@wiggles, @records, @streets, id, none)
@@ -23,6 +27,24 @@ pub type Witnesses {
   claim every meter: MeterId {
     @peers[meter] == line_of(@wiggles, @records, @streets, @records[meter], meter)
   }
+  // The lines of every street were worked out too, so the claims can speak of them.
+  claim every id: TransformerId {
+    line_of(@wiggles, @records, Street.all, id, none).size == slot_count
+  }
+  claim every meter: MeterId {
+    line_of(@wiggles, @records, Street.all, @records[meter], meter).size == slot_count
+  }
+  claim every meter: MeterId {
+    is_finding_for(@week[meter], @wiggles, @records, Street.all, all_week, meter)
+  }
+  claim every meter: MeterId {
+    if @streets == Street.all {
+      @week[meter]
+        == examine(meter, @records[meter], @wiggles[meter], @peers[meter], @groups, all_week)
+    }
+  }
+
+type WeekFindings = List<Finding> where it.size == plan.meter_count
 
 // The homes that stand for a transformer are those that are recorded on it, and on a brushed
 // street. The meter that's being judged doesn't vouch for itself.
@@ -47,16 +69,48 @@ pub spec fn line_of(
   group_line(wiggles, standing_for(records, streets, id, judged))
 }
 
-pub fn witnesses(wiggles: Lines, records: Records, streets: [Street]) -> Witnesses {
-  claim result.wiggles == wiggles and result.records == records and result.streets == streets
+// The witnesses on every street.
+pub fn witnesses(wiggles: Lines, records: Records) -> Witnesses {
+  claim result.wiggles == wiggles and result.records == records and result.streets == Street.all
 
-  Witnesses {
-    wiggles,
-    records,
-    streets,
-    groups: transformers.map(id => group_line(wiggles, homes_on(id, records, streets))),
-    peers: meters.map(meter => group_line(wiggles, peers_of(meter, records, streets))),
+  groups = group_lines(wiggles, records, Street.all)
+  peers = peer_lines(wiggles, records, Street.all)
+  week = meters.map(meter => {
+    examine(meter, records[meter], wiggles[meter], peers[meter], groups, all_week)
+  })
+
+  prove every meter: MeterId {
+    is_finding_for(week[meter], wiggles, records, Street.all, all_week, meter)
+  } by {
+    examine_goes_by_the_lines(wiggles, records, Street.all, all_week, meter, peers[meter], groups)
   }
+
+  Witnesses { wiggles, records, streets: Street.all, groups, peers, week }
+}
+
+// Narrows the witnesses on every street down to those on these streets.
+pub fn Witnesses.on(self, streets: [Street]) -> Witnesses {
+  require @streets == Street.all
+  claim result.wiggles == @wiggles and result.records == @records and result.streets == streets
+
+  if streets == @streets { return self }
+  groups = group_lines(@wiggles, @records, streets)
+  peers = peer_lines(@wiggles, @records, streets)
+  Witnesses { ..self, streets, groups, peers }
+}
+
+fn group_lines(wiggles: Lines, records: Records, streets: [Street]) -> GroupLines {
+  claim every id: TransformerId { result[id] == line_of(wiggles, records, streets, id, none) }
+
+  transformers.map(id => group_line(wiggles, homes_on(id, records, streets)))
+}
+
+fn peer_lines(wiggles: Lines, records: Records, streets: [Street]) -> Lines {
+  claim every meter: MeterId {
+    result[meter] == line_of(wiggles, records, streets, records[meter], meter)
+  }
+
+  meters.map(meter => group_line(wiggles, peers_of(meter, records, streets)))
 }
 
 pub fn on_streets(group: [MeterId], streets: [Street]) -> List<MeterId> {
@@ -148,8 +202,25 @@ pub spec fn fits_record(
     and not has_better_match(wiggles, records, streets, slots, meter)
 }
 
+// Whether a finding says what these streets and hours show, taken by themselves.
+spec fn is_finding_for(
+  finding: Finding,
+  wiggles: Lines,
+  records: Records,
+  streets: [Street],
+  slots: [Slot],
+  meter: MeterId,
+) -> Bool {
+  rest = line_of(wiggles, records, streets, records[meter], meter)
+  finding.fit == trusted_fit(wiggles[meter], rest, slots)
+    and (finding.verdict is :fits) == fits_record(wiggles, records, streets, slots, meter)
+    and (finding.verdict is :move(_) | :too_far(_))
+      == has_better_match(wiggles, records, streets, slots, meter)
+}
+
 pub spec fn Witnesses.allows(self, move: Move, slots: [Slot]) -> Bool {
   passes_rule(@wiggles, @records, @streets, slots, move)
+    and not fits_record(@wiggles, @records, Street.all, all_week, move.meter)
 }
 
 // How well a meter fits the transformer that a move would send it to.
@@ -171,7 +242,8 @@ pub fn Witnesses.finding(self, meter: MeterId, slots: [Slot]) -> Finding? {
     @allows(Move { meter, to: to.transformer }, slots)
   }
 
-  // If any move passes it, one is suggested that fits at least as well.
+  // If any move passes it, and the week has no objection, one is suggested that fits at least as
+  // well.
   claim every other: TransformerId {
     if @allows(Move { meter, to: other }, slots) {
       result is some(finding)
@@ -209,8 +281,36 @@ pub fn Witnesses.finding(self, meter: MeterId, slots: [Slot]) -> Finding? {
     result?.verdict is not some(:fits)
   }
 
+  // The week disagrees in just those two cases.
+  claim if result is some(finding) {
+    (finding.verdict is :week_disagrees(_, _))
+      == ((has_better_match(@wiggles, @records, @streets, slots, meter)
+          and fits_record(@wiggles, @records, Street.all, all_week, meter))
+        or (fits_record(@wiggles, @records, @streets, slots, meter)
+          and has_better_match(@wiggles, @records, Street.all, all_week, meter)))
+  }
+
+  // It then gives the week's own fit with the recorded group.
+  claim if result?.verdict is some(:week_disagrees(_, week_fit)) {
+    rest = line_of(@wiggles, @records, Street.all, @records[meter], meter)
+    week_fit == trusted_fit(@wiggles[meter], rest, all_week)
+  }
+
+  // The figures are always the brush's, and so is any other verdict.
+  claim if result is some(finding) {
+    alone = examine(meter, @records[meter], @wiggles[meter], @peers[meter], @groups, slots)
+    finding.shared == alone.shared
+      and finding.fit == alone.fit
+      and finding.comparisons == alone.comparisons
+      and (finding.verdict is :week_disagrees(_, _) or finding.verdict == alone.verdict)
+  }
+
   if not @streets.has(street_of(meter)) { return none }
-  examine(meter, @records[meter], @wiggles[meter], @peers[meter], @groups, slots)
+
+  // With nothing brushed, the work has been done already.
+  if @streets == Street.all and slots == all_week { return @week[meter] }
+  brushed = examine(meter, @records[meter], @wiggles[meter], @peers[meter], @groups, slots)
+  Finding { ..brushed, verdict: reconcile(brushed.verdict, @week[meter]) }
 }
 
 // A finding for each meter, or none for one that's off the brushed streets.
@@ -261,7 +361,10 @@ pub fn strongest_rival(
   recorded: TransformerId,
   finding: Finding?,
 ) -> TransformerId {
-  if finding?.verdict is some(:move(best) | :too_far(best)) { return best.transformer }
+  if finding?.verdict is some(:move(best) | :too_far(best) | :week_disagrees(:fits(best), _)) {
+    return best.transformer
+  }
+
   measured = (finding?.comparisons else []).filter(other => other.has_enough_readings())
   nearby = measured.filter(other => is_nearby(meter, other.transformer))
   if nearby.max_by(other => other.rank()) is some(best) { return best.transformer }
@@ -279,5 +382,8 @@ pub fn next_lead(findings: Findings, current: MeterId) -> MeterId? {
   others = meters[current + 1..] + meters[..current]
   suggested = others.first_where(meter => findings[meter]?.verdict is some(:move(_)))
   if suggested is not none { return suggested }
-  others.first_where(meter => findings[meter]?.verdict is some(:too_far(_) | :unclear | :too_few))
+  others.first_where(
+    meter => findings[meter]?.verdict
+      is some(:too_far(_) | :week_disagrees(_, _) | :unclear | :too_few)
+  )
 }

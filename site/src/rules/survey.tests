@@ -5,7 +5,7 @@ import ./records { after }
 import ./week { DayPart, Span, slot_count, whole_week }
 
 fn witnesses_in(town: Town, records: Records, streets: [Street]) -> Witnesses {
-  witnesses(wiggles.wiggles(town.volts, wiggles.town_swing(town.volts)), records, streets)
+  witnesses(wiggles.wiggles(town.volts, wiggles.town_swing(town.volts)), records).on(streets)
 }
 
 fn findings_in(town: Town, records: Records, streets: [Street], slots: [Slot]) -> Findings {
@@ -40,9 +40,10 @@ test "no single day sends a meter to a transformer that never fed it" {
 test "no street's day calls a record wrong that the week passes, or the other way round" {
   town = make_up(each(1..=10))
   records = town.wiring.recorded
-  over_the_week = findings_in(town, records, Street.all, all_week)
+  everyone = witnesses_in(town, records, Street.all)
+  over_the_week = survey(everyone, all_week)
   for street in Street.all {
-    standing = witnesses_in(town, records, [street])
+    standing = everyone.on([street])
     for day in 0..7 {
       for meter, finding in survey(standing, Span.day_of(48 * day).slots(:all_day)) {
         verdicts = (finding?.verdict, over_the_week[meter]?.verdict)

@@ -56,7 +56,7 @@ pub fn Work.accept(edit self, shown: Shown, meter: MeterId) -> Move? {
   // It always changes a record, and the same move is never saved twice running.
   claim if result is some(move) { records[meter] != move.to and (old @moves).last() != move }
 
-  // A tab that's up to date is refused only if no move passes.
+  // A tab that's up to date is refused only if no move passes, or the record fits all week.
   claim every to: TransformerId {
     if is_current and shown.witnesses.allows(Move { meter, to }, slots) { result is not none }
   }

@@ -9,7 +9,10 @@ pub var day_part = DayPart.all_day
 pub var streets: List<Street> = Street.all
 
 pub live slots = @span.slots(@day_part)
-pub live witnesses = survey.witnesses(desk.wiggle_lines, desk.current, @streets)
+
+// This has the whole week's findings, which a drag needn't redo.
+live every_witness = survey.witnesses(desk.wiggle_lines, desk.current)
+pub live witnesses = @every_witness.on(@streets)
 pub live findings = survey.survey(@witnesses, @slots)
 pub live suggestions = survey.suggestions(@findings)
 

@@ -1,5 +1,7 @@
 // What the page shows when a brush and the whole week disagree about a meter.
 import test_tabs { BrowserTab, css, open_tab }
+import ../made_up/town
+import ../rules/plan { TransformerId, meters }
 import ../rules/records { Move }
 import ../screen { home, homes_where, meter_at, text_of, work }
 
@@ -61,6 +63,31 @@ test "one day's good fit doesn't pass a record that the whole week would move" {
   expect dot_label(tab) == "13 Foundry St: fit 0.72"
   expect tab.is_disabled("No move to accept")
   expect text_of(tab, "#suggested") == "1" and listed_as(tab, "Move suggested") == ["8 Foundry St"]
+}
+
+// Moves that make a group change places with T1's, which is across the town from Foundry St.
+fn exchange_with_t1(id: TransformerId) -> List<Move> {
+  recorded = town.make_up(10).wiring.recorded
+  meters
+    .filter(meter => recorded[meter] == id or recorded[meter] == 0)
+    .map(meter => Move { meter, to: if recorded[meter] == id { 0 } else { id } })
+}
+
+test "the week disagrees with a brush's match that's too far, which is still the one compared" {
+  tab = open_town_10(exchange_with_t1(11))
+  brush_foundry_st(tab, monday)
+  tab.click(home("14 Foundry St"))
+  expect text_of(tab, "#standing, #verdict")
+    == "The week disagrees | It follows T1 here, but over the whole week it fits T8, at 0.88."
+  expect text_of(tab, ".tests .passed .name") == "Enough readings | T1 fits clearly better"
+}
+
+test "a match that's too far over the whole week keeps a brush from passing the record" {
+  tab = open_town_10(exchange_with_t1(7))
+  brush_foundry_st(tab, saturday)
+  tab.click(home("13 Foundry St"))
+  expect text_of(tab, "#standing, #verdict")
+    == "The week disagrees | It follows T12 here, but the whole week matches T1, which is too far, and gives only 0.18 for T12."
 }
 
 test "the week goes by the records as they now stand" {

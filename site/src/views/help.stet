@@ -45,6 +45,11 @@ pub view Help(on.close) {
       "A move is suggested to a transformer within {plan.reach} m that shares {least_shared} readings or more with the meter, and fits it at {hundredths(good_fit)} or better and at least {hundredths(clear_lead)} ahead of the recorded one."
     </p>
     <p>
+      "A brush can't overrule the whole week. If one of them passes a record and the other finds a clearly better transformer, "
+      <b>"the week disagrees"</b>
+      ", and no move is offered."
+    </p>
+    <p>
       "Not every mistake shows over the whole week. Look at the homes marked “?”, try other hours, and call for a "
       <b>"field check"</b>
       " when you want the answers."

@@ -92,7 +92,7 @@ pub view Home(meter: MeterId, on.press) {
     <path class="door" d="M-1.5 7V2H1.5V7Z"/>
     match @status {
       :suggested => <Flag symbol="!"/>
-      :too_far | :unclear => <Flag symbol="?"/>
+      :too_far | :week_disagrees | :unclear => <Flag symbol="?"/>
       else => {}
     }
   </g>

@@ -1,6 +1,6 @@
 // What the readings say about the chosen meter, and the button that accepts its move.
 import icons { Icon }
-import ../rules/matching { Comparison, Finding, clear_lead, good_fit, least_shared }
+import ../rules/matching { Comparison, Finding, Objection, clear_lead, good_fit, least_shared }
 import ../rules/plan { transformer_name }
 import ../rules/survey
 import ../state/brush
@@ -64,9 +64,18 @@ fn explanation(finding: Finding?, recorded: Str) -> Text {
     :move(to) => "It's recorded on {recorded}, but its voltage follows the homes on {transformer_name(to.transformer)}."
     :too_far(best) => "It follows {transformer_name(best.transformer)}, but no line runs that far. Its address may be wrong."
     :fits => "It follows the other homes on {recorded}."
+    :week_disagrees(objection, week_fit) => disagreement(objection, recorded, fit_text(week_fit))
     :unclear =>
       "It doesn't follow {recorded} well, and nothing else is convincing. Try other hours."
     :too_few => "It shares {found.shared.with_noun("reading", "readings")} with {recorded}'s other homes here, and a fit needs {least_shared}."
+  }
+}
+
+fn disagreement(objection: Objection, recorded: Str, week_fit: Str) -> Text {
+  match objection {
+    :fits(brushed) => "It follows {transformer_name(brushed.transformer)} here, but over the whole week it fits {recorded}, at {week_fit}."
+    :move(to) => "It follows {recorded} here, but the whole week suggests {transformer_name(to)}, and gives only {week_fit} for {recorded}."
+    :too_far(from) => "It follows {recorded} here, but the whole week matches {transformer_name(from)}, which is too far, and gives only {week_fit} for {recorded}."
   }
 }
 

@@ -47,6 +47,7 @@ pub fn strain_text(strain: Strain) -> Text {
 pub table Standing | label: Str {
   suggested        | "Move suggested"
   too_far          | "Match is too far"
+  week_disagrees   | "The week disagrees"
   unclear          | "No clear match"
   too_few          | "Too few readings"
   fits             | "Fits its record"
@@ -57,6 +58,7 @@ pub fn standing(finding: Finding?) -> Standing {
   match finding?.verdict {
     some(:move(_)) => :suggested
     some(:too_far(_)) => :too_far
+    some(:week_disagrees(_, _)) => :week_disagrees
     some(:unclear) => :unclear
     some(:too_few) => :too_few
     some(:fits) => :fits
