@@ -81,3 +81,14 @@ test "pointing at a half-hour reads out the meter's voltage and the group's" {
   expect text_of(tab, ".lane.rival .readout")
     == "Tue 18:30: {own.to_fixed(2)} V vs {group.to_fixed(2)} V"
 }
+
+test "a brush that holds no half-hours says so in place of the traces, and how to get some" {
+  tab = open_tab("/")
+  tab.type("To", "10")
+  tab.click("Daylight")
+  expect text_of(tab, ".traces .empty")
+    == "No half-hours are brushed, because Daylight (06–18) leaves out all of Mon 00:00 to Mon 05:00. Choose All day, or brush more hours."
+  tab.click("All day")
+  expect tab.count(css(".traces .empty")) == 0
+  expect points(tab, ".lane.recorded .trace.meter").size == 10
+}
