@@ -92,3 +92,27 @@ test "a brush that holds no half-hours says so in place of the traces, and how t
   expect tab.count(css(".traces .empty")) == 0
   expect points(tab, ".lane.recorded .trace.meter").size == 10
 }
+
+test "under any brush, the voltage panel either draws a trace or says why it can't" {
+  set_time_limit(2m)
+  tab = open_tab("/")
+
+  // This home has few readings, and its neighbors aren't on Harbor Road.
+  if each(false, true) {
+    tab.click("Harbor Road")
+    tab.click(home("11 Cooper St"))
+  }
+
+  // Each of these begins or ends at dawn or at dusk, or is a half-hour beyond that.
+  for (start, end) in [(0, 1), (0, 12), (0, 13), (12, 36), (35, 60), (36, 60)] {
+    tab.type("To", "{end}")
+    tab.type("From", "{start}")
+    for part in ["All day", "Daylight", "Dark"] {
+      tab.click(part)
+      sentence = text_of(tab, ".traces .empty")
+      expect sentence.is_empty() == (tab.count(css(`.trace[d^="M"]`)) > 0)
+      expect sentence.starts_with("No half-hours are brushed")
+        == text_of(tab, "#hours").contains("· 0 readings")
+    }
+  }
+}
