@@ -12,3 +12,4 @@ strong { color: var(--tone) }
 .trace { fill: none; stroke: var(--tone); stroke-linecap: round; stroke-linejoin: round }
 .trace.group { stroke-width: 2.2; opacity: 0.85 }
 .trace.meter { stroke-width: 1.1 }
+.empty { flex: 1 1 auto; min-height: 11.5rem; margin: 0 }

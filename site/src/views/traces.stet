@@ -25,7 +25,12 @@ pub view Traces() {
   // Wiggles are mirrored to put zero in the middle of their axis.
   live scale = scale_around(if @is_raw { @drawn } else { @drawn + @drawn.map(it => -it) }, 100)
 
-  <section class="panel traces" aria-labelledby="traces-title">
+  // A plot that's taken from under the pointer never hears it leave, so the panel listens too.
+  <section
+    class="panel traces"
+    aria-labelledby="traces-title"
+    on.pointerleave={cursor.point_at(none)}
+  >
     <header>
       <h2 id="traces-title">"Voltage"</h2>
       <p>
@@ -42,24 +47,37 @@ pub view Traces() {
         <button class="small" aria-pressed={@is_raw} on.click={@is_raw = true}>"Raw"</button>
       </div>
     </header>
-    <div class="lane recorded">
-      <Lane
-        name="Rest of {transformer_name(focus.recorded)}, as recorded"
-        own={@own}
-        group={@peers}
-        scale={@scale}
-      />
-    </div>
-    <div class="lane rival">
-      <Lane
-        name="Homes on {transformer_name(focus.rival)}"
-        own={@own}
-        group={@rival}
-        scale={@scale}
-      />
-      <TimeAxis span={brush.span}/>
-    </div>
+    if @drawn.is_empty() {
+      <p class="empty" role="status">{why_empty()}</p>
+    } else {
+      <div class="lane recorded">
+        <Lane
+          name="Rest of {transformer_name(focus.recorded)}, as recorded"
+          own={@own}
+          group={@peers}
+          scale={@scale}
+        />
+      </div>
+      <div class="lane rival">
+        <Lane
+          name="Homes on {transformer_name(focus.rival)}"
+          own={@own}
+          group={@rival}
+          scale={@scale}
+        />
+        <TimeAxis span={brush.span}/>
+      </div>
+    }
   </section>
+}
+
+fn why_empty() -> Text {
+  if not brush.slots.is_empty() {
+    return "Neither this home nor either group has a reading under this brush. Brush more hours or streets."
+  }
+
+  (part, span) = (brush.day_part, brush.span)
+  "No half-hours are brushed, because {part.label} ({part.hours}) leaves out all of {time_label(span.start)} to {time_label(span.end)}. Choose All day, or brush more hours."
 }
 
 view Lane(name: Str, own: Series, group: Series, scale: Scale) {

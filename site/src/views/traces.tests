@@ -116,3 +116,13 @@ test "under any brush, the voltage panel either draws a trace or says why it can
     }
   }
 }
+
+test "the loads stop reading out a half-hour of traces that went from under the pointer" {
+  tab = open_tab("/")
+  tab.type("To", "10")
+  tab.point_at(css(".lane.rival svg"), 2.5, 10.0)
+  expect text_of(tab, "#load-9 .figures").starts_with("Mon 01:00: ")
+  tab.press_in("Daylight", "enter")
+  tab.hover(css("h1"))
+  expect text_of(tab, "#load-9 .figures").starts_with("Peak ")
+}
