@@ -155,7 +155,7 @@ view Legend() {
       <li><i class="key dashed"></i>"No reading"</li>
     } else {
       <li id="lights"><i class="key glow"></i>"Wiggles like this home"</li>
-      <li><i class="key dashed"></i>"Too few readings"</li>
+      <li><i class="key dashed"></i>"Too few readings shared with the chosen home"</li>
     }
     <li><i class="key flagged">"!"</i>"Move suggested"</li>
     <li><i class="key doubtful">"?"</i>"In doubt"</li>

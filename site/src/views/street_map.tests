@@ -35,6 +35,14 @@ test "a home lights up the ones that share its real transformer" {
     and text_of(tab, ".transformer.rival") == "T7"
 }
 
+test "the key says that a dashed home shares too few readings with the chosen one" {
+  // This home's radio is weak, so it shares too few with every other.
+  tab = open_tab("/")
+  tab.click(home("11 Cooper St"))
+  expect tab.count(css(".home.unknown")) == 96
+  expect text_of(tab, "li:has(.key.dashed)") == "Too few readings shared with the chosen home"
+}
+
 test "the lights go by the brushed hours" {
   // By day, this home's solar roof drowns what it shares with the others.
   tab = open_tab("/")
