@@ -29,9 +29,9 @@ pages are experimental and have been tried mostly in Chromium.
 - **Accept a suggested move,** and both load charts redraw. One of them may be over its rating.
 - **Brush** hours by dragging over the week, and streets by dragging over the map or clicking their
   names. Some mistakes only show in the right hours.
-- **Replay** plays the week on the map, **Field check** gives the answers, and **New town** makes up
-  another. The town and your moves are kept in the browser, even if it crashes, and **Undo** takes a
-  move back.
+- **Replay** plays the week on the map, **Show answers** gives away every mistake, and **New town**
+  makes up another. The town and your moves are kept in the browser, even if it crashes, and **Undo**
+  takes a move back.
 
 ## The rules, and how they're checked
 

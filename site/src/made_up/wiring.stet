@@ -75,7 +75,7 @@ pub fn Wiring.feeder(self, meter: MeterId, slot: Slot) -> TransformerId {
 pub data Visit { key meter: MeterId, trouble: Trouble?, is_right: Bool }
 
 // The homes with a planted mistake, and any others that the moves have made wrong.
-pub fn Wiring.field_check(self, records: Records) -> List<Visit> {
+pub fn Wiring.answers(self, records: Records) -> List<Visit> {
   visits = meters.map(meter => {
     Visit { meter, trouble: @trouble_at(meter), is_right: records[meter] == @actual[meter] }
   })

@@ -50,9 +50,9 @@ pub view Help(on.close) {
       ", and no move is offered."
     </p>
     <p>
-      "Not every mistake shows over the whole week. Look at the homes marked “?”, try other hours, and call for a "
-      <b>"field check"</b>
-      " when you want the answers."
+      "Not every mistake shows over the whole week. Look at the homes marked “?”, try other hours, and press "
+      <b>"Show answers"</b>
+      " when you want to see every mistake."
     </p>
     <shortcuts.Sheet commands={commands}/>
     <footer><button class="primary" on.click={on.close()}>"Got it"</button></footer>

@@ -5,7 +5,7 @@ import ../rules/plan { transformer_name }
 import ../state/brush
 import ../state/desk
 import ../state/focus
-import ./field_check { FieldCheck }
+import ./answers { Answers }
 import ./help { Help }
 import ./wording { energy }
 
@@ -33,7 +33,7 @@ pub view Masthead() {
 }
 
 view Buttons() {
-  var is_checking = false
+  var shows_answers = false
   var shows_help = false
 
   <div class="buttons">
@@ -43,8 +43,8 @@ view Buttons() {
     <button class="ghost small" on.click={open_new_town()}>
       <Icon name={icons.dices}/>"New town"
     </button>
-    <button class="small" on.click={@is_checking = true}>
-      <Icon name={icons.hard_hat}/>"Field check"
+    <button class="small" on.click={@shows_answers = true}>
+      <Icon name={icons.eye}/>"Show answers"
     </button>
     <button
       class="ghost small icon"
@@ -56,7 +56,7 @@ view Buttons() {
     </button>
   </div>
   if @shows_help { <Help on.close={@shows_help = false}/> }
-  if @is_checking { <FieldCheck on.close={@is_checking = false}/> }
+  if @shows_answers { <Answers on.close={@shows_answers = false}/> }
 }
 
 action open_new_town() {

@@ -11,7 +11,7 @@ test "a whole audit corrects all that the readings can settle" {
     tab.click("Next")
   }
 
-  tab.click("Field check")
+  tab.click("Show answers")
   expect text_of(tab, "#score")
     == "You've corrected 5 of the 7 records that the readings can settle."
   tab.click(css("dialog button", text: "13 Ember Lane"))
@@ -22,7 +22,7 @@ test "a whole audit corrects all that the readings can settle" {
   tab.click(home("9 Beacon Hill"))
   tab.click("Accept move to T3")
 
-  tab.click("Field check")
+  tab.click("Show answers")
   expect text_of(tab, "#score")
     == "You've corrected 7 of the 7 records that the readings can settle."
   expect tab.texts(css("dialog li:not(.right) .outcome")).map(text => copy text.trim())
@@ -31,10 +31,20 @@ test "a whole audit corrects all that the readings can settle" {
   expect text_of(tab, "#overloaded, #total") == "T10 | at least 20,962.049 kWh"
 }
 
+test "the help calls Show answers by its name, and nothing speaks of a field check" {
+  tab = open_tab("/")
+  tab.click("How it works")
+  expect tab.has_text(role(:dialog), "press Show answers")
+  expect not tab.screen().lower_ascii().contains("field check")
+  tab.click("Got it")
+  tab.click("Show answers")
+  expect tab.name_of(role(:dialog)) == "The answers"
+}
+
 test "a move that spoils a right record is reported, and earns nothing" {
   tab = open_tab("/")
   tab.store(:unsent, "work", `{"town_number":1,"moves":[{"meter":3,"to":1},{"meter":83,"to":4}]}`)
-  tab.click("Field check")
+  tab.click("Show answers")
   expect text_of(tab, "#score")
     == "You've corrected 0 of the 7 records that the readings can settle. You've also moved 1 meter that had the right record."
   expect tab.count(css("dialog li")) == 10

@@ -1,4 +1,4 @@
-.field-check { width: min(34rem, 100% - 2rem) }
+.answers { width: min(34rem, 100% - 2rem) }
 h2 { outline: none }
 ul { display: grid; gap: 0.55rem; margin: 0; padding: 0; list-style: none }
 li { display: flex; gap: 0.6rem; margin: 0; line-height: 1.35 }

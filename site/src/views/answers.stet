@@ -6,8 +6,8 @@ import ../rules/plan { MeterId, transformer_name }
 import ../state/desk
 import ../state/focus
 
-pub view FieldCheck(on.close) {
-  live visits = desk.readings.wiring.field_check(desk.current)
+pub view Answers(on.close) {
+  live visits = desk.readings.wiring.answers(desk.current)
   live solvable = @visits.filter(visit => visit.trouble is not none and not visit.needs_crew())
   live spoiled = @visits.count(visit => visit.trouble is none)
 
@@ -16,8 +16,8 @@ pub view FieldCheck(on.close) {
     on.close()
   }
 
-  <Dialog aria-labelledby="check-title" class="field-check" on.close={on.close()}>
-    <h2 id="check-title" tabindex="-1" autofocus>"The crew has followed every wire"</h2>
+  <Dialog aria-labelledby="answers-title" class="answers" on.close={on.close()}>
+    <h2 id="answers-title" tabindex="-1" autofocus>"The answers"</h2>
     <p id="score">
       "You've corrected {@solvable.count(visit => visit.is_right)} of the {@solvable.size} records that the readings can settle."
       if @spoiled > 0 {
