@@ -19,12 +19,43 @@ function colorsOf(name) {
   };
 }
 
+const violet = "rgb(177, 156, 255)";
+const teal = "rgb(61, 219, 196)";
+
 await withPage(async (page) => {
-  const both = async () => [await page.run(colorsOf, "T9"), await page.run(colorsOf, "T10")];
-  const before = await both();
-  assert.notEqual(before[0].pole, before[1].pole);
-  for (const step of ["Accept move to T10", "Undo"]) {
-    await page.changeMoves(step);
-    assert.deepEqual(await both(), before, `T9 and T10 changed color at ${step}`);
+  // Takes each step, after which the named transformers have to look just as they did before.
+  async function keepColors(names, ...steps) {
+    const read = () => Promise.all(names.map((name) => page.run(colorsOf, name)));
+    const before = await read();
+    for (const { loadBars, ...others } of before) {
+      assert.equal(new Set(Object.values(others)).size, 1, "the panels disagree about a color");
+    }
+
+    assert.equal(new Set(before.map((it) => it.pole)).size, names.length, "two share a color");
+    for (const step of steps) {
+      await page.changeMoves(step);
+      assert.deepEqual(await read(), before, `${names.join(" or ")} changed color at ${step}`);
+    }
   }
+
+  await keepColors(["T9", "T10"], "Accept move to T10", "Undo");
+
+  // Another transformer was being compared, so the move brings T10 into view.
+  await page.click(".transformer", "T4");
+  await keepColors(["T9"], "Accept", "Undo");
+
+  // A whole audit, with moves to both higher and lower numbers. Each begins in the usual colors.
+  for (const [from, to] of [["T9", "T10"], ["T2", "T1"], ["T8", "T7"], ["T7", "T11"], ["T9", "T10"]]) {
+    const poles = [await page.run(colorsOf, from), await page.run(colorsOf, to)].map((it) => it.pole);
+    assert.deepEqual(poles, [violet, teal]);
+    await keepColors([from, to], `Accept move to ${to}`, "Undo", "Accept");
+    await page.click("#next");
+  }
+
+  // The rewired home is moved on Saturday's evidence, and then back on Monday's.
+  await page.click(".home", "9 Beacon Hill");
+  await page.click("#week", "", 5.5 / 7);
+  await keepColors(["T4", "T3"], "Accept move to T3");
+  await page.click("#week", "", 0.5 / 7);
+  await keepColors(["T4", "T3"], "Accept move to T4", "Undo", "Undo");
 });
