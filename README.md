@@ -26,7 +26,8 @@ pages are experimental and have been tried mostly in Chromium.
 
 - **Click a home,** and the homes whose voltage wiggles like it light up. Its traces are laid over
   its recorded group's and a rival's. Click any transformer to make that the rival.
-- **Accept a suggested move,** and both load charts redraw. One of them may be over its rating.
+- **Accept a suggested move,** and both load charts redraw. One of them may be over its rating. The
+  two transformers keep their colors, through an Undo too.
 - **Brush** hours by dragging over the week, and streets by dragging over the map or clicking their
   names. Some mistakes only show in the right hours.
 - **Replay** plays the week on the map, **Show answers** gives away every mistake, and **New town**

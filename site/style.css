@@ -5,8 +5,8 @@
 /* The page is a town at night. Each of these colors means one thing, in every drawing. */
 :root {
   --meter: #ffcf70;
-  --recorded: #b19cff;
-  --rival: #3ddbc4;
+  --from: #b19cff;
+  --to: #3ddbc4;
   --overload: #ff6b5e;
   --doubt: #e8edf9;
   --quiet: light-dark(#55617e, #97a4c3);
@@ -33,9 +33,12 @@ main { display: grid; gap: 0.75rem; max-width: 1680px; margin: 0 auto; padding: 
 main > * { min-width: 0 }
 
 .meter { --tone: var(--meter) }
-.recorded { --tone: var(--recorded) }
-.rival { --tone: var(--rival) }
+.suggested { --tone: var(--to) }
 .overload { --tone: var(--overload) }
+
+/* A move makes the two transformers trade roles, and each takes its color along. */
+.recorded, .traded .rival { --tone: var(--from) }
+.rival, .traded .recorded { --tone: var(--to) }
 
 .workbench { display: grid; grid-template-columns: 11fr 10fr; gap: 0.75rem }
 .side { display: flex; flex-direction: column; gap: 0.75rem; min-width: 0 }
@@ -58,14 +61,14 @@ main > * { min-width: 0 }
   color: #0a101d; font-size: 0.65rem; font-style: normal; font-weight: 700; line-height: 0.8rem;
   text-align: center;
 }
-.key.flagged { background: var(--rival); border-radius: 50% }
+.key.flagged { background: var(--to); border-radius: 50% }
 .key.doubtful { background: var(--doubt); border-radius: 50% }
 
 .standing {
   padding: 0.1rem 0.55rem; border-radius: 1rem; background: var(--rule);
   font-size: 0.78rem; font-weight: 600; white-space: nowrap;
 }
-.standing[data-standing="suggested"] { background: #3ddbc426; color: var(--rival) }
+.standing[data-standing="suggested"] { background: #3ddbc426; color: var(--to) }
 .standing:is([data-standing="fits"], [data-standing="left_out"]) { color: var(--quiet) }
 
 /* The chosen meter's side fits the window, so that a move and its loads are seen together. */

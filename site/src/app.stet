@@ -4,6 +4,7 @@ import widgets/shortcuts
 import widgets/toasts { ToastList }
 import widgets/tooltips { Tooltips }
 import ./state/desk
+import ./state/focus
 import ./views/fit_chart { FitChart }
 import ./views/help
 import ./views/hours { Hours }
@@ -28,7 +29,7 @@ view Page() {
     if @keys.press(event, help.commands) is some(id) and not event.repeat { help.run(id) }
   }
 
-  <main class="dark" on.keydown={press(event)}>
+  <main class="dark" class.traded={focus.has_traded_roles} on.keydown={press(event)}>
     <Masthead/>
     if desk.is_unreadable {
       <p class="alert warning" role="alert">

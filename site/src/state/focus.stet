@@ -20,6 +20,10 @@ pub live rival = if @picked_rival is some(id) and id != @recorded {
   survey.strongest_rival(@meter, @recorded, @finding)
 }
 
+// Each move of this meter turns the rival into the recorded transformer, and each Undo turns it
+// back.
+pub live has_traded_roles = desk.moves.count(move => move.meter == @meter) % 2 == 1
+
 // How well each meter's wiggle fits this one's.
 pub live likeness = survey.likeness(desk.wiggle_lines, @meter, brush.slots)
 

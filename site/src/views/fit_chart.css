@@ -27,12 +27,12 @@
   background: var(--dot, #7f8fb8) padding-box; translate: -50% -50%; cursor: pointer;
 }
 .dot:not([data-standing="fits"]) { z-index: 1; width: 16px; height: 16px; --dot: var(--doubt) }
-.dot[data-standing="suggested"] { --dot: var(--rival) }
+.dot[data-standing="suggested"] { --dot: var(--to) }
 .dot.dot.chosen { z-index: 2; width: 16px; height: 16px; outline: 1.5px solid white; --dot: var(--meter) }
 .dot:hover { outline: 1.5px solid #ffffff80 }
 
-.stem { width: 1px; background: var(--rival); translate: -50% 0; pointer-events: none }
+.stem { width: 1px; background: var(--to); translate: -50% 0; pointer-events: none }
 .stem::before {
   content: ""; position: absolute; left: 50%; translate: -50% 0;
-  border: solid transparent; border-width: 0 4px 7px; border-bottom-color: var(--rival);
+  border: solid transparent; border-width: 0 4px 7px; border-bottom-color: var(--to);
 }

@@ -12,7 +12,7 @@ text { text-anchor: middle; font-weight: 700; pointer-events: none }
 .wire { stroke: #46557a; stroke-width: 0.7; transition: d 0.6s, stroke 0.3s }
 .wire.recorded, .wire.rival { stroke: var(--tone); stroke-width: 0.9 }
 .wire.chosen { stroke-width: 2 }
-.proposal { stroke: var(--rival); stroke-width: 1.1; stroke-dasharray: 2 3 }
+.proposal { stroke: var(--to); stroke-width: 1.1; stroke-dasharray: 2 3 }
 
 .home, .transformer { cursor: pointer }
 .target { fill: transparent; stroke-width: 1.1 }
@@ -26,7 +26,7 @@ text { text-anchor: middle; font-weight: 700; pointer-events: none }
 
 .flag circle { fill: var(--doubt); stroke: #0a101d }
 .flag text { fill: #0a101d; font-size: 6.8px }
-[data-standing="suggested"] .flag circle { fill: var(--rival) }
+[data-standing="suggested"] .flag circle { fill: var(--to) }
 
 .transformer rect { fill: #1a2338; stroke: #6677a0; stroke-width: 0.7; transition: fill 0.3s }
 .transformer text { fill: #cfd8ee; font-size: 7.2px }

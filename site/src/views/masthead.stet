@@ -18,7 +18,9 @@ pub view Masthead() {
       <p>"Homes on one transformer flicker together. Find the ones that don't."</p>
     </hgroup>
     <dl>
-      <div><dt>"Suggested"</dt><dd id="suggested" class="rival">{brush.suggestions.size}</dd></div>
+      <div>
+        <dt>"Suggested"</dt><dd id="suggested" class="suggested">{brush.suggestions.size}</dd>
+      </div>
       <div><dt>"Accepted"</dt><dd id="accepted">{desk.moves.size}</dd></div>
       <div>
         <dt>"Overloaded"</dt>

@@ -12,7 +12,7 @@ li {
   padding: 0.4rem 0.6rem; border-radius: 8px; background: #0a101d; line-height: 1.3;
 }
 .mark { grid-row: span 3; color: var(--overload) }
-.passed .mark { color: var(--rival) }
+.passed .mark { color: var(--to) }
 .name { font-size: 0.8rem }
 li strong { font-size: 1.05rem }
 small { color: var(--quiet); font-size: 0.72rem }
