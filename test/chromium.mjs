@@ -2,7 +2,8 @@
 // are painted, which a page test can't read.
 import { spawn, spawnSync } from "node:child_process";
 import { once } from "node:events";
-import { existsSync, mkdtempSync, readFileSync, rmSync } from "node:fs";
+import { existsSync, mkdtempSync, readFileSync } from "node:fs";
+import { rm } from "node:fs/promises";
 import { createServer } from "node:http";
 import { tmpdir } from "node:os";
 import { extname, join } from "node:path";
@@ -128,6 +129,8 @@ export async function withPage(check) {
     chromium.kill();
     await exited;
     server.close();
-    rmSync(profile, { recursive: true, force: true, maxRetries: 10 });
+
+    // Its helpers can go on writing there for a moment.
+    await rm(profile, { recursive: true, force: true, maxRetries: 10 });
   }
 }

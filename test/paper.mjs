@@ -7,13 +7,18 @@ import { withPage } from "./chromium.mjs";
 // At twice the size, even thin strokes have pixels of their full color.
 const scale = 2;
 
+// The widths of a sheet, which get the page's two layouts.
+const [portrait, landscape] = [680, 1050];
+
 const keys = ".key, .caption i, .rated i, .mark, dialog li > svg";
 const hideText = "* { -webkit-text-fill-color: transparent !important } text { fill: none !important }";
 const hideKeys = `${keys} { visibility: hidden !important }`;
 
-// Where each text is, leaving out those that are only for a screen reader.
+// Where each text is, leaving out those that are only for a screen reader. An open dialog is
+// printed in place of the page.
 function findTexts() {
-  const walker = document.createTreeWalker(document.body, NodeFilter.SHOW_TEXT);
+  const sheet = document.querySelector("dialog[open]") ?? document.body;
+  const walker = document.createTreeWalker(sheet, NodeFilter.SHOW_TEXT);
   const found = [];
   while (walker.nextNode()) {
     const [node, range] = [walker.currentNode, document.createRange()];
@@ -28,7 +33,8 @@ function findTexts() {
 }
 
 function findKeys(selector) {
-  return [...document.querySelectorAll(selector)].filter((it) => it.checkVisibility()).map((it) => ({
+  const sheet = document.querySelector("dialog[open]") ?? document.body;
+  return [...sheet.querySelectorAll(selector)].map((it) => ({
     name: `the key for ${it.parentElement.textContent.trim()}`,
     box: it.getBoundingClientRect().toJSON(),
   }));
@@ -60,7 +66,7 @@ async function contrasts(pictures, things, scale) {
 }
 
 // Prints the page on a sheet this many pixels wide. It returns its texts and keys, each with
-// whether it can be read.
+// whether it can be read, which it can't if it runs off the edge.
 async function print(page, width) {
   const resize = (width, height, deviceScaleFactor) =>
     page.send("Emulation.setDeviceMetricsOverride", { width, height, deviceScaleFactor, mobile: false });
@@ -74,6 +80,8 @@ async function print(page, width) {
   };
 
   await page.send("Emulation.setEmulatedMedia", { media: "print" });
+  await page.run(() => dispatchEvent(new Event("beforeprint")));
+  await page.send("Emulation.setScrollbarsHidden", { hidden: true });
   await resize(width, 1000, scale);
   await page.settle();
   await resize(width, await page.run(() => document.documentElement.scrollHeight), scale);
@@ -81,7 +89,7 @@ async function print(page, width) {
     [await pictureWith(hideText), await pictureWith(hideKeys), await pictureWith("")];
   const judge = async (things, without, least) => {
     const found = await page.run(contrasts, [whole, without], things, scale);
-    return things.map(({ name }, i) => ({ name, isReadable: found[i] >= least }));
+    return things.map(({ name, box }, i) => ({ name, isReadable: found[i] >= least && box.right <= width }));
   };
 
   const printed = [
@@ -89,18 +97,43 @@ async function print(page, width) {
     ...await judge(await page.run(findKeys, keys), withoutKeys, 3),
   ];
   await page.send("Emulation.setEmulatedMedia", { media: "" });
+  await page.run(() => dispatchEvent(new Event("afterprint")));
   await resize(1400, 1000, 1);
   await page.settle();
   return printed;
 }
 
 await withPage(async (page) => {
-  const printed = await print(page, 720);
-  const wanted = [
+  const unreadable = [];
+
+  // Everything on the sheet has to be readable, and `wanted` has to be among it.
+  async function check(scene, wanted, width = portrait) {
+    const printed = await print(page, width);
+    const missing = wanted.filter((name) => !printed.some((it) => it.name === name));
+    assert.deepEqual(missing, [], `these aren't printed ${scene}`);
+    unreadable.push(...printed.filter((it) => !it.isReadable).map((it) => `${it.name}, ${scene}`));
+  }
+
+  await check("as it opens", [
     "8 Garden Walk", "T10 is nearby", "68 m", "336 shared", "0.92 vs 0.05", "Show answers",
     "Alder Row", "Beacon Hill", "Cooper St", "Dynamo Way", "Ember Lane", "Foundry St", "Garden Walk",
     "Harbor Road", "the key for Before your moves",
-  ];
-  assert.deepEqual(wanted.filter((name) => !printed.some((it) => it.name === name)), [], "these aren't printed");
-  assert.deepEqual(printed.filter((it) => wanted.includes(it.name) && !it.isReadable), [], "these can't be read");
+  ]);
+
+  await page.changeMoves("Accept");
+  await page.click("[role=tab]", "Transformers");
+  await check("after a move", ["T10 is now overloaded.", "Overloaded ≥ 12 h"], landscape);
+
+  await page.click(".sign", "Garden Walk");
+  await page.click("#week");
+  await page.click("button", "Dark");
+  await check("under a narrow brush", ["Too few readings", "Unknown", ", too few"]);
+
+  await page.click("button", "Show answers");
+  await check("in the answers", ["The answers"]);
+  await page.click("button", "Back to the desk");
+  await page.click("[aria-label='How it works']");
+  await check("in the help", ["wiggle"]);
+
+  assert.deepEqual(unreadable, [], `${unreadable.length} texts and keys can't be read`);
 });
