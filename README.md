@@ -5,9 +5,9 @@ Homes fed by one transformer see their voltage rise and dip together. This page 
 records, and lets you find them. It runs in the browser, with no server. It's written in Stet, whose
 pages are experimental and have been tried mostly in Chromium.
 
-    stet run --watch    # serves it at http://127.0.0.1:8080
-    stet test           # runs the tests, some of them in Chromium
-    stet prove          # proves the claims
+    stet run --watch       # serves it at http://127.0.0.1:8080
+    stet test --scripts    # runs the tests, some of them in Chromium
+    stet prove             # proves the claims
 
 ## Limits
 
@@ -33,6 +33,7 @@ pages are experimental and have been tried mostly in Chromium.
 - **Replay** plays the week on the map, **Show answers** gives away every mistake, and **New town**
   makes up another. The town and your moves are kept in the browser, even if it crashes, and **Undo**
   takes a move back.
+- **Print it,** and it comes out dark on white, drawings included.
 
 ## The rules, and how they're checked
 
@@ -108,6 +109,10 @@ Page tests read back the figures, traces, loads, dots and lights, and compare th
 readings or with a second, plain model of the fits. They also play a whole audit, interrupt drags,
 compare a finger with a mouse, use two tabs at once, and use a tab that has missed another's saves.
 
+A page test can't read colors, so two scripts in test/ drive Chromium from Node. One checks that
+transformers keep their colors. The other measures the contrast of every text and key in print, in
+five states of the page. Where the sheets break was checked only by eye, for Letter and A4.
+
 ## Choices that the brief left open
 
 - Brushed streets limit both the meters that are examined and the meters that stand for each
@@ -118,6 +123,8 @@ compare a finger with a mouse, use two tabs at once, and use a tab that has miss
   and are left for the crew.
 - A tab that has missed another tab's change refuses Accept, Undo and New town. It catches up and
   says so, and the next click acts on what it now shows.
+- The recorded transformer is violet and the rival teal. They trade colors each time that the chosen
+  meter is moved, so a home that has been moved once still shows its old transformer in violet.
 - A shortcut acts once for each press, however long its key is held.
 
 ## The code

@@ -2,14 +2,20 @@
 
 @palette { color: #2dd4bf; gray: cool }
 
-/* The page is a town at night. Each of these colors means one thing, in every drawing. */
+/*
+The page is a town at night. Each of these colors means one thing, in every drawing. Paper is light,
+so every color on the page needs both sides: light-dark(on paper, on a screen).
+*/
 :root {
-  --meter: #ffcf70;
-  --from: #b19cff;
-  --to: #3ddbc4;
-  --overload: #ff6b5e;
-  --doubt: #e8edf9;
-  --quiet: light-dark(#55617e, #97a4c3);
+  --meter: light-dark(#a05500, #ffcf70);
+  --unlit: light-dark(#d5dbea, #2a3654);
+  --from: light-dark(#6340d0, #b19cff);
+  --to: light-dark(#00695d, #3ddbc4);
+  --overload: light-dark(#c02718, #ff6b5e);
+  --doubt: light-dark(#26304a, #e8edf9);
+  --ink: light-dark(black, white);
+  --ground: light-dark(#f3f5fa, #0a101d);
+  --quiet: light-dark(#485470, #97a4c3);
   --panel: light-dark(white, #121a2b);
   --rule: light-dark(#d9dfec, #243049);
   --axis-width: 2.9rem;
@@ -58,7 +64,7 @@ main > * { min-width: 0 }
 .legend li { display: flex; align-items: center; gap: 0.35rem; margin: 0 }
 .key {
   display: inline-block; flex: none; width: 0.8rem; height: 0.8rem; border-radius: 3px;
-  color: #0a101d; font-size: 0.65rem; font-style: normal; font-weight: 700; line-height: 0.8rem;
+  color: var(--ground); font-size: 0.65rem; font-style: normal; font-weight: 700; line-height: 0.8rem;
   text-align: center;
 }
 .key.flagged { background: var(--to); border-radius: 50% }
@@ -68,7 +74,7 @@ main > * { min-width: 0 }
   padding: 0.1rem 0.55rem; border-radius: 1rem; background: var(--rule);
   font-size: 0.78rem; font-weight: 600; white-space: nowrap;
 }
-.standing[data-standing="suggested"] { background: #3ddbc426; color: var(--to) }
+.standing[data-standing="suggested"] { background: color-mix(in srgb, var(--to) 15%, transparent); color: var(--to) }
 .standing:is([data-standing="fits"], [data-standing="left_out"]) { color: var(--quiet) }
 
 /* The chosen meter's side fits the window, so that a move and its loads are seen together. */
@@ -92,6 +98,18 @@ main > * { min-width: 0 }
   .panel { padding-inline: 0.6rem }
 }
 
-@media (prefers-reduced-motion: reduce) {
+/* A printout is made at once, and would catch a fade still in the screen's colors. */
+@media print, (prefers-reduced-motion: reduce) {
   * { transition: none !important }
+}
+
+@media print {
+  button:disabled { opacity: 1; color: var(--quiet) }
+
+  /* What's carried over to the next sheet would be covered by the panel after it. */
+  .workbench .panel { break-inside: avoid }
+
+  /* At full size, a table's last column runs off an upright sheet. */
+  table, table button { font-size: 0.72rem }
+  th, td { padding-inline: 0.35rem !important }
 }

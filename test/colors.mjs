@@ -1,5 +1,6 @@
 #!/usr/bin/env node
-// Two transformers keep their colors while a meter moves between them, in every panel.
+// The colors on a screen. Two transformers keep their colors while a meter moves between them,
+// in every panel.
 import assert from "node:assert/strict";
 import { withPage } from "./chromium.mjs";
 
@@ -19,6 +20,7 @@ function colorsOf(name) {
   };
 }
 
+const amber = "rgb(255, 207, 112)";
 const violet = "rgb(177, 156, 255)";
 const teal = "rgb(61, 219, 196)";
 
@@ -37,6 +39,13 @@ await withPage(async (page) => {
       assert.deepEqual(await read(), before, `${names.join(" or ")} changed color at ${step}`);
     }
   }
+
+  // A lit home has the color of its own trace, and not the darker one that's for paper.
+  const lit = await page.run(() => [
+    getComputedStyle(document.querySelector(".lamp path")).fill,
+    getComputedStyle(document.querySelector(".trace.meter")).stroke,
+  ]);
+  assert.deepEqual(lit, [amber, amber]);
 
   await keepColors(["T9", "T10"], "Accept move to T10", "Undo");
 

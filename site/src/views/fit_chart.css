@@ -4,10 +4,10 @@
 .columns-behind { position: absolute; inset: 0; display: flex; gap: 2px }
 .columns-behind span {
   display: flex; flex: 1 1 0; align-items: end; justify-content: center; min-width: 0; border-radius: 4px;
-  background: #0a101d; color: var(--quiet); font-size: 0.68rem;
+  background: var(--ground); color: var(--quiet); font-size: 0.68rem;
 }
 .columns-behind :is(.recorded, .rival) {
-  background: color-mix(in srgb, var(--tone) 14%, #0a101d); color: var(--tone); font-weight: 700;
+  background: color-mix(in srgb, var(--tone) 14%, var(--ground)); color: var(--tone); font-weight: 700;
 }
 
 .field { position: absolute; inset: 0.5rem 0 1.6rem }
@@ -28,8 +28,8 @@
 }
 .dot:not([data-standing="fits"]) { z-index: 1; width: 16px; height: 16px; --dot: var(--doubt) }
 .dot[data-standing="suggested"] { --dot: var(--to) }
-.dot.dot.chosen { z-index: 2; width: 16px; height: 16px; outline: 1.5px solid white; --dot: var(--meter) }
-.dot:hover { outline: 1.5px solid #ffffff80 }
+.dot.dot.chosen { z-index: 2; width: 16px; height: 16px; outline: 1.5px solid var(--ink); --dot: var(--meter) }
+.dot:hover { outline: 1.5px solid light-dark(#00000080, #ffffff80) }
 
 .stem { width: 1px; background: var(--to); translate: -50% 0; pointer-events: none }
 .stem::before {

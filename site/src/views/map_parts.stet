@@ -85,7 +85,7 @@ pub view Home(meter: MeterId, on.press) {
     </title>
     <circle class="target" class.chosen={meter == focus.meter} r="12.5"/>
     <path class="walls" d={house}/>
-    <g class="light" opacity="{@light else 0}%">
+    <g class="lamp" opacity="{@light else 0}%">
       <circle r="17" fill="url(#halo)"/>
       <path d={house}/>
     </g>

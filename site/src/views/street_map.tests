@@ -7,7 +7,7 @@ import ../screen { home, homes_where, pole, shows_fit, text_of, work }
 with test_tabs
 
 fn light(tab: BrowserTab, meter: Int) -> Int {
-  opacity = tab.attribute(css(`.home[data-meter="` + "{meter}" + `"] .light`), "opacity") else ""
+  opacity = tab.attribute(css(`.home[data-meter="` + "{meter}" + `"] .lamp`), "opacity") else ""
   opacity.replace("%", "").to_int() else panic("no opacity")
 }
 

@@ -9,7 +9,7 @@
 }
 li {
   display: grid; grid-template-columns: auto 1fr; column-gap: 0.4rem; margin: 0;
-  padding: 0.4rem 0.6rem; border-radius: 8px; background: #0a101d; line-height: 1.3;
+  padding: 0.4rem 0.6rem; border-radius: 8px; background: var(--ground); line-height: 1.3;
 }
 .mark { grid-row: span 3; color: var(--overload) }
 .passed .mark { color: var(--to) }
