@@ -123,8 +123,8 @@ five states of the page. Where the sheets break was checked only by eye, for Let
   and are left for the crew.
 - A tab that has missed another tab's change refuses Accept, Undo and New town. It catches up and
   says so, and the next click acts on what it now shows.
-- The recorded transformer is violet and the rival teal. They trade colors each time that the chosen
-  meter is moved, so a home that has been moved once still shows its old transformer in violet.
+- A home's recorded transformer starts out violet, and its rival teal. A move trades their roles and
+  not their colors, so once a home has been moved, it's the recorded one that's teal.
 - A shortcut acts once for each press, however long its key is held.
 
 ## The code

@@ -142,7 +142,10 @@ pub fn examine(
     other == recorded or comparisons.has(compare(other, wiggle, peers, groups[other], slots))
   }
 
-  prove fit is none or shared >= 48
+  prove fit is none or shared >= 48 by {
+    filter_twice(slots, slot => wiggle[slot] is not none, slot => peers[slot] is not none)
+  }
+
   prove every other in comparisons { other.transformer != recorded }
   prove every other in comparisons {
     if other.is_convincing() {
