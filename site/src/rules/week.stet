@@ -41,6 +41,9 @@ pub data Span { start: Int, end: Int } where 0 <= start < end <= slot_count
 pub const whole_week = Span { start: 0, end: slot_count }
 pub const all_week: List<Slot> = whole_week.slots(:all_day)
 
+// The claims about the whole week rest on this list, so it mustn't skip or repeat a half-hour.
+pub proof fn all_week_is_listed() { claim all_week == range_list(0, 7 * 48) }
+
 // The span that a drag from one slot to another covers, whichever way it went.
 pub fn Span.between(one: Slot, other: Slot) -> Span {
   Span { start: min(one, other), end: max(one, other) + 1 }
