@@ -15,9 +15,10 @@ pages are experimental and have been tried mostly in Chromium.
   brush only when it passes the record or finds a clearly better transformer. Otherwise a chance
   resemblance in a few hours can still suggest a wrong move, or pass a wrong record. And if both find
   a better transformer, the brush's is the one that's offered.
-- **A move applies to the whole week.** So once the home that was rewired on Thursday has been moved,
-  its earlier load counts on the new transformer too, and brushing the days before Thursday offers to
-  move it back.
+- **A move made on a misleading brush can be Settled too.** "Settled" says that the move's own brush
+  still bears it out, and not that it's the true wiring. Only a crew finds that.
+- **A move or a visit applies to the whole week.** So once the record of the home that was rewired on
+  Thursday has been corrected, its earlier load counts on the new transformer too.
 - **Saved moves are trusted.** They load without being held to the rules again, even if they were
   edited into the browser's storage by hand. If two tabs save within about 5 ms, one change may be
   lost without a word.
@@ -81,6 +82,18 @@ move, and Undo and New town do nothing unless what's saved is what the tab showe
 before it drops any moves. The compiler checks that the page saves in no other way. That each of the
 three hands the rules what's on the screen is only tested. So is saving where a crash can't reach,
 and the crash itself was tried only by hand.
+
+**The records are the original ones with just the log's rows applied in order.** The log has a row
+for each accepted move and each visit. A move can be taken back only while it's its home's latest row.
+
+**A move's evidence is what passed the rules at Accept, and never changes.**
+
+**A visited home stays where the crew found it, and no town gets a fourth visit.**
+
+**A home that's done is offered no move.** It's "Confirmed by crew" once it has been visited. It's
+"Settled" while its latest row is a move with evidence, its week's finding is "No clear match", and
+that row's brush passes its record. *Open* counts the homes that aren't done and don't fit their
+records over the whole week, and the audit is finished while that's 0.
 
 **Missing readings are never treated as zero.** It's proved that a missing reading gets no wiggle,
 that a correlation is only taken where both sides have a value, and that a mean or a median is that
