@@ -18,8 +18,8 @@ import ./views/verdict { Verdict }
 // No handler saves anything except through these three, which each make one of Work's changes.
 claim never uses Storage.set except [desk.accept, desk.undo_last, desk.open_next_town]
 
-// Moves are never thrown away without a yes.
-claim before desk.open_next_town(seen) { seen.moves.is_empty() or dialog.confirm returned true }
+// The log is never thrown away without a yes.
+claim before desk.open_next_town(seen) { seen.log.is_empty() or dialog.confirm returned true }
 
 view Page() {
   var keys = shortcuts.Listener()

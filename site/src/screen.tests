@@ -12,6 +12,7 @@ import json
 import test_tabs { BrowserTab, css }
 import ./rules/plan { MeterId, address, meters }
 import ./rules/records { Move }
+import ./rules/work { Work }
 
 // The meters that are recorded on T9 and T10 before any move.
 pub const t9: List<Int> = [64, 65, 66, 67, 80, 81, 82, 83]
@@ -27,10 +28,16 @@ pub fn pole(name: Str) -> Text { css(".transformer", text: name) }
 
 pub fn text_of(tab: BrowserTab, selector: Str) -> Text { tab.texts(css(selector)).join(" | ") }
 
-// What the page keeps in the browser for a town with these moves.
+// What the page kept in the browser for a town with these moves, before it had a log.
 pub fn work(town_number: Int, moves: [Move]) -> Text {
   list = moves.map(move => json.encode(move)).join(",")
   `{"town_number":` + "{town_number}" + `,"moves":[` + list + `]}`
+}
+
+// The town and the moves that are saved now, in that same form.
+pub fn saved_work(tab: BrowserTab) -> Text {
+  saved = json.try_decode<Work>(tab.stored(:unsent, "work") else "") else panic("no audit is saved")
+  work(saved.town_number, saved.log.map(row => row.move()))
 }
 
 // The homes on the map that match a selector, by their meters' numbers.

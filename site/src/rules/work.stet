@@ -1,18 +1,21 @@
-// What's saved: the town that's being audited, and the moves that have been accepted in it. A tab
-// may have missed what another tab saved, so each change says what that tab was showing, and is
-// refused if that's out of date.
+// What's saved: the town that's being audited, and its log. A tab may have missed what another tab
+// saved, so each change says what that tab was showing, and is refused if that's out of date.
 import json { Json }
+import ./logbook { Brush, Evidence, Row, applied }
+import ./matching
 import ./plan { MeterId, Street, TransformerId }
-import ./records { Move, Records, after }
-import ./survey { Witnesses, fits_record, passes_rule }
+import ./records { Move, Records }
+import ./series { correlation }
+import ./survey { Witnesses, fits_record, line_of, passes_rule }
 import ./week { DayPart, Span, all_week }
 
 // Other files can't write the fields, so every change is made here.
-pub type Work { pub readonly town_number: u32 = 1, pub readonly moves: List<Move> = [] }
+pub type Work { pub readonly town_number: u32 = 1, pub readonly log: List<Row> = [] }
   // Only `accept` can add a move, or alter one.
-  claim every method except [accept] { (old @moves).starts_with(@moves) }
+  claim every method except [accept] { (old @log).starts_with(@log) }
 
-pub Work is Json
+// Earlier versions of the page saved only moves, and those read as rows.
+pub Work is Json { log as "moves" }
 
 pub fn Work.new() -> Work { Work {} }
 
@@ -25,20 +28,34 @@ pub data Shown {
   day_part: DayPart,
 }
 
-// Adds the move that's suggested for a meter, and returns it.
-pub fn Work.accept(edit self, shown: Shown, meter: MeterId) -> Move? {
-  spec records = after(shown.original, old @moves)
+// Whether `evidence` has the brush that's shown, and the figures that it gives for a move.
+spec fn Shown.gives(self, evidence: Evidence, move: Move) -> Bool {
+  (wiggles, records, streets) = (@witnesses.wiggles, @witnesses.records, @witnesses.streets)
+  own = wiggles[move.meter]
+  peers = line_of(wiggles, records, streets, records[move.meter], move.meter)
+  other = line_of(wiggles, records, streets, move.to, none)
+  shared = matching.shared_slots(own, peers, other, @span.slots(@day_part))
+  evidence.brush == Brush { span: @span, day_part: @day_part, streets }
+    and evidence.distance == plan.distance(move.meter, move.to)
+    and evidence.shared == shared.size
+    and evidence.fit == correlation(own, other, shared)
+    and evidence.recorded_fit == correlation(own, peers, shared)
+}
+
+// Adds a row for the move that's suggested for a meter, and returns it.
+pub fn Work.accept(edit self, shown: Shown, meter: MeterId) -> Row? {
+  spec records = applied(shown.original, old @log)
   spec is_current = old @town_number == shown.town_number and shown.witnesses.records == records
   spec slots = shown.span.slots(shown.day_part)
 
   claim @town_number == old @town_number
-  claim if result is some(move) { @moves == old @moves + [move] } else { @moves == old @moves }
+  claim if result is some(row) { @log == old @log + [row] } else { @log == old @log }
 
   // The move passes the rule in this town, on the records that the saved moves give.
-  claim if result is some(move) {
+  claim if result is some(row) {
     is_current
-      and move.meter == meter
-      and passes_rule(shown.witnesses.wiggles, records, shown.witnesses.streets, slots, move)
+      and row.meter == meter
+      and passes_rule(shown.witnesses.wiggles, records, shown.witnesses.streets, slots, row.move())
   }
 
   // Whatever is brushed, a meter that fits its record over the whole week stays where it is.
@@ -47,14 +64,29 @@ pub fn Work.accept(edit self, shown: Shown, meter: MeterId) -> Move? {
   }
 
   // Of the moves that pass, it's the one that's suggested.
-  claim if result is some(move) {
+  claim if result is some(row) {
     shown.witnesses.finding(meter, slots) is some(finding)
       and finding.verdict is :move(to)
-      and to.transformer == move.to
+      and to.transformer == row.to
   }
 
   // It always changes a record, and the same move is never saved twice running.
-  claim if result is some(move) { records[meter] != move.to and (old @moves).last() != move }
+  claim if result is some(row) {
+    records[meter] != row.to and (old @log).last()?.move() != row.move()
+  }
+
+  // The row keeps the brush and the figures that passed.
+  claim if result is some(row) {
+    row.basis is :evidence(kept) and shown.gives(kept, row.move())
+  }
+
+  // So nobody who reads the log finds a move beside figures that wouldn't allow it.
+  claim if result?.basis is some(:evidence(kept)) {
+    (kept.fit, kept.recorded_fit) is (some(fit), some(recorded_fit))
+      and kept.shared >= 48
+      and fit >= 70
+      and fit >= recorded_fit + 20
+  }
 
   // A tab that's up to date is refused only if no move passes, or the record fits all week.
   claim every to: TransformerId {
@@ -62,29 +94,36 @@ pub fn Work.accept(edit self, shown: Shown, meter: MeterId) -> Move? {
   }
 
   if @town_number != shown.town_number { return none }
-  if shown.witnesses.records != after(shown.original, @moves) { return none }
+  if shown.witnesses.records != applied(shown.original, @log) { return none }
   finding = try shown.witnesses.finding(meter, shown.span.slots(shown.day_part))
   :move(to) = finding.verdict else return none
-  move = Move { meter, to: to.transformer }
-  @moves.push(move)
-  move
+  evidence = Evidence {
+    brush: Brush { span: shown.span, day_part: shown.day_part, streets: shown.witnesses.streets },
+    distance: plan.distance(meter, to.transformer),
+    shared: to.shared,
+    fit: to.fit,
+    recorded_fit: to.recorded_fit,
+  }
+  row = Row { meter, to: to.transformer, basis: :evidence(evidence) }
+  @log.push(row)
+  row
 }
 
 // Takes back the last move, and returns it.
-pub fn Work.undo(edit self, seen: Work) -> Move? {
-  claim (result is not none) == (old self == seen and not seen.moves.is_empty())
+pub fn Work.undo(edit self, seen: Work) -> Row? {
+  claim (result is not none) == (old self == seen and not seen.log.is_empty())
   claim @town_number == old @town_number
-  claim if result is some(move) { @moves + [move] == old @moves } else { @moves == old @moves }
+  claim if result is some(row) { @log + [row] == old @log } else { @log == old @log }
 
   if self != seen { return none }
-  @moves.pop()
+  @log.pop()
 }
 
-// Throws the moves away, and goes on to the next town.
+// Throws the log away, and goes on to the next town.
 pub fn Work.open_next_town(edit self, seen: Work) -> Bool {
   claim result == (old self == seen)
   claim if result {
-    @moves.is_empty() and @town_number != seen.town_number
+    @log.is_empty() and @town_number != seen.town_number
   } else {
     self == old self
   }

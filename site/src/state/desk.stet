@@ -1,10 +1,10 @@
-// The town that's being audited, and the moves that have been accepted in it. Only the town's
-// number and the moves are saved. Everything else is worked out from those two.
+// The town that's being audited, and the log of what has been done in it. Only the town's number
+// and the log are saved. Everything else is worked out from those two.
 import storage
 import ../made_up/town
 import ../rules/load
+import ../rules/logbook { Row }
 import ../rules/plan { MeterId, transformers }
-import ../rules/records { Move }
 import ../rules/survey { Witnesses }
 import ../rules/week { DayPart, Span }
 import ../rules/wiggles
@@ -20,26 +20,26 @@ pub live is_unreadable =
 
 pub live audit = @saved.value
 pub live town_number = @saved.value.town_number
-pub live moves = @saved.value.moves
+pub live log = @saved.value.log
 
 pub live readings = town.make_up(@town_number)
 pub live swing = wiggles.town_swing(@readings.volts)
 pub live wiggle_lines = wiggles.wiggles(@readings.volts, @swing)
 
-pub live current = records.after(@readings.wiring.recorded, @moves)
+pub live current = logbook.applied(@readings.wiring.recorded, @log)
 pub live curves = transformers.map(id => load.curve(@readings.usage, @current, id))
 pub live strains = transformers.map(id => load.strain(@curves[id], @readings.rated_watts[id]))
 pub live overloaded = transformers.filter(id => @strains[id].is_overloaded())
 pub live total = load.town_week(@readings.usage, @current)
 
 // Each of these changes nothing if another tab has got ahead of this one, which then catches up.
-pub fn accept(meter: MeterId, witnesses: Witnesses, span: Span, day_part: DayPart) -> Move? {
+pub fn accept(meter: MeterId, witnesses: Witnesses, span: Span, day_part: DayPart) -> Row? {
   original = @readings.wiring.recorded
   shown = Shown { town_number: @town_number, original, witnesses, span, day_part }
   @saved.change(latest => latest.accept(shown, meter))
 }
 
-pub fn undo_last() -> Move? {
+pub fn undo_last() -> Row? {
   seen = @audit
   @saved.change(latest => latest.undo(seen))
 }

@@ -1,6 +1,7 @@
 // A tab that's frozen, or in the back/forward cache, doesn't hear what another tab saves.
 import test_tabs { BrowserTab, TabStorageArea, open_blank_tab, open_tab, role }
-import ../screen { text_of, work }
+import ../rules/records { Move }
+import ../screen { saved_work, text_of, work }
 
 with test_tabs
 
@@ -9,8 +10,6 @@ const garden_walk = Move { meter: 83, to: 9 }
 const alder_row = Move { meter: 4, to: 0 }
 
 fn save_unheard(tab: BrowserTab, text: Str) { tab.store(:unsent, "work", text, is_heard: false) }
-
-fn saved_work(tab: BrowserTab) -> Text { tab.stored(:unsent, "work") else "" }
 
 fn says_behind(tab: BrowserTab) -> Bool {
   tab.is_visible("Another tab has changed this audit, so nothing was done. Look again.")
@@ -88,10 +87,14 @@ test "the audit goes on when the browser's storage is full" {
 }
 
 // A page test can't kill the browser. Of its storage, only the area :unsent outlasts that.
-test "an accepted move is kept where a killed browser won't lose it" {
+test "an accepted move is kept, with its evidence, where a killed browser won't lose it" {
   tab = open_tab("/")
   tab.click("Accept move to T10")
-  expect tab.stored(:unsent, "work") == work(1, [garden_walk])
+  expect tab.stored(:unsent, "work")
+    == `{"town_number":1,"moves":[{"meter":83,"to":9,"basis":{"evidence":{"brush":{`
+      + `"span":{"start":0,"end":336},"day_part":"all_day",`
+      + `"streets":["alder","beacon","cooper","dynamo","ember","foundry","garden","harbor"]},`
+      + `"distance":68,"shared":336,"fit":92,"recorded_fit":5}}}]}`
 }
 
 test "an audit that an earlier version saved goes on, and doesn't come back once it's undone" {

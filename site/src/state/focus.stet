@@ -22,7 +22,7 @@ pub live rival = if @picked_rival is some(id) and id != @recorded {
 
 // Each move of this meter turns the rival into the recorded transformer, and each Undo turns it
 // back.
-pub live has_traded_roles = desk.moves.count(move => move.meter == @meter) % 2 == 1
+pub live has_traded_roles = desk.log.count(row => row.meter == @meter) % 2 == 1
 
 // How well each meter's wiggle fits this one's.
 pub live likeness = survey.likeness(desk.wiggle_lines, @meter, brush.slots)
@@ -59,7 +59,7 @@ pub fn accept() {
 }
 
 pub fn undo() {
-  if desk.moves.is_empty() { return }
+  if desk.log.is_empty() { return }
   move = desk.undo_last() else return say_behind()
   show_both(move.meter, move.to)
 }

@@ -21,7 +21,7 @@ pub view Masthead() {
       <div>
         <dt>"Suggested"</dt><dd id="suggested" class="suggested">{brush.suggestions.size}</dd>
       </div>
-      <div><dt>"Accepted"</dt><dd id="accepted">{desk.moves.size}</dd></div>
+      <div><dt>"Accepted"</dt><dd id="accepted">{desk.log.size}</dd></div>
       <div>
         <dt>"Overloaded"</dt>
         <dd id="overloaded" class.overload={not @overloaded.is_empty()}>
@@ -39,7 +39,7 @@ view Buttons() {
   var shows_help = false
 
   <div class="buttons">
-    <button class="ghost small" disabled={desk.moves.is_empty()} on.click={focus.undo()}>
+    <button class="ghost small" disabled={desk.log.is_empty()} on.click={focus.undo()}>
       <Icon name={icons.undo_2}/>"Undo"
     </button>
     <button class="ghost small" on.click={open_new_town()}>
@@ -65,7 +65,7 @@ action open_new_town() {
   skip if running
 
   seen = desk.audit
-  if not seen.moves.is_empty() {
+  if not seen.log.is_empty() {
     detail =
       "It has new readings and new mistakes. The moves that you've accepted here will be lost."
     if not await dialog.confirm(

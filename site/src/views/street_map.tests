@@ -173,7 +173,7 @@ test "Accept goes by the brushed streets, as the suggestion does" {
   expect tab.is_disabled("No move to accept")
   tab.click("Ember Lane")
   tab.click("Accept move to T10")
-  expect tab.stored(:unsent, "work") == work(1, crowding + [Move { meter: 67, to: 9 }])
+  expect screen.saved_work(tab) == work(1, crowding + [Move { meter: 67, to: 9 }])
 }
 
 test "brushing other streets can't hide an overload" {
