@@ -9,7 +9,7 @@
 //   11 Cooper St                  weak radio      recorded on T6, fed by T2
 //   6 Cooper St                   wrong address   recorded on T1, fed by T11
 import json
-import test_tabs { BrowserTab, css }
+import test_tabs { BrowserTab, css, open_tab, role }
 import ./rules/plan { MeterId, address, meters }
 import ./rules/records { Move }
 import ./rules/work { Work }
@@ -38,6 +38,24 @@ pub fn work(town_number: Int, moves: [Move]) -> Text {
 pub fn saved_work(tab: BrowserTab) -> Text {
   saved = json.try_decode<Work>(tab.stored(:unsent, "work") else "") else panic("no audit is saved")
   work(saved.town_number, saved.log.map(row => row.move()))
+}
+
+// Opens a town whose moves were saved before there was a log, and turns to the log.
+pub fn open_log(town_number: Int = 1, moves: [Move] = []) -> BrowserTab {
+  tab = open_tab("/")
+  tab.store(:unsent, "work", work(town_number, moves))
+  tab.click(role(:tab, "Log"))
+  tab
+}
+
+// Each row of the log, without its buttons.
+pub fn log_rows(tab: BrowserTab) -> List<Text> {
+  tab.texts(css("tr:has(.why) td:nth-child(-n+4)")).chunks(4).map(cells => cells.join(" | "))
+}
+
+pub fn accept_move(tab: BrowserTab, wanted: Str, to: Str) {
+  tab.click(home(wanted))
+  tab.click("Accept move to {to}")
 }
 
 // The homes on the map that match a selector, by their meters' numbers.

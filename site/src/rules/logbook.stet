@@ -28,3 +28,13 @@ pub fn applied(original: Records, log: [Row]) -> Records {
 
   after(original, log.map(row => row.move()))
 }
+
+// The transformer that a row's home was recorded on until then.
+pub fn origin(original: Records, log: [Row], at: Int) -> TransformerId {
+  require 0 <= at < log.size
+
+  meter = log[at].meter
+  latest(log[..at], meter)?.to else original[meter]
+}
+
+pub fn latest(log: [Row], meter: MeterId) -> read Row? { log.last_where(row => row.meter == meter) }

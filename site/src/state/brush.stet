@@ -1,4 +1,5 @@
 // The hours and the streets that have been brushed, and what the readings there show.
+import ../rules/logbook { Brush }
 import ../rules/plan { Street }
 import ../rules/survey
 import ../rules/week { DayPart, Span, whole_week }
@@ -36,6 +37,12 @@ pub fn set_streets(chosen: [Street]) {
 pub fn toggle_street(street: Street) {
   if @has_all_streets { return set_streets([street]) }
   set_streets(Street.all.filter(other => @streets.has(other) != (other == street)))
+}
+
+pub fn restore(kept: Brush) {
+  @span = kept.span
+  @day_part = kept.day_part
+  set_streets(kept.streets)
 }
 
 pub fn clear() {

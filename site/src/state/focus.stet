@@ -1,5 +1,6 @@
 // The meter that's being looked at, and the other transformer that it's being compared with.
 import widgets/toasts
+import ../rules/logbook { Row }
 import ../rules/plan { MeterId, TransformerId }
 import ../rules/survey
 import ../rules/work { Work }
@@ -30,6 +31,11 @@ pub live likeness = survey.likeness(desk.wiggle_lines, @meter, brush.slots)
 pub fn pick_meter(meter: MeterId) {
   @picked_meter = meter
   @picked_rival = none
+}
+
+pub fn show_row(row: Row) {
+  if row.basis is :evidence(kept) { brush.restore(kept.brush) }
+  pick_meter(row.meter)
 }
 
 pub fn pick_rival(id: TransformerId) {

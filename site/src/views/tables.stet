@@ -10,11 +10,13 @@ import ../rules/survey
 import ../state/brush
 import ../state/desk
 import ../state/focus
+import ./log_table { LogTable }
 import ./wording { energy, fit_text, power, standing, strain_text }
 
 table Sheet    | label: Str {
   meters       | "Meters"
   transformers | "Transformers"
+  log          | "Log"
 }
 
 pub view Tables() {
@@ -34,6 +36,7 @@ pub view Tables() {
       match @sheet {
         :meters => <MeterTable/>
         :transformers => <TransformerTable/>
+        :log => <LogTable/>
       }
     </tabs.Panel>
   </section>

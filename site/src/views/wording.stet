@@ -1,7 +1,10 @@
 // How the page writes its numbers and verdicts.
 import ../rules/load { Energy, Strain }
+import ../rules/logbook { Brush }
 import ../rules/matching { Finding }
+import ../rules/plan { Street }
 import ../rules/series { Fit }
+import ../rules/week { time_label, whole_week }
 
 // A number of hundredths, such as a fit or a voltage.
 pub fn hundredths(number: Int) -> Text {
@@ -29,6 +32,17 @@ pub fn power(watts: Int, is_complete: Bool) -> Text {
 }
 
 pub fn hours(slots: Int) -> Text { "{slots / 2}{if slots % 2 == 1 { ".5" } else { "" }} h" }
+
+pub fn brush_text(brush: Brush) -> Text {
+  span = if brush.span == whole_week {
+    "Whole week"
+  } else {
+    "{time_label(brush.span.start)} to {time_label(brush.span.end)}"
+  }
+  names = brush.streets.map(street => street.label).join(", ")
+  streets = if brush.streets == Street.all { "Every street" } else { names }
+  "{span} · {brush.day_part.label} · {streets}"
+}
 
 // While readings are missing, nobody can say that a transformer stayed within its rating.
 pub fn strain_text(strain: Strain) -> Text {

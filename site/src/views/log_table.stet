@@ -1,0 +1,86 @@
+// The log: what was done to the records and why, oldest first.
+import fields { Fields }
+import extra/data_table { column }
+import ../rules/logbook { Row }
+import ../rules/plan { transformer_name }
+import ../state/desk
+import ../state/focus
+import ./wording { brush_text, fit_text }
+
+data Line { at: Int, address: Text, from: Text, to: Text, why: Text, figures: Text? }
+
+Line is Fields
+
+fn line_at(at: Int) -> Line {
+  row = desk.log[at]
+  from = logbook.origin(desk.readings.wiring.recorded, desk.log, at)
+  Line {
+    at,
+    address: plan.address(row.meter),
+    from: transformer_name(from),
+    to: transformer_name(row.to),
+    why: match row.basis {
+      :not_kept => "No evidence kept"
+      :evidence(kept) => brush_text(kept.brush)
+    },
+    figures: figures(row),
+  }
+}
+
+fn figures(row: Row) -> Text? {
+  :evidence(kept) = row.basis else return none
+  "{kept.distance} m, {kept.shared} shared, {fit_text(kept.fit)} vs {fit_text(kept.recorded_fit)}"
+}
+
+pub view LogTable() {
+  live columns = [
+    column("address", "Address", sortable: false),
+    column("from", "From", sortable: false),
+    column("to", "To", sortable: false),
+    column("why", "Evidence", sortable: false),
+    data_table.actions_column("Actions", width: 190),
+  ]
+  live lines = List.filled_by(desk.log.size, at => line_at(at))
+  live table = data_table.table(@lines, line => "{line.at}", @columns, is_paged: false)
+
+  <data_table.Table
+    table={@table}
+    label="Log"
+    empty="Nothing yet. Accept a move, and it's listed here."
+  >
+    // The usual body draws only the rows in view, and these vary in height and scroll with the
+    // page.
+    view body() {
+      for line in @lines key line.at {
+        row = @table.row_at(line.at) else continue
+        <data_table.TableRow table={@table} index={line.at} row={row}>
+          view cell(shown, field) {
+            match field {
+              "why" => <Why line={shown}/>
+              "actions" => <Actions line={shown}/>
+              else => "{@table.cell_text(shown, field)}"
+            }
+          }
+        </data_table.TableRow>
+      }
+    }
+  </data_table.Table>
+}
+
+view Why(line: Line) {
+  <span class="why">
+    if line.figures is some(figures) { <strong>{figures}</strong>" " }
+    <span>{line.why}</span>
+  </span>
+}
+
+view Actions(line: Line) {
+  fn show() {
+    focus.show_row(desk.log[line.at])
+    Window.focus("address")
+  }
+
+  <span class="actions">
+    <button class="small" aria-label="Show {line.address}" on.click={show()}>"Show"</button>
+  </span>
+}
