@@ -1,7 +1,7 @@
 // What's saved: the town that's being audited, and its log. A tab may have missed what another tab
 // saved, so each change says what that tab was showing, and is refused if that's out of date.
 import json { Json }
-import ./logbook { Brush, Evidence, Row, applied }
+import ./logbook { Brush, Evidence, Row, applied, can_take_back }
 import ./matching
 import ./plan { MeterId, Street, TransformerId }
 import ./records { Move, Records }
@@ -11,8 +11,9 @@ import ./week { DayPart, Span, all_week }
 
 // Other files can't write the fields, so every change is made here.
 pub type Work { pub readonly town_number: u32 = 1, pub readonly log: List<Row> = [] }
-  // Only `accept` can add a move, or alter one.
-  claim every method except [accept] { (old @log).starts_with(@log) }
+  // Only `accept` can add a row, or alter one.
+  claim every method except [accept, take_back] { (old @log).starts_with(@log) }
+  claim every method except [accept] { every row in @log { (old @log).has(row) } }
 
 // Earlier versions of the page saved only moves, and those read as rows.
 pub Work is Json { log as "moves" }
@@ -109,14 +110,27 @@ pub fn Work.accept(edit self, shown: Shown, meter: MeterId) -> Row? {
   row
 }
 
-// Takes back the last move, and returns it.
+// Removes one move from the log, and returns it.
+pub fn Work.take_back(edit self, seen: Work, at: Int) -> Row? {
+  claim (result is not none) == (old self == seen and can_take_back(seen.log, at))
+  claim @town_number == old @town_number
+  claim if result is some(row) {
+    row == (old @log)[at] and @log == (old @log)[..at] + (old @log)[at + 1..]
+  } else {
+    @log == old @log
+  }
+
+  if self != seen or not can_take_back(@log, at) { return none }
+  @log.remove(at)
+}
+
+// Takes back the last row, and returns it.
 pub fn Work.undo(edit self, seen: Work) -> Row? {
   claim (result is not none) == (old self == seen and not seen.log.is_empty())
   claim @town_number == old @town_number
   claim if result is some(row) { @log + [row] == old @log } else { @log == old @log }
 
-  if self != seen { return none }
-  @log.pop()
+  @take_back(seen, seen.log.size - 1)
 }
 
 // Throws the log away, and goes on to the next town.

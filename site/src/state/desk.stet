@@ -39,6 +39,11 @@ pub fn accept(meter: MeterId, witnesses: Witnesses, span: Span, day_part: DayPar
   @saved.change(latest => latest.accept(shown, meter))
 }
 
+pub fn take_back(at: Int) -> Row? {
+  seen = @audit
+  @saved.change(latest => latest.take_back(seen, at))
+}
+
 pub fn undo_last() -> Row? {
   seen = @audit
   @saved.change(latest => latest.undo(seen))

@@ -57,6 +57,14 @@ test "Undo takes back no move that this tab hasn't shown" {
   expect saved_work(tab) == newer and says_behind(tab)
 }
 
+test "Take back is refused in a tab that's out of date" {
+  tab = screen.open_log(moves: [garden_walk, alder_row])
+  newer = each(work(2, [garden_walk, alder_row]), work(1, [alder_row]))
+  save_unheard(tab, newer)
+  tab.click("Take back 8 Garden Walk")
+  expect saved_work(tab) == newer and says_behind(tab)
+}
+
 test "a new town doesn't throw away another tab's moves without asking" {
   tab = open_tab("/")
   save_unheard(tab, work(1, [garden_walk]))

@@ -21,8 +21,8 @@ pub live rival = if @picked_rival is some(id) and id != @recorded {
   survey.strongest_rival(@meter, @recorded, @finding)
 }
 
-// Each move of this meter turns the rival into the recorded transformer, and each Undo turns it
-// back.
+// Each move of this meter turns the rival into the recorded transformer, and taking it back
+// reverses that.
 pub live has_traded_roles = desk.log.count(row => row.meter == @meter) % 2 == 1
 
 // How well each meter's wiggle fits this one's.
@@ -62,6 +62,11 @@ pub fn accept() {
   left = @recorded
   move = desk.accept(@meter, brush.witnesses, brush.span, brush.day_part) else return say_behind()
   show_both(move.meter, left)
+}
+
+pub fn take_back(at: Int) {
+  move = desk.take_back(at) else return say_behind()
+  show_both(move.meter, move.to)
 }
 
 pub fn undo() {

@@ -7,7 +7,8 @@ import ../state/desk
 import ../state/focus
 import ./wording { brush_text, fit_text }
 
-data Line { at: Int, address: Text, from: Text, to: Text, why: Text, figures: Text? }
+// `id` stays the same when another row is taken back, so no button passes to the next row.
+data Line { key id: Text, at: Int, address: Text, from: Text, to: Text, why: Text, figures: Text? }
 
 Line is Fields
 
@@ -15,6 +16,7 @@ fn line_at(at: Int) -> Line {
   row = desk.log[at]
   from = logbook.origin(desk.readings.wiring.recorded, desk.log, at)
   Line {
+    id: "{row.meter}-{desk.log[..at].count(earlier => earlier.meter == row.meter)}",
     at,
     address: plan.address(row.meter),
     from: transformer_name(from),
@@ -41,7 +43,7 @@ pub view LogTable() {
     data_table.actions_column("Actions", width: 190),
   ]
   live lines = List.filled_by(desk.log.size, at => line_at(at))
-  live table = data_table.table(@lines, line => "{line.at}", @columns, is_paged: false)
+  live table = data_table.table(@lines, line => line.id, @columns, is_paged: false)
 
   <data_table.Table
     table={@table}
@@ -51,7 +53,7 @@ pub view LogTable() {
     // The usual body draws only the rows in view, and these vary in height and scroll with the
     // page.
     view body() {
-      for line in @lines key line.at {
+      for line in @lines {
         row = @table.row_at(line.at) else continue
         <data_table.TableRow table={@table} index={line.at} row={row}>
           view cell(shown, field) {
@@ -82,5 +84,14 @@ view Actions(line: Line) {
 
   <span class="actions">
     <button class="small" aria-label="Show {line.address}" on.click={show()}>"Show"</button>
+    if logbook.can_take_back(desk.log, line.at) {
+      <button
+        class="small"
+        aria-label="Take back {line.address}"
+        on.click={focus.take_back(line.at)}
+      >
+        "Take back"
+      </button>
+    }
   </span>
 }

@@ -56,3 +56,36 @@ test "a long log has all its rows" {
   tab = open_log(moves: meters.map(meter => Move { meter, to: (meter + 5) % 12 }))
   expect log_rows(tab).size == 96
 }
+
+test "Take back removes that move alone, and the other keeps its evidence" {
+  tab = open_log()
+  accept_move(tab, "8 Garden Walk", "T10")
+  accept_move(tab, "7 Ember Lane", "T10")
+  expect text_of(tab, "#load-10 .strain") == "Overloaded ≥ 18.5 h"
+
+  tab.click("Take back 8 Garden Walk")
+  expect log_rows(tab) == [ember_lane]
+  expect text_of(tab, "#load-10 .strain") == "Overloaded ≥ 8.5 h"
+  expect text_of(tab, "#address, #accept") == "8 Garden Walk | Accept move to T10"
+  expect tab.texts(css(".tests strong"))[2] == "0.93 vs −0.13"
+}
+
+test "only a home's latest move can be taken back" {
+  meter = meter_at("9 Beacon Hill")
+  tab = open_log(moves: [Move { meter, to: 2 }, Move { meter, to: 3 }, Move { meter: 4, to: 0 }])
+  expect text_of(tab, "tbody button") == "Show | Show | Take back | Show | Take back"
+  tab.click("Take back 9 Beacon Hill")
+  expect log_rows(tab)
+    == ["9 Beacon Hill | T4 | T3 | No evidence kept", "9 Alder Row | T2 | T1 | No evidence kept"]
+  expect text_of(tab, "tbody button") == "Show | Take back | Show | Take back"
+}
+
+test "a double click or a second Enter takes back one move, and the focus stays in the log" {
+  tab = open_log(moves: meters[..4].map(meter => Move { meter, to: 1 }))
+  tab.double_click("Take back 3 Alder Row")
+  expect text_of(tab, "#accepted") == "3"
+  tab.press_in("Take back 1 Alder Row", "enter")
+  tab.press("enter")
+  expect text_of(tab, "#accepted") == "2"
+  expect tab.count(css(`[role="tabpanel"]:focus-within`)) == 1
+}
