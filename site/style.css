@@ -13,6 +13,7 @@ so every color on the page needs both sides: light-dark(on paper, on a screen).
   --to: light-dark(#00695d, #3ddbc4);
   --overload: light-dark(#c02718, #ff6b5e);
   --doubt: light-dark(#26304a, #e8edf9);
+  --done: light-dark(#0b57b8, #74b4ff);
   --ink: light-dark(black, white);
   --ground: light-dark(#f3f5fa, #0a101d);
   --quiet: light-dark(#485470, #97a4c3);
@@ -69,12 +70,14 @@ main > * { min-width: 0 }
 }
 .key.flagged { background: var(--to); border-radius: 50% }
 .key.doubtful { background: var(--doubt); border-radius: 50% }
+.key.done { background: var(--done); border-radius: 50% }
 
 .standing {
   padding: 0.1rem 0.55rem; border-radius: 1rem; background: var(--rule);
   font-size: 0.78rem; font-weight: 600; white-space: nowrap;
 }
 .standing[data-standing="suggested"] { background: color-mix(in srgb, var(--to) 15%, transparent); color: var(--to) }
+.standing[data-standing="settled"] { color: var(--done) }
 .standing:is([data-standing="fits"], [data-standing="left_out"]) { color: var(--quiet) }
 
 /* The chosen meter's side fits the window, so that a move and its loads are seen together. */

@@ -20,6 +20,14 @@ function colorsOf(name) {
   };
 }
 
+// Saves the same moves without their evidence, as if from another tab.
+function forgetEvidence() {
+  const key = Object.keys(localStorage).find((it) => it.endsWith("work"));
+  const newValue = JSON.stringify(JSON.parse(localStorage[key]), ["town_number", "moves", "meter", "to"]);
+  localStorage[key] = newValue;
+  dispatchEvent(new StorageEvent("storage", { key, newValue, storageArea: localStorage }));
+}
+
 const amber = "rgb(255, 207, 112)";
 const violet = "rgb(177, 156, 255)";
 const teal = "rgb(61, 219, 196)";
@@ -61,10 +69,12 @@ await withPage(async (page) => {
     await page.click("#next");
   }
 
-  // The rewired home is moved on Saturday's evidence, and then back on Monday's.
+  // The rewired home is moved on Saturday's evidence, and then back on Monday's. That's offered
+  // only if the first move has no evidence, as when an earlier version of the page saved it.
   await page.click(".home", "9 Beacon Hill");
   await page.click("#week", "", 5.5 / 7);
   await keepColors(["T4", "T3"], "Accept move to T3");
+  await page.run(forgetEvidence);
   await page.click("#week", "", 0.5 / 7);
   await keepColors(["T4", "T3"], "Accept move to T4", "Undo", "Undo");
 });

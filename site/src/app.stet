@@ -16,7 +16,12 @@ import ./views/traces { Traces }
 import ./views/verdict { Verdict }
 
 // No handler saves anything except through these, which each make one of Work's changes.
-claim never uses Storage.set except [desk.accept, desk.take_back, desk.undo_last, desk.open_next_town]
+claim never uses Storage.set except [
+  desk.accept,
+  desk.take_back,
+  desk.undo_last,
+  desk.open_next_town,
+]
 
 // The log is never thrown away without a yes.
 claim before desk.open_next_town(seen) { seen.log.is_empty() or dialog.confirm returned true }

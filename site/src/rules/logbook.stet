@@ -42,7 +42,8 @@ pub fn latest(log: [Row], meter: MeterId) -> read Row? { log.last_where(row => r
 // A later row for the same home was decided with this one in place.
 pub fn can_take_back(log: [Row], at: Int) -> Bool {
   claim result
-    == (0 <= at < log.size and every later in at + 1..log.size { log[later].meter != log[at].meter })
+    == (0 <= at < log.size
+      and every later in at + 1..log.size { log[later].meter != log[at].meter })
 
   0 <= at < log.size and log[at + 1..].all(later => later.meter != log[at].meter)
 }

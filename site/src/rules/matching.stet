@@ -1,5 +1,6 @@
 // Decides whether one meter's record looks right, and where it belongs if not.
 import ./lemmas { filter_twice }
+import ./logbook { Brush }
 import ./plan { MeterId, TransformerId, is_nearby, transformer_count, transformers }
 import ./series { Fit, Series, correlation, reported }
 import ./week { Slot }
@@ -37,6 +38,9 @@ pub type Objection =
   | move(to: TransformerId)
   | too_far(from: TransformerId)
 
+// Why a home needs no more work. This comes from the log, and never from the readings alone.
+pub type Conclusion = settled(under: Brush)
+
 // `week_fit` is the whole week's fit with the recorded group.
 pub type Verdict =
   | move(to: Comparison)
@@ -45,6 +49,7 @@ pub type Verdict =
   | unclear
   | too_few
   | week_disagrees(objection: Objection, week_fit: Fit?)
+  | done(Conclusion)
 
 // `fit` is with the recorded group. It's none unless there are enough `shared` readings to trust.
 pub data Finding { shared: Int, fit: Fit?, comparisons: List<Comparison>, verdict: Verdict }
@@ -112,7 +117,7 @@ pub fn examine(
     result.verdict is :fits | :move(_) | :too_far(_)
   }
 
-  claim result.verdict is not :week_disagrees(_, _)
+  claim result.verdict is not :week_disagrees(_, _) | :done(_)
 
   // A meter that has hardly reported is never moved, whatever its neighbors did.
   claim if slots.count(slot => wiggle[slot] is not none) < 48 { result.verdict is not :move(_) }
@@ -256,7 +261,7 @@ fn judge(meter: MeterId, shared: Int, fit: Fit?, comparisons: [Comparison]) -> V
   claim if result is :too_far(best) { comparisons.has(best) and best.is_convincing() }
   claim if result is :fits { fit is some(own) and own >= 70 }
   claim if shared >= 48 and fit is some(own) and own >= 70 { result is not :unclear | :too_few }
-  claim result is not :week_disagrees(_, _)
+  claim result is not :week_disagrees(_, _) | :done(_)
 
   qualified = comparisons.filter(other => qualifies(meter, other))
   if qualified.max_by(other => other.rank()) is some(best) { return :move(best) }

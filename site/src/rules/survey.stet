@@ -1,6 +1,6 @@
 // Examines every meter on the brushed streets, over the brushed hours.
 import ./lemmas { filter_twice }
-import ./matching { Finding, GroupLines, examine, reconcile, trusted_fit }
+import ./matching { Finding, GroupLines, Verdict, examine, reconcile, trusted_fit }
 import ./plan { MeterId, Street, TransformerId, is_nearby, meters, street_of, transformers }
 import ./records { Move, Records, members }
 import ./series { Fit, Series }
@@ -176,7 +176,7 @@ spec fn is_better_match(
     )
 }
 
-spec fn has_better_match(
+pub spec fn has_better_match(
   wiggles: Lines,
   records: Records,
   streets: [Street],
@@ -311,6 +311,26 @@ pub fn Witnesses.finding(self, meter: MeterId, slots: [Slot]) -> Finding? {
   if @streets == Street.all and slots == all_week { return @week[meter] }
   brushed = examine(meter, @records[meter], @wiggles[meter], @peers[meter], @groups, slots)
   Finding { ..brushed, verdict: reconcile(brushed.verdict, @week[meter]) }
+}
+
+// What the readings say of a meter over every hour and every street.
+pub fn Witnesses.week_verdict(self, meter: MeterId) -> Verdict {
+  claim (result is :fits) == fits_record(@wiggles, @records, Street.all, all_week, meter)
+  claim (result is :move(_) | :too_far(_))
+    == has_better_match(@wiggles, @records, Street.all, all_week, meter)
+
+  @week[meter].verdict
+}
+
+// Whether these streets and hours pass one meter's record, whichever streets are brushed now.
+pub fn Witnesses.fits_under(self, meter: MeterId, streets: [Street], slots: [Slot]) -> Bool {
+  claim result
+    == (streets.has(street_of(meter)) and fits_record(@wiggles, @records, streets, slots, meter))
+
+  if not streets.has(street_of(meter)) { return false }
+  groups = group_lines(@wiggles, @records, streets)
+  peers = group_line(@wiggles, peers_of(meter, @records, streets))
+  examine(meter, @records[meter], @wiggles[meter], peers, groups, slots).verdict is :fits
 }
 
 // A finding for each meter, or none for one that's off the brushed streets.

@@ -4,6 +4,7 @@ import json { Json }
 import ./logbook { Brush, Evidence, Row, applied, can_take_back }
 import ./matching
 import ./plan { MeterId, Street, TransformerId }
+import ./progress { conclusion }
 import ./records { Move, Records }
 import ./series { correlation }
 import ./survey { Witnesses, fits_record, line_of, passes_rule }
@@ -13,7 +14,9 @@ import ./week { DayPart, Span, all_week }
 pub type Work { pub readonly town_number: u32 = 1, pub readonly log: List<Row> = [] }
   // Only `accept` can add a row, or alter one.
   claim every method except [accept, take_back] { (old @log).starts_with(@log) }
-  claim every method except [accept] { every row in @log { (old @log).has(row) } }
+  claim every method except [accept] {
+    every row in @log { (old @log).has(row) }
+  }
 
 // Earlier versions of the page saved only moves, and those read as rows.
 pub Work is Json { log as "moves" }
@@ -48,6 +51,7 @@ pub fn Work.accept(edit self, shown: Shown, meter: MeterId) -> Row? {
   spec records = applied(shown.original, old @log)
   spec is_current = old @town_number == shown.town_number and shown.witnesses.records == records
   spec slots = shown.span.slots(shown.day_part)
+  spec is_done = conclusion(shown.witnesses, old @log, meter) is not none
 
   claim @town_number == old @town_number
   claim if result is some(row) { @log == old @log + [row] } else { @log == old @log }
@@ -63,6 +67,9 @@ pub fn Work.accept(edit self, shown: Shown, meter: MeterId) -> Row? {
   claim if result is not none {
     not fits_record(shown.witnesses.wiggles, records, Street.all, all_week, meter)
   }
+
+  // So does one that's done.
+  claim if result is not none { not is_done }
 
   // Of the moves that pass, it's the one that's suggested.
   claim if result is some(row) {
@@ -89,13 +96,16 @@ pub fn Work.accept(edit self, shown: Shown, meter: MeterId) -> Row? {
       and fit >= recorded_fit + 20
   }
 
-  // A tab that's up to date is refused only if no move passes, or the record fits all week.
+  // A tab that's up to date is refused only for those reasons, or if no move passes.
   claim every to: TransformerId {
-    if is_current and shown.witnesses.allows(Move { meter, to }, slots) { result is not none }
+    if is_current and not is_done and shown.witnesses.allows(Move { meter, to }, slots) {
+      result is not none
+    }
   }
 
   if @town_number != shown.town_number { return none }
   if shown.witnesses.records != applied(shown.original, @log) { return none }
+  if conclusion(shown.witnesses, @log, meter) is not none { return none }
   finding = try shown.witnesses.finding(meter, shown.span.slots(shown.day_part))
   :move(to) = finding.verdict else return none
   evidence = Evidence {
@@ -105,6 +115,7 @@ pub fn Work.accept(edit self, shown: Shown, meter: MeterId) -> Row? {
     fit: to.fit,
     recorded_fit: to.recorded_fit,
   }
+
   row = Row { meter, to: to.transformer, basis: :evidence(evidence) }
   @log.push(row)
   row
@@ -136,11 +147,7 @@ pub fn Work.undo(edit self, seen: Work) -> Row? {
 // Throws the log away, and goes on to the next town.
 pub fn Work.open_next_town(edit self, seen: Work) -> Bool {
   claim result == (old self == seen)
-  claim if result {
-    @log.is_empty() and @town_number != seen.town_number
-  } else {
-    self == old self
-  }
+  claim if result { @log.is_empty() and @town_number != seen.town_number } else { self == old self }
 
   if self != seen { return false }
   self = Work { town_number: @town_number +% 1 }

@@ -1,6 +1,7 @@
 // The hours and the streets that have been brushed, and what the readings there show.
 import ../rules/logbook { Brush }
 import ../rules/plan { Street }
+import ../rules/progress
 import ../rules/survey
 import ../rules/week { DayPart, Span, whole_week }
 import ./desk
@@ -11,10 +12,13 @@ pub var streets: List<Street> = Street.all
 
 pub live slots = @span.slots(@day_part)
 
-// This has the whole week's findings, which a drag needn't redo.
+// These don't depend on the brush, so a drag needn't redo them.
 live every_witness = survey.witnesses(desk.wiggle_lines, desk.current)
+live conclusions = progress.conclusions(@every_witness, desk.log)
+pub live open_count = progress.count_open(@every_witness, @conclusions)
+
 pub live witnesses = @every_witness.on(@streets)
-pub live findings = survey.survey(@witnesses, @slots)
+pub live findings = progress.conclude(survey.survey(@witnesses, @slots), @conclusions)
 pub live suggestions = survey.suggestions(@findings)
 
 pub fn set_span(span: Span) { @span = span }

@@ -50,6 +50,11 @@ pub view Help(on.close) {
       ", and no move is offered."
     </p>
     <p>
+      "A home that you've moved is "
+      <b>"settled"</b>
+      " while the whole week has no clear match for it, and it fits its new record under the brush that moved it. The Log keeps each move's evidence, and can take a move back."
+    </p>
+    <p>
       "Not every mistake shows over the whole week. Look at the homes marked “?”, try other hours, and press "
       <b>"Show answers"</b>
       " when you want to see every mistake."

@@ -18,6 +18,7 @@ pub view Masthead() {
       <p>"Homes on one transformer flicker together. Find the ones that don't."</p>
     </hgroup>
     <dl>
+      <div><dt>"Open"</dt><dd id="open">{brush.open_count}</dd></div>
       <div>
         <dt>"Suggested"</dt><dd id="suggested" class="suggested">{brush.suggestions.size}</dd>
       </div>

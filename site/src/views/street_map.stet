@@ -159,6 +159,7 @@ view Legend() {
     }
     <li><i class="key flagged">"!"</i>"Move suggested"</li>
     <li><i class="key doubtful">"?"</i>"In doubt"</li>
+    <li><i class="key done">"✓"</i>"Done"</li>
     <li><i class="key ring"></i>"{plan.reach} m reach"</li>
   </ul>
 }

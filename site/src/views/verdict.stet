@@ -6,7 +6,7 @@ import ../rules/survey
 import ../state/brush
 import ../state/desk
 import ../state/focus
-import ./wording { fit_text, hundredths, standing }
+import ./wording { brush_text, fit_text, hundredths, standing }
 
 pub view Verdict() {
   live status = standing(focus.finding)
@@ -68,6 +68,8 @@ fn explanation(finding: Finding?, recorded: Str) -> Text {
     :unclear =>
       "It doesn't follow {recorded} well, and nothing else is convincing. Try other hours."
     :too_few => "It shares {found.shared.with_noun("reading", "readings")} with {recorded}'s other homes here, and a fit needs {least_shared}."
+    :done(:settled(kept)) =>
+      "It follows the other homes on {recorded} under the brush that moved it: {brush_text(kept)}."
   }
 }
 

@@ -39,6 +39,7 @@ pub fn brush_text(brush: Brush) -> Text {
   } else {
     "{time_label(brush.span.start)} to {time_label(brush.span.end)}"
   }
+
   names = brush.streets.map(street => street.label).join(", ")
   streets = if brush.streets == Street.all { "Every street" } else { names }
   "{span} · {brush.day_part.label} · {streets}"
@@ -65,6 +66,7 @@ pub table Standing | label: Str {
   unclear          | "No clear match"
   too_few          | "Too few readings"
   fits             | "Fits its record"
+  settled          | "Settled"
   left_out         | "Not brushed"
 }
 
@@ -76,6 +78,7 @@ pub fn standing(finding: Finding?) -> Standing {
     some(:unclear) => :unclear
     some(:too_few) => :too_few
     some(:fits) => :fits
+    some(:done(:settled(_))) => :settled
     none => :left_out
   }
 }
