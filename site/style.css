@@ -77,7 +77,7 @@ main > * { min-width: 0 }
   font-size: 0.78rem; font-weight: 600; white-space: nowrap;
 }
 .standing[data-standing="suggested"] { background: color-mix(in srgb, var(--to) 15%, transparent); color: var(--to) }
-.standing[data-standing="settled"] { color: var(--done) }
+.standing:is([data-standing="settled"], [data-standing="confirmed"]) { color: var(--done) }
 .standing:is([data-standing="fits"], [data-standing="left_out"]) { color: var(--quiet) }
 
 /* The chosen meter's side fits the window, so that a move and its loads are seen together. */

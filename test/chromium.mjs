@@ -95,9 +95,10 @@ class Page {
     await this.settle();
   }
 
-  // Saving a move may take a moment, so this waits for the count of moves to change.
-  async changeMoves(label) {
-    const count = () => this.run(() => document.querySelector("#accepted").textContent);
+  // Saving may take a moment, so this waits for the count of moves or of visits to change.
+  async changeLog(label) {
+    const count = () =>
+      this.run(() => [...document.querySelectorAll("#accepted, #visits")].map((it) => it.textContent).join());
     const before = await count();
     await this.click("button", label);
     while (await count() === before) await this.settle();

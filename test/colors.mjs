@@ -43,7 +43,7 @@ await withPage(async (page) => {
 
     assert.equal(new Set(before.map((it) => it.pole)).size, names.length, "two share a color");
     for (const step of steps) {
-      await page.changeMoves(step);
+      await page.changeLog(step);
       assert.deepEqual(await read(), before, `${names.join(" or ")} changed color at ${step}`);
     }
   }
@@ -77,4 +77,19 @@ await withPage(async (page) => {
   await page.run(forgetEvidence);
   await page.click("#week", "", 0.5 / 7);
   await keepColors(["T4", "T3"], "Accept move to T4", "Undo", "Undo");
+
+  // The log's first move is taken back, and a crew makes it again.
+  await page.click("button", "Reset hours");
+  await page.click("[role=tab]", "Log");
+  await page.click("td button", "Show");
+  await page.click(".transformer", "T9");
+  await keepColors(["T9", "T10"], "Take back");
+  await page.click("button", "Send a crew");
+  await keepColors(["T9", "T10"], "Send it");
+
+  // A crew finds that a record was right.
+  await page.click(".home", "1 Alder Row");
+  await page.click(".transformer", "T2");
+  await page.click("button", "Send a crew");
+  await keepColors(["T1", "T2"], "Send it");
 });

@@ -120,7 +120,7 @@ await withPage(async (page) => {
     "Harbor Road", "the key for Before your moves",
   ]);
 
-  await page.changeMoves("Accept");
+  await page.changeLog("Accept");
   await page.click("[role=tab]", "Transformers");
   await check("after a move", ["T10 is now overloaded.", "Overloaded ≥ 12 h"], landscape);
 

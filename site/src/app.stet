@@ -18,6 +18,7 @@ import ./views/verdict { Verdict }
 // No handler saves anything except through these, which each make one of Work's changes.
 claim never uses Storage.set except [
   desk.accept,
+  desk.send_crew,
   desk.take_back,
   desk.undo_last,
   desk.open_next_town,
@@ -25,6 +26,9 @@ claim never uses Storage.set except [
 
 // The log is never thrown away without a yes.
 claim before desk.open_next_town(seen) { seen.log.is_empty() or dialog.confirm returned true }
+
+// Nor is a visit spent without one.
+claim before desk.send_crew(_, _) { dialog.confirm returned true }
 
 view Page() {
   var keys = shortcuts.Listener()

@@ -58,6 +58,12 @@ pub fn accept_move(tab: BrowserTab, wanted: Str, to: Str) {
   tab.click("Accept move to {to}")
 }
 
+pub fn send_crew(tab: BrowserTab, wanted: Str) {
+  tab.click(home(wanted))
+  tab.click("Send a crew")
+  tab.click("Send it")
+}
+
 // The homes on the map that match a selector, by their meters' numbers.
 pub fn homes_where(tab: BrowserTab, selector: Str) -> List<Int> {
   meters

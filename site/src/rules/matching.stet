@@ -39,7 +39,7 @@ pub type Objection =
   | too_far(from: TransformerId)
 
 // Why a home needs no more work. This comes from the log, and never from the readings alone.
-pub type Conclusion = settled(under: Brush)
+pub type Conclusion = settled(under: Brush) | confirmed
 
 // `week_fit` is the whole week's fit with the recorded group.
 pub type Verdict =

@@ -1,5 +1,5 @@
 // How far an audit has got: the homes that the log has dealt with, and those that are still open.
-import ./logbook { Row, latest }
+import ./logbook { Row, is_visited, latest }
 import ./matching { Conclusion, Finding }
 import ./plan { MeterId, Street, meter_count, meters, street_of }
 import ./survey { Findings, Witnesses, fits_record, has_better_match }
@@ -10,7 +10,9 @@ pub fn conclusion(witnesses: Witnesses, log: [Row], meter: MeterId) -> Conclusio
   spec wiggles = witnesses.wiggles
   spec records = witnesses.records
 
-  claim if latest(log, meter)?.basis is some(:evidence(kept))
+  claim (result == :confirmed) == any row in log { row.meter == meter and row.basis is :visit }
+  claim if not is_visited(log, meter)
+      and latest(log, meter)?.basis is some(:evidence(kept))
       and witnesses.week_verdict(meter) is :unclear
       and kept.brush.streets.has(street_of(meter))
       and fits_record(wiggles, records, kept.brush.streets, kept.brush.slots(), meter) {
@@ -24,6 +26,7 @@ pub fn conclusion(witnesses: Witnesses, log: [Row], meter: MeterId) -> Conclusio
     not has_better_match(wiggles, records, Street.all, all_week, meter)
   }
 
+  if is_visited(log, meter) { return :confirmed }
   :evidence(kept) = (try latest(log, meter)).basis else return none
   if witnesses.week_verdict(meter) is not :unclear { return none }
   if not witnesses.fits_under(meter, kept.brush.streets, kept.brush.slots()) { return none }

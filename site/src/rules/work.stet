@@ -1,7 +1,7 @@
 // What's saved: the town that's being audited, and its log. A tab may have missed what another tab
 // saved, so each change says what that tab was showing, and is refused if that's out of date.
 import json { Json }
-import ./logbook { Brush, Evidence, Row, applied, can_take_back }
+import ./logbook { Brush, Evidence, Row, applied, can_take_back, can_visit }
 import ./matching
 import ./plan { MeterId, Street, TransformerId }
 import ./progress { conclusion }
@@ -12,9 +12,20 @@ import ./week { DayPart, Span, all_week }
 
 // Other files can't write the fields, so every change is made here.
 pub type Work { pub readonly town_number: u32 = 1, pub readonly log: List<Row> = [] }
-  // Only `accept` can add a row, or alter one.
-  claim every method except [accept, take_back] { (old @log).starts_with(@log) }
-  claim every method except [accept] {
+  // No town gets a fourth visit, and a visit is the last word on its home.
+  claim @log.count(row => row.basis is :visit) <= 3
+  // allow(slow-guard): the inner loop runs only for a visit, so three times at most.
+  claim every at in 0..@log.size {
+    @log[at].basis is not :visit
+      or every later in at + 1..@log.size { @log[later].meter != @log[at].meter }
+  }
+  // Every visit stands for as long as its town does.
+  claim every method except [open_next_town] {
+    every row in old @log { row.basis is not :visit or @log.has(row) }
+  }
+  // Only `accept` and `send_crew` can add a row, and nothing can alter one.
+  claim every method except [accept, send_crew, take_back] { (old @log).starts_with(@log) }
+  claim every method except [accept, send_crew] {
     every row in @log { (old @log).has(row) }
   }
 
@@ -23,9 +34,9 @@ pub Work is Json { log as "moves" }
 
 pub fn Work.new() -> Work { Work {} }
 
-// What a tab shows: a town with its original records, and the evidence under the brush.
+// What a tab shows: an audit, its town's original records, and the evidence under the brush.
 pub data Shown {
-  town_number: u32,
+  work: Work,
   original: Records,
   witnesses: read Witnesses,
   span: Span,
@@ -49,14 +60,14 @@ spec fn Shown.gives(self, evidence: Evidence, move: Move) -> Bool {
 // Adds a row for the move that's suggested for a meter, and returns it.
 pub fn Work.accept(edit self, shown: Shown, meter: MeterId) -> Row? {
   spec records = applied(shown.original, old @log)
-  spec is_current = old @town_number == shown.town_number and shown.witnesses.records == records
+  spec is_current = old self == shown.work and shown.witnesses.records == records
   spec slots = shown.span.slots(shown.day_part)
   spec is_done = conclusion(shown.witnesses, old @log, meter) is not none
 
   claim @town_number == old @town_number
   claim if result is some(row) { @log == old @log + [row] } else { @log == old @log }
 
-  // The move passes the rule in this town, on the records that the saved moves give.
+  // The move passes the rule in this town, on the records that the saved log gives.
   claim if result is some(row) {
     is_current
       and row.meter == meter
@@ -103,7 +114,7 @@ pub fn Work.accept(edit self, shown: Shown, meter: MeterId) -> Row? {
     }
   }
 
-  if @town_number != shown.town_number { return none }
+  if self != shown.work { return none }
   if shown.witnesses.records != applied(shown.original, @log) { return none }
   if conclusion(shown.witnesses, @log, meter) is not none { return none }
   finding = try shown.witnesses.finding(meter, shown.span.slots(shown.day_part))
@@ -121,6 +132,27 @@ pub fn Work.accept(edit self, shown: Shown, meter: MeterId) -> Row? {
   row
 }
 
+// Adds a row for a visit, which puts a meter where the real wiring has it.
+pub fn Work.send_crew(edit self, seen: Work, meter: MeterId, actual: Records) -> Bool {
+  claim result == (old self == seen and can_visit(seen.log, meter))
+  claim @town_number == old @town_number
+  claim if result {
+    @log == old @log + [Row { meter, to: actual[meter], basis: :visit }]
+  } else {
+    @log == old @log
+  }
+
+  if self != seen or not can_visit(@log, meter) { return false }
+  @log.push(Row { meter, to: actual[meter], basis: :visit })
+  true
+}
+
+// Whatever else has been done, a visited home is recorded where the crew found it.
+pub proof fn visited_homes_stay(work: Work, original: Records, at: Int) {
+  require 0 <= at < work.log.size and work.log[at].basis is :visit
+  claim applied(original, work.log)[work.log[at].meter] == work.log[at].to
+}
+
 // Removes one move from the log, and returns it.
 pub fn Work.take_back(edit self, seen: Work, at: Int) -> Row? {
   claim (result is not none) == (old self == seen and can_take_back(seen.log, at))
@@ -135,9 +167,10 @@ pub fn Work.take_back(edit self, seen: Work, at: Int) -> Row? {
   @log.remove(at)
 }
 
-// Takes back the last row, and returns it.
+// Takes back the last row if it's a move, and returns it.
 pub fn Work.undo(edit self, seen: Work) -> Row? {
-  claim (result is not none) == (old self == seen and not seen.log.is_empty())
+  claim (result is not none)
+    == (old self == seen and seen.log.last() is some(last) and last.basis is not :visit)
   claim @town_number == old @town_number
   claim if result is some(row) { @log + [row] == old @log } else { @log == old @log }
 

@@ -21,6 +21,7 @@ pub live is_unreadable =
 pub live audit = @saved.value
 pub live town_number = @saved.value.town_number
 pub live log = @saved.value.log
+pub live can_undo = logbook.can_take_back(@log, @log.size - 1)
 
 pub live readings = town.make_up(@town_number)
 pub live swing = wiggles.town_swing(@readings.volts)
@@ -35,8 +36,13 @@ pub live total = load.town_week(@readings.usage, @current)
 // Each of these changes nothing if another tab has got ahead of this one, which then catches up.
 pub fn accept(meter: MeterId, witnesses: Witnesses, span: Span, day_part: DayPart) -> Row? {
   original = @readings.wiring.recorded
-  shown = Shown { town_number: @town_number, original, witnesses, span, day_part }
+  shown = Shown { work: @audit, original, witnesses, span, day_part }
   @saved.change(latest => latest.accept(shown, meter))
+}
+
+pub fn send_crew(seen: Work, meter: MeterId) -> Bool {
+  actual = @readings.wiring.actual
+  @saved.change(latest => latest.send_crew(seen, meter, actual))
 }
 
 pub fn take_back(at: Int) -> Row? {

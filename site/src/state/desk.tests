@@ -65,6 +65,36 @@ test "Take back is refused in a tab that's out of date" {
   expect saved_work(tab) == newer and says_behind(tab)
 }
 
+const cooper_st_visited = `{"town_number":1,"moves":[{"meter":37,"to":1,"basis":"visit"}]}`
+
+test "a tab that missed a visit is refused another, and catches up" {
+  tab = open_tab("/")
+  save_unheard(tab, cooper_st_visited)
+  screen.send_crew(tab, "1 Alder Row")
+  expect tab.stored(:unsent, "work") == cooper_st_visited and says_behind(tab)
+  expect text_of(tab, "#open, #standing, #visits") == "8 | Fits its record | 2 visits left"
+}
+
+test "a tab that missed a visit is refused a move, even if no record changed" {
+  tab = open_tab("/")
+  save_unheard(tab, `{"town_number":1,"moves":[{"meter":0,"to":0,"basis":"visit"}]}`)
+  tab.click("Accept move to T10")
+  expect text_of(tab, "#accepted, #visits") == "0 | 2 visits left" and says_behind(tab)
+}
+
+test "two tabs that both ask for the last visit don't both get it" {
+  (first, second) = (open_tab("/"), open_tab("/"))
+  for address in ["1 Alder Row", "3 Alder Row"] { screen.send_crew(first, address) }
+  first.click(screen.home("5 Alder Row"))
+  for step in ["Send a crew", "Send it"] {
+    first.click(step)
+    second.click(step)
+  }
+
+  expect saved_work(second) == work(1, [0, 1, 2].map(meter => Move { meter, to: 0 }))
+  expect text_of(second, "#visits") == "0 visits left" and says_behind(second)
+}
+
 test "a new town doesn't throw away another tab's moves without asking" {
   tab = open_tab("/")
   save_unheard(tab, work(1, [garden_walk]))
@@ -127,6 +157,14 @@ test "an audit that can't be read doesn't vanish without a word" {
   expect text_of(tab, "#accepted") == "0" and says_unreadable(tab)
   tab.click("Accept move to T10")
   expect saved_work(tab) == work(1, [garden_walk]) and not says_unreadable(tab)
+}
+
+test "a saved log with a fourth visit, or a move after a visit, isn't loaded" {
+  visits = [0, 1, 2].map(meter => `{"meter":` + "{meter}" + `,"to":0,"basis":"visit"}`).join(",")
+  extra = each("", `,{"meter":3,"to":0,"basis":"visit"}`, `,{"meter":1,"to":1}`)
+  tab = open_tab("/")
+  tab.store(:unsent, "work", `{"town_number":1,"moves":[` + visits + extra + `]}`)
+  expect says_unreadable(tab) == (extra != "")
 }
 
 test "whatever is saved, in either place, is shown in full or else reported" {

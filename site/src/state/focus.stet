@@ -23,7 +23,8 @@ pub live rival = if @picked_rival is some(id) and id != @recorded {
 
 // Each move of this meter turns the rival into the recorded transformer, and taking it back
 // reverses that.
-pub live has_traded_roles = desk.log.count(row => row.meter == @meter) % 2 == 1
+pub live has_traded_roles =
+  logbook.times_moved(desk.readings.wiring.recorded, desk.log, @meter) % 2 == 1
 
 // How well each meter's wiggle fits this one's.
 pub live likeness = survey.likeness(desk.wiggle_lines, @meter, brush.slots)
@@ -64,13 +65,20 @@ pub fn accept() {
   show_both(move.meter, left)
 }
 
+// `seen` is the audit that was on the screen when the crew was asked for.
+pub fn send_crew(seen: Work, meter: MeterId) {
+  left = desk.current[meter]
+  if not desk.send_crew(seen, meter) { return say_behind() }
+  if desk.current[meter] != left { show_both(meter, left) }
+}
+
 pub fn take_back(at: Int) {
   move = desk.take_back(at) else return say_behind()
   show_both(move.meter, move.to)
 }
 
 pub fn undo() {
-  if desk.log.is_empty() { return }
+  if not desk.can_undo { return }
   move = desk.undo_last() else return say_behind()
   show_both(move.meter, move.to)
 }

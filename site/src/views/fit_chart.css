@@ -28,7 +28,7 @@
 }
 .dot:not([data-standing="fits"]) { z-index: 1; width: 16px; height: 16px; --dot: var(--doubt) }
 .dot[data-standing="suggested"] { --dot: var(--to) }
-.dot[data-standing="settled"] { --dot: var(--done) }
+.dot:is([data-standing="settled"], [data-standing="confirmed"]) { --dot: var(--done) }
 .dot.dot.chosen { z-index: 2; width: 16px; height: 16px; outline: 1.5px solid var(--ink); --dot: var(--meter) }
 .dot:hover { outline: 1.5px solid light-dark(#00000080, #ffffff80) }
 

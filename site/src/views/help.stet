@@ -55,6 +55,10 @@ pub view Help(on.close) {
       " while the whole week has no clear match for it, and it fits its new record under the brush that moved it. The Log keeps each move's evidence, and can take a move back."
     </p>
     <p>
+      <b>"Send a crew"</b>
+      " finds which transformer really feeds a home, and puts its record there for good. A town has three visits."
+    </p>
+    <p>
       "Not every mistake shows over the whole week. Look at the homes marked “?”, try other hours, and press "
       <b>"Show answers"</b>
       " when you want to see every mistake."

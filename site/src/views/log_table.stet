@@ -24,6 +24,7 @@ fn line_at(at: Int) -> Line {
     why: match row.basis {
       :not_kept => "No evidence kept"
       :evidence(kept) => brush_text(kept.brush)
+      :visit => "Crew visit: its record was {if from == row.to { "right" } else { "wrong" }}"
     },
     figures: figures(row),
   }
@@ -48,7 +49,7 @@ pub view LogTable() {
   <data_table.Table
     table={@table}
     label="Log"
-    empty="Nothing yet. Accept a move, and it's listed here."
+    empty="Nothing yet. Accept a move or send a crew, and it's listed here."
   >
     // The usual body draws only the rows in view, and these vary in height and scroll with the
     // page.

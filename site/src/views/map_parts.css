@@ -27,7 +27,7 @@ text { text-anchor: middle; font-weight: 700; pointer-events: none }
 .flag circle { fill: var(--doubt); stroke: var(--ground) }
 .flag text { fill: var(--ground); font-size: 6.8px }
 [data-standing="suggested"] .flag circle { fill: var(--to) }
-[data-standing="settled"] .flag circle { fill: var(--done) }
+:is([data-standing="settled"], [data-standing="confirmed"]) .flag circle { fill: var(--done) }
 
 .transformer rect { fill: light-dark(#e0e5f0, #1a2338); stroke: #6677a0; stroke-width: 0.7; transition: fill 0.3s }
 .transformer text { fill: light-dark(#26304a, #cfd8ee); font-size: 7.2px }

@@ -93,7 +93,7 @@ pub view Home(meter: MeterId, on.press) {
     match @status {
       :suggested => <Flag symbol="!"/>
       :too_far | :week_disagrees | :unclear => <Flag symbol="?"/>
-      :settled => <Flag symbol="✓"/>
+      :settled | :confirmed => <Flag symbol="✓"/>
       else => {}
     }
   </g>

@@ -22,7 +22,9 @@ pub view Masthead() {
       <div>
         <dt>"Suggested"</dt><dd id="suggested" class="suggested">{brush.suggestions.size}</dd>
       </div>
-      <div><dt>"Accepted"</dt><dd id="accepted">{desk.log.size}</dd></div>
+      <div>
+        <dt>"Accepted"</dt><dd id="accepted">{desk.log.count(row => row.basis is not :visit)}</dd>
+      </div>
       <div>
         <dt>"Overloaded"</dt>
         <dd id="overloaded" class.overload={not @overloaded.is_empty()}>
@@ -40,7 +42,7 @@ view Buttons() {
   var shows_help = false
 
   <div class="buttons">
-    <button class="ghost small" disabled={desk.log.is_empty()} on.click={focus.undo()}>
+    <button class="ghost small" disabled={not desk.can_undo} on.click={focus.undo()}>
       <Icon name={icons.undo_2}/>"Undo"
     </button>
     <button class="ghost small" on.click={open_new_town()}>
@@ -67,8 +69,7 @@ action open_new_town() {
 
   seen = desk.audit
   if not seen.log.is_empty() {
-    detail =
-      "It has new readings and new mistakes. The moves that you've accepted here will be lost."
+    detail = "It has new readings and new mistakes. This town's log will be lost, with all its moves and visits."
     if not await dialog.confirm(
       "Open a new town?",
       detail,

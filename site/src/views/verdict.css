@@ -17,6 +17,9 @@ li {
 li strong { font-size: 1.05rem }
 small { color: var(--quiet); font-size: 0.72rem }
 
+.crew { display: flex; align-items: center; gap: 0.6rem }
+#visits { color: var(--quiet); font-size: 0.8rem }
+
 .overload { color: var(--overload) }
 
 @media (max-width: 600px) {

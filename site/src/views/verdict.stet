@@ -1,5 +1,7 @@
 // What the readings say about the chosen meter, and the button that accepts its move.
 import icons { Icon }
+import widgets/dialog
+import ../rules/logbook
 import ../rules/matching { Comparison, Finding, Objection, clear_lead, good_fit, least_shared }
 import ../rules/plan { transformer_name }
 import ../rules/survey
@@ -13,10 +15,9 @@ pub view Verdict() {
   live suggestion = survey.suggestion(brush.findings, focus.meter)
   live original = desk.readings.wiring.recorded[focus.meter]
 
-  // The button is about to be disabled, which would leave a keyboard nowhere.
   fn accept() {
     focus.accept()
-    Window.focus("next")
+    pass_focus_on()
   }
 
   <section class="panel" aria-labelledby="address">
@@ -55,7 +56,42 @@ pub view Verdict() {
       }
     </p>
     <Tests/>
+    <Crew/>
   </section>
+}
+
+// The button that was pressed is about to be disabled, which would leave a keyboard nowhere.
+fn pass_focus_on() {
+  Window.focus(if focus.next_meter is none { "address" } else { "next" })
+}
+
+view Crew() {
+  <div class="crew">
+    <button
+      class="small"
+      aria-describedby="visits"
+      disabled={not logbook.can_visit(desk.log, focus.meter)}
+      on.click={send_crew()}
+    >
+      <Icon name={icons.hard_hat}/>"Send a crew"
+    </button>
+    <span id="visits">{visits_text()}</span>
+  </div>
+}
+
+fn visits_text() -> Text {
+  "{logbook.visits_left(desk.log).with_noun("visit", "visits")} left"
+}
+
+action send_crew() {
+  skip if running
+
+  (seen, meter) = (desk.audit, focus.meter)
+  question = "Send a crew to {plan.address(meter)}?"
+  detail = "Its record will go to the transformer that really feeds it. This town has {visits_text()}, and a visit can't be taken back."
+  if not await dialog.confirm(question, detail, accept: "Send it", is_destructive: true) { return }
+  focus.send_crew(seen, meter)
+  pass_focus_on()
 }
 
 fn explanation(finding: Finding?, recorded: Str) -> Text {
@@ -68,6 +104,7 @@ fn explanation(finding: Finding?, recorded: Str) -> Text {
     :unclear =>
       "It doesn't follow {recorded} well, and nothing else is convincing. Try other hours."
     :too_few => "It shares {found.shared.with_noun("reading", "readings")} with {recorded}'s other homes here, and a fit needs {least_shared}."
+    :done(:confirmed) => "A crew found that {recorded} feeds it."
     :done(:settled(kept)) =>
       "It follows the other homes on {recorded} under the brush that moved it: {brush_text(kept)}."
   }

@@ -67,6 +67,7 @@ pub table Standing | label: Str {
   too_few          | "Too few readings"
   fits             | "Fits its record"
   settled          | "Settled"
+  confirmed        | "Confirmed by crew"
   left_out         | "Not brushed"
 }
 
@@ -79,6 +80,7 @@ pub fn standing(finding: Finding?) -> Standing {
     some(:too_few) => :too_few
     some(:fits) => :fits
     some(:done(:settled(_))) => :settled
+    some(:done(:confirmed)) => :confirmed
     none => :left_out
   }
 }
