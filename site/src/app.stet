@@ -3,8 +3,10 @@ import widgets/dialog { ConfirmDialog }
 import widgets/shortcuts
 import widgets/toasts { ToastList }
 import widgets/tooltips { Tooltips }
+import ./state/brush
 import ./state/desk
 import ./state/focus
+import ./views/ending { Ending }
 import ./views/fit_chart { FitChart }
 import ./views/help
 import ./views/hours { Hours }
@@ -52,6 +54,7 @@ view Page() {
         <FitChart/>
       </div>
       <div class="side case">
+        if brush.open_count == 0 { <Ending/> }
         <Verdict/>
         <Traces/>
         <Loads/>

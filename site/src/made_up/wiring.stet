@@ -71,17 +71,17 @@ pub fn Wiring.feeder(self, meter: MeterId, slot: Slot) -> TransformerId {
   }
 }
 
-// What a crew finds at a home. `trouble` is none if its record was right to begin with.
-pub data Visit { key meter: MeterId, trouble: Trouble?, is_right: Bool }
+// Whether a home's record is right now. `trouble` is none if its record was right to begin with.
+pub data Answer { key meter: MeterId, trouble: Trouble?, is_right: Bool }
 
 // The homes with a planted mistake, and any others that the moves have made wrong.
-pub fn Wiring.answers(self, records: Records) -> List<Visit> {
-  visits = meters.map(meter => {
-    Visit { meter, trouble: @trouble_at(meter), is_right: records[meter] == @actual[meter] }
+pub fn Wiring.answers(self, records: Records) -> List<Answer> {
+  homes = meters.map(meter => {
+    Answer { meter, trouble: @trouble_at(meter), is_right: records[meter] == @actual[meter] }
   })
 
-  visits.filter(visit => visit.trouble is not none or not visit.is_right)
+  homes.filter(home => home.trouble is not none or not home.is_right)
 }
 
 // No brush can settle these, since the rules for a move rightly refuse them.
-pub fn Visit.needs_crew(self) -> Bool { @trouble is some(:weak_radio | :wrong_address) }
+pub fn Answer.needs_crew(self) -> Bool { @trouble is some(:weak_radio | :wrong_address) }

@@ -94,3 +94,7 @@ pub spec fn last_sent(meter: MeterId, start: TransformerId, moves: [Move]) -> Tr
   last = moves.last() else return start
   if last.meter == meter { last.to } else { last_sent(meter, start, moves[..moves.size - 1]) }
 }
+
+pub fn count_changed(original: Records, records: Records) -> Int {
+  meters.count(meter => records[meter] != original[meter])
+}

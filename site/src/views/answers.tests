@@ -12,8 +12,7 @@ test "a whole audit corrects all that the readings can settle" {
   }
 
   tab.click("Show answers")
-  expect text_of(tab, "#score")
-    == "You've corrected 5 of the 7 records that the readings can settle."
+  expect text_of(tab, "#score") == "You've corrected 5 of 9 mistakes in the records."
   tab.click(css("dialog button", text: "13 Ember Lane"))
   tab.click("Dark")
   tab.click("Accept move to T6")
@@ -23,8 +22,7 @@ test "a whole audit corrects all that the readings can settle" {
   tab.click("Accept move to T3")
 
   tab.click("Show answers")
-  expect text_of(tab, "#score")
-    == "You've corrected 7 of the 7 records that the readings can settle."
+  expect text_of(tab, "#score") == "You've corrected 7 of 9 mistakes in the records."
   expect tab.texts(css("dialog li:not(.right) .outcome")).map(text => copy text.trim())
     == ["is recorded on T1, but fed by T11.", "is recorded on T6, but fed by T2."]
   tab.click("Back to the desk")
@@ -46,7 +44,7 @@ test "a move that spoils a right record is reported, and earns nothing" {
   tab.store(:unsent, "work", `{"town_number":1,"moves":[{"meter":3,"to":1},{"meter":83,"to":4}]}`)
   tab.click("Show answers")
   expect text_of(tab, "#score")
-    == "You've corrected 0 of the 7 records that the readings can settle. You've also moved 1 meter that had the right record."
+    == "You've corrected 0 of 9 mistakes in the records. You've also moved 1 meter that had the right record."
   expect tab.count(css("dialog li")) == 10
 }
 

@@ -56,7 +56,7 @@ pub view Help(on.close) {
     </p>
     <p>
       <b>"Send a crew"</b>
-      " finds which transformer really feeds a home, and puts its record there for good. A town has three visits."
+      " finds which transformer really feeds a home, and puts its record there for good. A town has three visits. The audit is finished when every home fits its record, is settled or has been visited."
     </p>
     <p>
       "Not every mistake shows over the whole week. Look at the homes marked “?”, try other hours, and press "

@@ -1,0 +1,52 @@
+import test_tabs { BrowserTab, css }
+import ../rules/records { Move }
+import ../screen { accept_move, open_log, send_crew, text_of }
+
+with test_tabs
+
+fn finish_town_1(tab: BrowserTab) {
+  for _ in 0..5 {
+    tab.click(css("#accept"))
+    tab.click("Next")
+  }
+
+  tab.click("Dark")
+  accept_move(tab, "13 Ember Lane", "T6")
+  tab.click("Reset hours")
+  tab.type("From", "192")
+  accept_move(tab, "9 Beacon Hill", "T3")
+  expect text_of(tab, "#open, #ending") == "2"
+  send_crew(tab, "11 Cooper St")
+  send_crew(tab, "6 Cooper St")
+}
+
+const finished = "Audit finished. 9 records changed. T10 overloaded."
+
+test "an audit is finished for just as long as no home is open" {
+  set_time_limit(2m)
+  tab = open_log()
+  finish_town_1(tab)
+  expect text_of(tab, "#open, #accepted, #ending, #visits") == "0 | 7 | {finished} | 1 visit left"
+  expect tab.is_disabled("Next") and tab.is_focused(css("#address"))
+  tab.click("Show answers")
+  expect text_of(tab, "#score") == "You've corrected 9 of 9 mistakes in the records."
+  tab.click("Back to the desk")
+
+  // So few hours put every other home in doubt.
+  tab.type("To", "200")
+  expect text_of(tab, "#ending") == finished
+
+  tab.click("Take back 9 Alder Row")
+  expect text_of(tab, "#open, #ending") == "1"
+}
+
+test "an audit can be finished on a phone, and a home that went there and back hasn't changed" {
+  set_time_limit(2m)
+  tab = open_log(moves: [Move { meter: 0, to: 1 }, Move { meter: 0, to: 0 }])
+  tab.resize(360, 740)
+  finish_town_1(tab)
+  expect text_of(tab, "#accepted, #ending") == "9 | {finished}"
+  expect not tab.overflows_horizontally(css("html"))
+  tab.tap("Take back 9 Beacon Hill")
+  expect text_of(tab, "#open, #ending") == "1"
+}
