@@ -85,7 +85,7 @@ main > * { min-width: 0 }
   .case { position: sticky; top: 0.75rem; align-self: start; min-height: min(100%, 100dvh - 5.4rem) }
 }
 
-@media (1041px <= width < 1270px) {
+@media (1041px <= width < 1330px) {
   :root { font-size: 85% }
 }
 

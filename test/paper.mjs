@@ -135,5 +135,26 @@ await withPage(async (page) => {
   await page.click("[aria-label='How it works']");
   await check("in the help", ["wiggle"]);
 
+  // The rest of the audit, with the solar home moved after dark and the others left to crews.
+  for (const label of ["Got it", "Reset hours", "Reset streets", "Log"]) await page.click("button", label);
+  for (let left = 4; left > 0; left--) {
+    await page.click("#next");
+    await page.changeLog("Accept");
+  }
+
+  for (const address of ["9 Beacon Hill", "11 Cooper St", "6 Cooper St"]) {
+    await page.click(".home", address);
+    await page.click("button", "Send a crew");
+    await page.changeLog("Send it");
+  }
+
+  await page.click("button", "Dark");
+  await page.click(".home", "13 Ember Lane");
+  await page.changeLog("Accept");
+  await check("once it's finished", [
+    "Audit finished.", "Open", "Settled", "0 visits left", "the key for ✓Done",
+    "68 m, 336 shared, 0.92 vs 0.05", "Whole week · Dark · Every street", "Crew visit: its record was wrong",
+  ]);
+
   assert.deepEqual(unreadable, [], `${unreadable.length} texts and keys can't be read`);
 });

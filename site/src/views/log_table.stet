@@ -37,9 +37,9 @@ fn figures(row: Row) -> Text? {
 
 pub view LogTable() {
   live columns = [
-    column("address", "Address", sortable: false),
-    column("from", "From", sortable: false),
-    column("to", "To", sortable: false),
+    column("address", "Address", sortable: false, width: 150),
+    column("from", "From", sortable: false, width: 70),
+    column("to", "To", sortable: false, width: 70),
     column("why", "Evidence", sortable: false),
     data_table.actions_column("Actions", width: 190),
   ]
