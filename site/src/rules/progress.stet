@@ -64,19 +64,17 @@ pub fn conclude(findings: Findings, done: Conclusions) -> Findings {
 }
 
 pub fn count_open(witnesses: Witnesses, done: Conclusions) -> Int {
-  spec wiggles = witnesses.wiggles
-  spec records = witnesses.records
+  // An audit isn't called finished while any home is open.
+  claim (result == 0) == every meter: MeterId { not is_open(witnesses, done, meter) }
 
-  claim result == meters.count(meter => {
-    done[meter] is none and not fits_record(wiggles, records, Street.all, all_week, meter)
-  })
+  proof plan.ids_are_listed()
+  meters.count(meter => is_open(witnesses, done, meter))
+}
 
-  // An audit isn't called finished while the week would move a home that hasn't been dealt with.
-  claim every meter: MeterId {
-    if done[meter] is none and has_better_match(wiggles, records, Street.all, all_week, meter) {
-      result > 0
-    }
-  }
+fn is_open(witnesses: Witnesses, done: Conclusions, meter: MeterId) -> Bool {
+  claim result
+    == (done[meter] is none
+      and not fits_record(witnesses.wiggles, witnesses.records, Street.all, all_week, meter))
 
-  meters.count(meter => done[meter] is none and witnesses.week_verdict(meter) is not :fits)
+  witnesses.week_verdict(meter) is not :fits and done[meter] is none
 }

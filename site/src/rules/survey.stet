@@ -242,6 +242,17 @@ pub fn Witnesses.finding(self, meter: MeterId, slots: [Slot]) -> Finding? {
     @allows(Move { meter, to: to.transformer }, slots)
   }
 
+  // And it comes with the figures that passed.
+  claim if result is some(finding) and finding.verdict is :move(to) {
+    matching.is_measured(
+      to,
+      @wiggles[meter],
+      line_of(@wiggles, @records, @streets, @records[meter], meter),
+      line_of(@wiggles, @records, @streets, to.transformer, none),
+      slots,
+    )
+  }
+
   // If any move passes it, and the week has no objection, one is suggested that fits at least as
   // well.
   claim every other: TransformerId {

@@ -2,11 +2,10 @@
 // saved, so each change says what that tab was showing, and is refused if that's out of date.
 import json { Json }
 import ./logbook { Brush, Evidence, Row, applied, can_take_back, can_visit }
-import ./matching
+import ./matching { Comparison, is_measured }
 import ./plan { MeterId, Street, TransformerId }
 import ./progress { conclusion }
 import ./records { Move, Records }
-import ./series { correlation }
 import ./survey { Witnesses, fits_record, line_of, passes_rule }
 import ./week { DayPart, Span, all_week }
 
@@ -46,15 +45,13 @@ pub data Shown {
 // Whether `evidence` has the brush that's shown, and the figures that it gives for a move.
 spec fn Shown.gives(self, evidence: Evidence, move: Move) -> Bool {
   (wiggles, records, streets) = (@witnesses.wiggles, @witnesses.records, @witnesses.streets)
-  own = wiggles[move.meter]
   peers = line_of(wiggles, records, streets, records[move.meter], move.meter)
   other = line_of(wiggles, records, streets, move.to, none)
-  shared = matching.shared_slots(own, peers, other, @span.slots(@day_part))
-  evidence.brush == Brush { span: @span, day_part: @day_part, streets }
-    and evidence.distance == plan.distance(move.meter, move.to)
-    and evidence.shared == shared.size
-    and evidence.fit == correlation(own, other, shared)
-    and evidence.recorded_fit == correlation(own, peers, shared)
+  Evidence { brush, distance, shared, fit, recorded_fit } = evidence
+  figures = Comparison { transformer: move.to, shared, fit, recorded_fit }
+  brush == Brush { span: @span, day_part: @day_part, streets }
+    and distance == plan.distance(move.meter, move.to)
+    and is_measured(figures, wiggles[move.meter], peers, other, @span.slots(@day_part))
 }
 
 // Adds a row for the move that's suggested for a meter, and returns it.
@@ -109,16 +106,21 @@ pub fn Work.accept(edit self, shown: Shown, meter: MeterId) -> Row? {
 
   // A tab that's up to date is refused only for those reasons, or if no move passes.
   claim every to: TransformerId {
-    if is_current and not is_done and shown.witnesses.allows(Move { meter, to }, slots) {
-      result is not none
+    if is_current and shown.witnesses.allows(Move { meter, to }, slots) {
+      result is not none or is_done
     }
   }
 
   if self != shown.work { return none }
   if shown.witnesses.records != applied(shown.original, @log) { return none }
+  finding = shown.witnesses.finding(meter, shown.span.slots(shown.day_part))
+  prove finding?.verdict is some(:move(_))
+    or every other: TransformerId { not shown.witnesses.allows(Move { meter, to: other }, slots) }
+
+  :move(to) = (try finding).verdict else return none
   if conclusion(shown.witnesses, @log, meter) is not none { return none }
-  finding = try shown.witnesses.finding(meter, shown.span.slots(shown.day_part))
-  :move(to) = finding.verdict else return none
+  prove every earlier in @log { earlier.basis is not :visit or earlier.meter != meter }
+
   evidence = Evidence {
     brush: Brush { span: shown.span, day_part: shown.day_part, streets: shown.witnesses.streets },
     distance: plan.distance(meter, to.transformer),
