@@ -19,9 +19,9 @@ pages are experimental and have been tried mostly in Chromium.
   still bears it out, and not that it's the true wiring. Only a crew finds that.
 - **A move or a visit applies to the whole week.** So once the record of the home that was rewired on
   Thursday has been corrected, its earlier load counts on the new transformer too.
-- **Saved moves are trusted.** They load without being held to the rules again, even if they were
-  edited into the browser's storage by hand. If two tabs save within about 5 ms, one change may be
-  lost without a word.
+- **The saved log is trusted.** Its moves and their evidence load without being held to the rules
+  again, even if they were edited into the browser's storage by hand. If two tabs save within about
+  5 ms, one change may be lost without a word.
 
 ## Using it
 
@@ -31,10 +31,15 @@ pages are experimental and have been tried mostly in Chromium.
   two transformers keep their colors, through an Undo too.
 - **Brush** hours by dragging over the week, and streets by dragging over the map or clicking their
   names. Some mistakes only show in the right hours.
-- **Replay** plays the week on the map, **Show answers** gives away every mistake, and **New town**
-  makes up another. The town and your moves are kept in the browser, even if it crashes, and **Undo**
-  takes a move back.
-- **Print it,** and it comes out dark on white, drawings included.
+- **Send a crew** to the chosen home, to put its record where its line really goes. A town has three
+  visits, and none can be taken back.
+- **Read the Log,** beside the two tables, for each move and its evidence, and each visit. **Show**
+  chooses a row's home and restores its brush, and **Take back** removes that move alone. **Undo** takes
+  back the last row, if that's a move.
+- **Bring Open down to 0,** and the audit is finished.
+- **Replay** plays the week on the map, **Show answers** gives away all nine mistakes, and **New town**
+  makes up another. The town and its log are kept in the browser, even if it crashes.
+- **Print it,** and it comes out dark on white, drawings included, with whichever table is showing.
 
 ## The rules, and how they're checked
 
@@ -52,7 +57,8 @@ readings.** It's proved that:
   least 0.20 above the recorded group's, over 48 or more brushed half-hours in which the meter and
   both groups all have a value.
 - A meter on a brushed street is compared with every other transformer. If any passes that rule, a
-  move is suggested unless the week disagrees, and none that passes fits better.
+  move is suggested unless the week disagrees or the home is done (below), and none that passes fits
+  better.
 - A meter is said to fit its record only at 0.70 or more, over 48 or more half-hours, and only if no
   other transformer, however far away, fits clearly better.
 
@@ -70,30 +76,47 @@ is brushed:
 - A meter that fits its record over the whole week is never offered a move, and Accept adds none.
 - A meter is never said to fit its record while the whole week finds a clearly better transformer.
 - The week disagrees in just those cases, and the finding then has the week's fit with the recorded
-  group. Any other verdict is the brush's own, and so are the figures in every case.
+  group. Any other verdict is the brush's own, unless the home is done, and so are the figures in
+  every case.
 
 Which transformer its sentence names is only tested, and so are its marks on the map, in the table
 and for Next.
 
 **Only a suggested move can be accepted.** It's proved that Accept adds only the suggested move, and
-only if it passes both rules on the records that the saved moves give, so never the same move twice
-running, and that a tab that's up to date isn't refused such a move. Undo takes off just the last
-move, and Undo and New town do nothing unless what's saved is what the tab showed. New town asks
-before it drops any moves. The compiler checks that the page saves in no other way. That each of the
-three hands the rules what's on the screen is only tested. So is saving where a crash can't reach,
-and the crash itself was tried only by hand.
+only if it passes both rules on the records that the saved log gives, so never the same move twice
+running. A tab that's up to date isn't refused such a move, unless the home is done. No change is made
+unless what's saved is what the tab showed. New town asks before it drops any rows, and Send a crew
+always asks. The compiler checks that the page saves only through those three, Take back and Undo.
+That each of the five hands the rules what's on the screen is only tested. So is saving where a crash
+can't reach, and the crash itself was tried only by hand.
 
-**The records are the original ones with just the log's rows applied in order.** The log has a row
-for each accepted move and each visit. A move can be taken back only while it's its home's latest row.
+**The records are the original ones with just the log's rows applied in order.** That's proved, and
+so is each change to the log. Accept and a visit add one row at its end. Take back removes just the
+one row, and only a move that's its home's latest. Undo removes the last row just if it's a move. The
+transformer that a row is shown as leaving is only tested.
 
-**A move's evidence is what passed the rules at Accept, and never changes.**
+**A move's evidence is what passed the rules at Accept, and never changes.** It's proved that the row
+keeps the brush, the distance, and the count and the two fits that the readings gave under that brush,
+and that no later change alters a row. That it reads back the same after a reload is only tested.
 
-**A visited home stays where the crew found it, and no town gets a fourth visit.**
+**A visited home stays where the crew found it, and no town gets a fourth visit.** It's proved that a
+log has at most three visits, that only New town removes one, that no row for the same home follows
+one, and that the home's record is where the visit put it. A tab that's up to date is refused a visit
+only if none is left or the home has had one. That the crew is handed the real wiring at the week's
+end is only tested.
 
 **A home that's done is offered no move.** It's "Confirmed by crew" once it has been visited. It's
 "Settled" while its latest row is a move with evidence, its week's finding is "No clear match", and
-that row's brush passes its record. *Open* counts the homes that aren't done and don't fit their
-records over the whole week, and the audit is finished while that's 0.
+that row's brush passes its record as the records now stand. It's proved that:
+
+- A home gets those two findings in just those cases. They replace its verdict under any brush that
+  includes its street, and change none of its figures and no other home's finding.
+- Such a home has no suggestion, and Accept adds no move for it.
+- A home is *open* just if it isn't done and doesn't fit its record over the whole week, and Open is 0
+  just if no home is.
+
+Open's other values are only tested. So are the marks on the map, in the table and for Next, what
+"Audit finished" reports, and that seven moves and two visits finish each of twenty towns.
 
 **Missing readings are never treated as zero.** It's proved that a missing reading gets no wiggle,
 that a correlation is only taken where both sides have a value, and that a mean or a median is that
@@ -106,15 +129,15 @@ tested that the page uses those words, marks an incomplete load likewise, and br
 gaps.
 
 **Every meter belongs to one transformer.** The records' type has exactly one transformer for each
-meter. Saved moves are checked as they're read. If one names a meter or a transformer that doesn't
-exist, none is loaded, and the page says so. It's proved that, after any number of moves, each meter
-is where its last move sent it or else where it began, and that it's in just the group that its
-record names, once.
+meter. A saved log is checked as it's read. If a row names a meter or a transformer that doesn't
+exist, or breaks the rules for visits, none is loaded, and the page says so. It's proved that, after
+any number of rows, each meter is where its last row sent it or else where it began, and that it's in
+just the group that its record names, once.
 
-**Moves leave total consumption exactly unchanged.** Energy is in whole watt-hours. It's proved that
-the transformers' totals add up to the readings that arrived whatever the records say, both for the
-week and for each half-hour. A transformer's week is the sum of its own load chart, and a move takes
-just that meter's readings off one chart and puts them on the other.
+**Moves and visits leave total consumption exactly unchanged.** Energy is in whole watt-hours. It's
+proved that the transformers' totals add up to the readings that arrived whatever the records say,
+both for the week and for each half-hour. A transformer's week is the sum of its own load chart, and a
+move takes just that meter's readings off one chart and puts them on the other.
 
 The proofs are about calls that return, so they don't rule out a panic. Nothing that's drawn is
 proved, and nor is the made-up town, or the code in state/ that feeds one rule's answer to the next.
@@ -124,7 +147,8 @@ compare a finger with a mouse, use two tabs at once, and use a tab that has miss
 
 A page test can't read colors, so two scripts in test/ drive Chromium from Node. One checks that
 transformers keep their colors. The other measures the contrast of every text and key in print, in
-five states of the page. Where the sheets break was checked only by eye, for Letter and A4.
+six states of the page. Where the sheets break was checked only by eye, for Letter and A4, and before
+there was a log.
 
 ## Choices that the brief left open
 
@@ -133,11 +157,13 @@ five states of the page. Where the sheets break was checked only by eye, for Let
 - Loads always cover the whole week and every street, so that a brush can't hide an overload.
   Kilowatts are compared directly with a transformer's rating.
 - Two of the nine mistakes, a weak radio and a wrong address, can't be corrected under the rules,
-  and are left for the crew.
-- A tab that has missed another tab's change refuses Accept, Undo and New town. It catches up and
+  so each needs a visit.
+- A tab that has missed another tab's change refuses to make one of its own. It catches up and
   says so, and the next click acts on what it now shows.
 - A home's recorded transformer starts out violet, and its rival teal. A move trades their roles and
-  not their colors, so once a home has been moved, it's the recorded one that's teal.
+  not their colors, so once a home has been moved, it's the recorded one that's teal. A visit that
+  changes the record does the same.
+- Take back chooses the row's home, as Undo does, so that both loads are seen to change.
 - A shortcut acts once for each press, however long its key is held.
 
 ## The code
@@ -146,10 +172,10 @@ five states of the page. Where the sheets break was checked only by eye, for Let
 |-|-|
 | rules/ | The rules and their claims, with no vars or views. Begin at matching.stet. Longer lemmas are in rules/proofs/. |
 | made_up/ | The town's wiring, homes and readings, from a seed. |
-| state/ | The saved moves, the brush, the chosen meter and the replay. |
+| state/ | The saved log, the brush, the chosen meter and the replay. |
 | views/ | The panels, each with its styles and its page tests. |
 
 The page uses Stet's look, data table, tabs, dialogs, toasts, tooltips, shortcuts, range slider and
 icons. It leaves out extra/zoomable, since a drag on the map brushes streets and can't also pan. It
-leaves out extra/undo, since the saved list of moves is already the history, and outlasts a reload. A
+leaves out extra/undo, since the saved log is already the history, and outlasts a reload. A
 toast only tells of a refusal, since one for a move would cover the load charts just as those change.
