@@ -40,6 +40,29 @@ pages are experimental and have been tried mostly in Chromium.
 - **Replay** plays the week on the map, **Show answers** gives away all nine mistakes, and **New town**
   makes up another. The town and its log are kept in the browser, even if it crashes.
 - **Print it,** and it comes out dark on white, drawings included, with whichever table is showing.
+- **Download loads,** in the Load panel, saves every transformer's week for a spreadsheet.
+
+## The file of loads
+
+It's a CSV file named for the town, such as `town-1-loads.csv`, in plain ASCII with CR LF after each
+line. After the headings come 4,032 rows: T1's 336 half-hours in order of time, then T2's, up to
+T12's. Like the charts, it goes by the records as they now stand, and covers the whole week and every
+street, whatever is brushed or chosen. Downloading it changes nothing.
+
+| Column | What it holds |
+|-|-|
+| Transformer | `T1` to `T12`. |
+| Time | When the half-hour begins, such as `Mon 00:00`. |
+| Load kW | The average power in that half-hour, from the readings that arrived. |
+| Rating kW | The transformer's rating. |
+| Spare kW | The rating less the load, which is negative in an overload. |
+| Missing readings | How many of the transformer's meters sent no reading for that half-hour. |
+| Note | `Load is at least this and spare is at most this` if any is missing, and otherwise empty. |
+
+Kilowatts are exact, with three decimals, a hyphen for minus, and no unit or thousands separator.
+
+**Look at Missing readings before you rely on a spare figure.** Where it isn't 0, the real load may be
+higher, and the room may not be there. Those are the half-hours that the charts mark "At least".
 
 ## The rules, and how they're checked
 
@@ -164,6 +187,8 @@ there was a log.
   not their colors, so once a home has been moved, it's the recorded one that's teal. A visit that
   changes the record does the same.
 - Take back chooses the row's home, as Undo does, so that both loads are seen to change.
+- The file of loads has two columns after the five that were asked for, so that a missing reading
+  can't pass for zero. Load and Spare stay plain numbers in every row, to sort and chart.
 - A shortcut acts once for each press, however long its key is held.
 
 ## The code
