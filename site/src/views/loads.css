@@ -1,4 +1,12 @@
 .loads { flex: 3 1 auto; --plot-height: 4rem; --partial: light-dark(#858ea6, #505b76) }
+
+/* The button stands beside two short lines, since a line of its own would squeeze the charts. */
+@media (width > 600px) {
+  .panel.loads > header { display: grid; grid-template-columns: auto 1fr auto; row-gap: 0 }
+  .legend { grid-area: 2 / 1 / auto / 3 }
+  button { grid-area: 1 / 3 / 3 }
+}
+
 .pair, figure { display: flex; flex: 1 1 auto; flex-direction: column; gap: 0.2rem; margin: 0 }
 figcaption {
   display: flex; flex-wrap: wrap; align-items: baseline; gap: 0 0.7rem; margin: 0 0 0 var(--axis-width);

@@ -1,6 +1,9 @@
 // The load on the two transformers in question. These charts always cover the whole week and every
 // street, so that a brush can't hide an overload.
+import browser
+import icons { Icon }
 import ../rules/load { Load }
+import ../rules/load_file
 import ../rules/plan { TransformerId, transformer_name }
 import ../rules/records { members }
 import ../rules/week { slot_count, time_label, whole_week }
@@ -24,12 +27,21 @@ pub view Loads() {
         <li><i class="key partial"></i>"At least: readings missing"</li>
         <li><i class="key earlier"></i>"Before your moves"</li>
       </ul>
+      <button class="small" on.click={download()}>
+        <Icon name={icons.download}/>"Download loads"
+      </button>
     </header>
     <div class="pair">
       for id in @pair { <LoadChart id={id} scale={@scale}/> }
       <TimeAxis span={whole_week}/>
     </div>
   </section>
+}
+
+// The file is written from the same curves and ratings that the charts draw.
+fn download() {
+  text = load_file.text(desk.curves, desk.readings.rated_watts)
+  Files.download(File([text], load_file.name(desk.town_number), type: "text/csv"))
 }
 
 // There's room above the rating, so that an overload usually appears without the axis changing.
