@@ -76,6 +76,13 @@ pub fn shows_fit(shown: Str, expected: F64) -> Bool {
   shown.replace("−", "-").to_float() is some(fit) and fit.is_near(expected, 0.01)
 }
 
+// The watts in each half-hour of a drawn load.
+pub fn bar_heights(tab: BrowserTab, selector: Str) -> List<Int> {
+  path = tab.attribute(css(selector), "d") else panic("{selector} isn't a path")
+  steps = path.split('V').list()[1..=336]
+  steps.map(step => -(step.replace("h1", "").to_int() else panic("{step} isn't a step")))
+}
+
 // The points of a drawn line, as a half-hour and a value.
 pub fn points(tab: BrowserTab, selector: Str) -> List<(Int, F64)> {
   path = tab.attribute(css(selector), "d") else panic("{selector} isn't a path")

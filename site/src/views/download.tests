@@ -1,5 +1,8 @@
 import test_tabs { BrowserTab, css, open_blank_tab, open_tab, role }
-import ../screen { accept_move, home, log_rows, send_crew, text_of }
+import ../made_up/town
+import ../rules/plan { meters }
+import ../rules/records { Move }
+import ../screen { accept_move, bar_heights, home, log_rows, open_log, send_crew, text_of }
 
 with test_tabs
 
@@ -96,4 +99,88 @@ test "a tap on a phone downloads the new town's loads" {
   expect found[0] == "T1,Mon 00:00,5.158,30.000,24.842"
   expect found[4031..] == ["T12,Sun 23:30,6.072,30.000,23.928"]
   expect not tab.overflows_horizontally(css("html"))
+}
+
+fn watts(cell: Str) -> Int {
+  cell.replace(".", "").to_int() else panic("{cell} isn't a figure")
+}
+
+// Brings each transformer's chart into view, and compares it with that transformer's rows.
+fn expect_file_matches_charts(tab: BrowserTab) {
+  lines = download(tab).lines()[1..].map(line => line.split(',').list().map(cell => copy cell))
+  for number in 1..=12 {
+    tab.click(css(`.transformer[data-transformer="` + "{number - 1}" + `"]`))
+    (chart, week) = ("#load-{number}", lines.filter(cells => cells[0] == "T{number}"))
+    expect bar_heights(tab, "{chart} .partial") == week.map(cells => watts(cells[2]))
+    expect bar_heights(tab, "{chart} .measured")
+      == week.map(cells => if cells[5] == "0" { watts(cells[2]) } else { 0 })
+    rating = tab.attribute(css("{chart} .rating"), "d")
+    expect week.all(cells => rating == "M0 -{watts(cells[3])}H336")
+  }
+}
+
+test "the file agrees with all twelve charts after moves, a visit, an Undo and a Take back" {
+  tab = open_log()
+  expect_file_matches_charts(tab)
+  accept_move(tab, "8 Garden Walk", "T10")
+  send_crew(tab, "11 Cooper St")
+  accept_move(tab, "9 Alder Row", "T1")
+  accept_move(tab, "7 Ember Lane", "T10")
+  expect_file_matches_charts(tab)
+  for step in ["Undo", "Take back 8 Garden Walk"] {
+    tab.click(step)
+    expect_file_matches_charts(tab)
+  }
+}
+
+test "a tab that has missed a move downloads what its charts show, and saves nothing" {
+  (tab, newer) = (open_tab("/"), screen.work(2, [Move { meter: 83, to: 9 }]))
+  tab.store(:unsent, "work", newer, is_heard: false)
+  expect_file_matches_charts(tab)
+  expect tab.downloads()[0].name == "town-1-loads.csv" and tab.stored(:unsent, "work") == newer
+}
+
+test "a download leaves the log, the rival and the rest of the screen as they were" {
+  tab = open_log()
+  accept_move(tab, "8 Garden Walk", "T10")
+  send_crew(tab, "6 Cooper St")
+  tab.click(screen.pole("T4"))
+  (shown, saved) = (tab.screen(), tab.stored(:unsent, "work"))
+  expect download(tab) == download(tab)
+  expect tab.screen() == shown and tab.stored(:unsent, "work") == saved
+}
+
+fn plain_figure(amount: Int) -> Text { (F64(amount) / 1000.0).to_fixed(3) }
+
+// The whole file, worked out from the raw readings.
+fn plain_lines(town_number: Int, moves: [Move]) -> List<Text> {
+  readings = town.make_up(town_number)
+  var records = copy readings.wiring.recorded
+  for move in moves { records[move.meter] = move.to }
+
+  var lines = List<Text>()
+  for id in 0..12 {
+    (group, rating) = (meters.filter(meter => records[meter] == id), readings.rated_watts[id])
+    for slot in 0..336 {
+      day = ["Mon", "Tue", "Wed", "Thu", "Fri", "Sat", "Sun"][slot / 48]
+      time = "{day} {(slot % 48 / 2).zero_pad(2)}:{if slot % 2 == 0 { "00" } else { "30" }}"
+      arrived = group.filter_map(meter => readings.usage[meter][slot])
+      (load, lost) = (2 * arrived.sum(wh => Int(wh)), group.size - arrived.size)
+      figures = [load, rating, rating - load].map(plain_figure).join(",")
+      note = if lost > 0 { "Load is at least this and spare is at most this" } else { "" }
+      lines.push("T{id + 1},{time},{figures},{lost},{note}")
+    }
+  }
+
+  lines
+}
+
+test "every row follows the raw readings, even with all the homes on one transformer" {
+  (town_number, moved) = each((1, 0), (2, 40), (1234, 96))
+  moves = meters[..moved].map(meter => Move { meter, to: 8 })
+  tab = open_log(town_number: town_number, moves: moves)
+  lines = download(tab).lines()[1..].map(line => copy line)
+  expect tab.downloads()[0].name == "town-{town_number}-loads.csv"
+  expect lines == plain_lines(town_number, moves)
+  expect lines.any(line => line.ends_with(",0,")) and lines.any(line => line.ends_with("most this"))
 }

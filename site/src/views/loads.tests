@@ -1,16 +1,10 @@
-import test_tabs { BrowserTab, css, open_tab }
+import test_tabs { css, open_tab }
 import ../made_up/town { Town }
 import ../rules/plan { meters }
 import ../rules/records { Move }
-import ../screen { points, t10, t9, text_of, work }
+import ../screen { bar_heights, points, t10, t9, text_of, work }
 
 with test_tabs
-
-fn bar_heights(tab: BrowserTab, selector: Str) -> List<Int> {
-  path = tab.attribute(css(selector), "d") else panic("{selector} isn't a path")
-  steps = path.split('V').list()[1..=336]
-  steps.map(step => -(step.replace("h1", "").to_int() else panic("{step} isn't a step")))
-}
 
 fn watts(readings: Town, group: [Int]) -> List<Int> {
   List.filled_by(336, slot => 2 * group.sum(meter => Int(readings.usage[meter][slot] else 0)))
