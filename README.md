@@ -162,6 +162,16 @@ proved that the transformers' totals add up to the readings that arrived whateve
 both for the week and for each half-hour. A transformer's week is the sum of its own load chart, and a
 move takes just that meter's readings off one chart and puts them on the other.
 
+**The file of loads agrees with the charts.** It's proved that the loads that it's given become one
+row for each transformer and half-hour, in order, and that each row's load, rating and spare read back
+to the watt. A row has its count of missing readings, and lacks the note just if every meter on that
+transformer reported. It's only tested that the button hands over the loads that the charts draw, how
+names, times and figures are spelled, and that the rows are joined into plain ASCII. Tests compare the
+file with all twelve charts after moves, a visit, an Undo and a Take back, and with the raw readings.
+
+**Downloading changes nothing.** The compiler's check on saving, above, covers the button too. That it
+leaves the brush and the chosen home alone is only tested.
+
 The proofs are about calls that return, so they don't rule out a panic. Nothing that's drawn is
 proved, and nor is the made-up town, or the code in state/ that feeds one rule's answer to the next.
 Page tests read back the figures, traces, loads, dots and lights, and compare them with the raw
