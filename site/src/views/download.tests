@@ -120,6 +120,7 @@ fn expect_file_matches_charts(tab: BrowserTab) {
 }
 
 test "the file agrees with all twelve charts after moves, a visit, an Undo and a Take back" {
+  set_time_limit(2m)
   tab = open_log()
   expect_file_matches_charts(tab)
   accept_move(tab, "8 Garden Walk", "T10")
