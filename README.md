@@ -63,117 +63,116 @@ Kilowatts are exact, with three decimals, a hyphen for minus, and no unit or tho
 
 **Look at Missing readings before you rely on a spare figure.** Where it isn't 0, the real load may be
 higher, and the room may not be there. Those are the half-hours that the charts mark "At least".
+Even at 0, the figure is only as right as the records. The note doesn't warn of a mistake that you
+haven't corrected yet, or of the days before a home was rewired (see Limits).
 
 ## The rules, and how they're checked
 
-A meter's *wiggle* is its voltage less the town's swing, which is the median of every meter's
-departure from its own mean. Its *fit* with a group is the correlation of its wiggle with their
-average, rounded to two places. A meter is left out of its own group's average.
+Each rule below says what's proved and what's only tested. These gaps apply to all of them:
+
+- **The proofs cover the calculations, and not the screen.** It's only tested that the page gives them
+  the right town, brush and home, and shows their answers in its words, charts, marks and tables.
+- **Nothing proves that a suggested move is the true wiring.** That's tested on made-up towns, with
+  every street brushed, for the week and for each day. The making of those towns is only tested too.
+- **Correlations and distances are only tested,** against a second formula and against the map. So is
+  the choice between "Too few readings" and "No clear match".
+- **Saving and reloading are only tested,** and a browser's crash was tried only by hand.
+- **A proof doesn't rule out a panic,** where a calculation stops with an error and gives no answer.
+
+The town's *swing* is the median of how far each meter's voltage is from its own mean. A meter's
+*wiggle* is its voltage less that swing, centered on zero. Its *fit* with a transformer is the
+correlation of its wiggle with the average wiggle of that transformer's homes, rounded to two places.
+*Clearly better* means a fit of 0.70 or more that's at least 0.20 above the fit with the recorded
+transformer, over 48 or more brushed half-hours in which the meter and both averages have a value.
 
 **A move is suggested only to a nearby transformer that fits clearly better over enough shared
 readings.** It's proved that:
 
-- The swing is that median, and each wiggle is the reading less the swing and one level for the week.
-- A group's average is of just the meters that are recorded on it and on a brushed street, each
-  counted once, without the meter that's being judged.
-- Every suggestion is for another transformer within 100 m, with a fit of 0.70 or more that's at
-  least 0.20 above the recorded group's, over 48 or more brushed half-hours in which the meter and
-  both groups all have a value.
-- A meter on a brushed street is compared with every other transformer. If any passes that rule, a
-  move is suggested unless the week disagrees or the home is done (below), and none that passes fits
-  better.
-- A meter is said to fit its record only at 0.70 or more, over 48 or more half-hours, and only if no
-  other transformer, however far away, fits clearly better.
+- The swing and the wiggles are worked out as above.
+- A transformer's average counts each home that's recorded on it and on a brushed street, once. It
+  leaves out the meter that's being judged.
+- Every suggestion is for another transformer, within 100 m, that fits clearly better.
+- If a meter on a brushed street has any such transformer, the one that fits best is suggested, unless
+  the week disagrees or the home is done (both below).
+- A meter "Fits its record" only at 0.70 or more, over 48 or more half-hours, and only if no other
+  transformer, however far away, fits clearly better.
 
-These proofs take the correlation and the distance as the code works them out. Both are only tested,
-against a second formula and against the map. So is the choice between "too few readings" and "no
-clear match". Nothing proves that a suggested move is the true wiring. That's tested on made-up
-towns, with every street brushed, for the week and for each day.
-
-**A brush can't overrule the whole week.** The *week's finding* is what the rules above say of a
-meter over every hour and every street, on the records as they now stand. If one of the brush and the
-week passes the record, and the other finds a clearly better transformer, near or far, the finding is
-"The week disagrees". Such a meter is in doubt, and has no move to accept. It's proved that, whatever
-is brushed:
+**A brush can't overrule the whole week.** Each meter is also judged over every hour and every street,
+on the records as they now stand. It's proved that, whatever is brushed:
 
 - A meter that fits its record over the whole week is never offered a move, and Accept adds none.
 - A meter is never said to fit its record while the whole week finds a clearly better transformer.
-- The week disagrees in just those cases, and the finding then has the week's fit with the recorded
-  group. Any other verdict is the brush's own, unless the home is done, and so are the figures in
-  every case.
+- Unless the home is done, the finding is "The week disagrees" just when the brush passes the record
+  and the week finds a clearly better transformer, or the other way round. It offers no move, and
+  gives the week's fit with the recorded transformer. Which transformer it names is only tested.
+- Any other finding is the brush's own, unless the home is done. The other figures are the brush's.
 
-Which transformer its sentence names is only tested, and so are its marks on the map, in the table
-and for Next.
+**Only a suggested move can be accepted.** It's proved that Accept adds just the move that's suggested
+on the records as they're saved, so never the same move twice running. A tab that's up to date is
+never refused that move.
 
-**Only a suggested move can be accepted.** It's proved that Accept adds only the suggested move, and
-only if it passes both rules on the records that the saved log gives, so never the same move twice
-running. A tab that's up to date isn't refused such a move, unless the home is done. No change is made
-unless what's saved is what the tab showed. New town asks before it drops any rows, and Send a crew
-always asks. The compiler checks that the page saves only through those three, Take back and Undo.
-That each of the five hands the rules what's on the screen is only tested. So is saving where a crash
-can't reach, and the crash itself was tried only by hand.
+**The log isn't changed behind your back.** It's proved that a tab makes no change unless what's saved
+is what it showed (but see Limits, on two tabs at once). So is that New town asks before it drops any
+rows, and that Send a crew always asks. The compiler checks that the page saves only by an Accept, a
+visit, a Take back, an Undo or a New town. Which button does which is only tested.
 
 **The records are the original ones with just the log's rows applied in order.** That's proved, and
 so is each change to the log. Accept and a visit add one row at its end. Take back removes just the
-one row, and only a move that's its home's latest. Undo removes the last row just if it's a move. The
-transformer that a row is shown as leaving is only tested.
+one row, and only a move that's its home's latest. Undo removes the last row if that's a move, and
+otherwise does nothing. The Log's From column is only tested.
 
 **A move's evidence is what passed the rules at Accept, and never changes.** It's proved that the row
-keeps the brush, the distance, and the count and the two fits that the readings gave under that brush,
-and that no later change alters a row. That it reads back the same after a reload is only tested.
+keeps the brush, the distance, the count of shared readings and both fits, and that no later change
+alters a row.
 
-**A visited home stays where the crew found it, and no town gets a fourth visit.** It's proved that a
-log has at most three visits, that only New town removes one, that no row for the same home follows
-one, and that the home's record is where the visit put it. A tab that's up to date is refused a visit
-only if none is left or the home has had one. That the crew is handed the real wiring at the week's
-end is only tested.
+**A visited home stays where the crew found it, and no town gets a fourth visit.** Both are proved.
+So is that only New town removes a visit, and that a tab that's up to date is refused one only if none
+is left or the home has had one. That the crew finds the real wiring at the week's end is only tested.
 
-**A home that's done is offered no move.** It's "Confirmed by crew" once it has been visited. It's
-"Settled" while its latest row is a move with evidence, its week's finding is "No clear match", and
-that row's brush passes its record as the records now stand. It's proved that:
+**A home that's done is offered no move.** A home is *done* if it has either of these findings:
 
-- A home gets those two findings in just those cases. They replace its verdict under any brush that
-  includes its street, and change none of its figures and no other home's finding.
-- Such a home has no suggestion, and Accept adds no move for it.
-- A home is *open* just if it isn't done and doesn't fit its record over the whole week, and Open is 0
-  just if no home is.
+- "Confirmed by crew", once it has been visited, and never before. That's proved.
+- "Settled", while its latest row is a move with evidence, the whole week gives "No clear match", and
+  that move's brush passes the record as it now stands. That's proved, apart from two steps. Finding
+  the hours of that brush is only tested. **That the latest row is the one used, where a home has
+  several, is neither proved nor tested.**
 
-Open's other values are only tested. So are the marks on the map, in the table and for Next, what
-"Audit finished" reports, and that seven moves and two visits finish each of twenty towns.
+It's proved that a done home has no suggestion, and that Accept adds no move for it. Its finding is
+the same under any brush that includes its street, and changes no figure and no other home's finding.
 
-**Missing readings are never treated as zero.** It's proved that a missing reading gets no wiggle,
-that a correlation is only taken where both sides have a value, and that a mean or a median is that
-of the readings that arrived. A half-hour's load counts as complete only if every meter in the group
-reported, and a week only if all its half-hours are. The words "Within its rating" are given just for
-a complete week with no half-hour over the rating. The peak, and the counts of overloaded and
-incomplete half-hours, are proved exact. A home's, a transformer's or the town's energy counts as
-complete just if every reading behind it arrived, and is otherwise worded as "at least". It's only
-tested that the page uses those words, marks an incomplete load likewise, and breaks its traces at
-gaps.
+**Open is 0 just when every home is done or fits its record over the whole week.** That's proved, but
+it doesn't mean that every record is right (see Limits). Open's other values are only tested, and so
+is that seven moves and two visits finish each of twenty towns.
 
-**Every meter belongs to one transformer.** The records' type has exactly one transformer for each
-meter. A saved log is checked as it's read. If a row names a meter or a transformer that doesn't
-exist, or breaks the rules for visits, none is loaded, and the page says so. It's proved that, after
-any number of rows, each meter is where its last row sent it or else where it began, and that it's in
-just the group that its record names, once.
+**Missing readings are never treated as zero.** It's proved that:
+
+- A missing reading gets no wiggle, and is left out of every mean, median and correlation.
+- A load or a week's energy counts as complete just if every reading behind it arrived. The wording
+  for any other begins "at least".
+- "Within its rating" is the wording just for a complete week with no half-hour over the rating.
+- A transformer's peak and its overloaded hours are those of the readings that arrived. Where some are
+  missing, the real ones may be higher.
+
+**Every meter belongs to one transformer.** It's proved that, after any number of rows, each meter is
+counted once, on the transformer where its last row sent it or else where it began. A saved log is
+checked as it's read, which is only tested. If a row names a meter or a transformer that doesn't
+exist, or breaks the rules for visits, none is loaded, and the page says so.
 
 **Moves and visits leave total consumption exactly unchanged.** Energy is in whole watt-hours. It's
 proved that the transformers' totals add up to the readings that arrived whatever the records say,
-both for the week and for each half-hour. A transformer's week is the sum of its own load chart, and a
-move takes just that meter's readings off one chart and puts them on the other.
+both for the week and for each half-hour. So is that a transformer's week is the sum of its own load
+chart, and that a move takes just that meter's readings off one chart and puts them on the other.
 
-**The file of loads agrees with the charts.** It's proved that the loads that it's given become one
-row for each transformer and half-hour, in order, and that each row's load, rating and spare read back
-to the watt. A row has its count of missing readings, and lacks the note just if every meter on that
-transformer reported. It's only tested that the button hands over the loads that the charts draw, how
-names, times and figures are spelled, and that the rows are joined into plain ASCII. Tests compare the
-file with all twelve charts after moves, a visit, an Undo and a Take back, and with the raw readings.
+**The file of loads agrees with the charts.** It's proved that each transformer and half-hour gets one
+row, in order, with its load, rating and spare exact to the watt. A row has its count of missing
+readings, and has the note just if any is missing. The rest is only tested: that the button uses the
+charts' loads, that the headings, names and times are the right ones, and that the rows are written
+out as plain ASCII. Tests compare the file with all twelve charts after moves, a visit, an Undo and a
+Take back, and with the raw readings.
 
-**Downloading changes nothing.** The compiler's check on saving, above, covers the button too. That it
-leaves the brush and the chosen home alone is only tested.
+**Downloading changes nothing.** That's only tested, for the log and the records as well as for the
+brush and the chosen home.
 
-The proofs are about calls that return, so they don't rule out a panic. Nothing that's drawn is
-proved, and nor is the made-up town, or the code in state/ that feeds one rule's answer to the next.
 Page tests read back the figures, traces, loads, dots and lights, and compare them with the raw
 readings or with a second, plain model of the fits. They also play a whole audit, interrupt drags,
 compare a finger with a mouse, use two tabs at once, and use a tab that has missed another's saves.
