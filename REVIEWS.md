@@ -1,5 +1,58 @@
 # Reviews
 
+## 2027-01-09, at 4207eff
+
+**One small bug.** It loses no data, and makes no figure wrong.
+
+### The bug: clicking a dot in the fit chart often chooses the home beside it
+
+- **Input.** Open town 1 in Chromium, in a window of 1400 by 1000. In "Fit with the recorded group",
+  point at the very middle of the dot for 3 Ember Lane, and click. It's the second dot from the left in
+  T9's column, at 0.82, and there's clear space between it and the next.
+- **The right answer.** The tooltip names 3 Ember Lane, and the click chooses it. The chart has "a dot
+  for each meter", and this is the only one that's drawn under the pointer.
+- **What it did.** The tooltip said "5 Ember Lane: fit 0.77", and the click chose 5 Ember Lane.
+- **How often.** I clicked the middle of each of town 1's 96 dots, with 8 Garden Walk chosen before each
+  click. Another home was chosen for 42 of them at 1400 by 1000, 46 at 1366 by 650, and 10 at 1920 by
+  950. In none of those was the pointer on that other home's painted dot.
+- **It can happen with a suggested move too,** as it did for 4 of the 270 marked dots in towns 1 to 30.
+  In town 8, at 1400 by 1000, click the middle of 15 Ember Lane's dot, the teal one in T10's column.
+  13 Ember Lane stays chosen, and "Accept move to T6" is still for that home.
+
+### What else I tried
+
+All of it was on the built site in Chromium, apart from the last line.
+
+- Ten screens from 320 to 2560 pixels wide, with phones on their side. Nothing runs off the page, and
+  the middle of every home and transformer on the map can be hit.
+- Double clicks and double taps on Take back, Send a crew and Send it. Each acts once.
+- The Meters table: searches, a filter whose last row has been accepted, and reaching all 96 rows by
+  Tab and by scrolling a phone's cards. Sorting the Transformers table, and a visit by keyboard alone.
+- Audits saved by two earlier versions (9c3fea7 and ad8e890) load in full. A tab that's still running
+  one of those didn't overwrite the new log.
+- Storage that's blocked, that's full and then freed, or that holds a save cut short. The page says so
+  each time. Going Back to the page shows what another tab did meanwhile.
+- Serving it from a subfolder, and over plain HTTP by a name. Opened as a file, it says that it needs
+  a web server. A replay that runs round the week and starts again.
+- Through the rules: in towns 1 to 1,000, no one correction shows an overload on its new transformer
+  that the real wiring lacks. In towns 1 to 200, I brushed every street and pair of streets with each
+  day, Daylight, Dark and the whole week, before and after the week's moves. That found one wrong move.
+
+### For the owner to decide
+
+1. **That wrong move takes only three clicks to find.** It's the known limit in item 2 of the review
+   below, with no dragging. In town 116, click Cooper St, Ember Lane and Wednesday. 8 Ember Lane is
+   offered T10, at 0.71 vs −0.15, though T6 feeds it. Accept, and it's Settled. Six rightly recorded
+   homes on T10 then turn to "No clear match", and Open goes from 9 to 14. So the doubt falls on them,
+   and the wrong home has a ✓.
+2. **A slow double tap on Take back can remove two moves.** With five moves in the log, on a phone, tap
+   the first row's Take back twice, 350 ms apart. The next row slides under the finger, and three are
+   left. At 200 ms, only one goes. Undo doesn't bring a move back, so it has to be found and accepted
+   again. Should a Take back be undoable?
+3. **The A key accepts a move that's out of sight.** Scroll down to the Meters table, open the Finding
+   filter, and type "clear", as if to pick "No clear match". 8 Garden Walk moves to T10, with its
+   address and the Accepted count off the screen. Should shortcuts rest while a filter is open?
+
 ## 2027-01-09, at b0478fc
 
 **No bug found.**
