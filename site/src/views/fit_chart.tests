@@ -1,7 +1,7 @@
-import test_tabs { BrowserTab, css, open_tab }
+import test_tabs { BrowserTab, css, open_tab, role, wait }
 import ../made_up/town
 import ../model
-import ../screen { shows_fit, t10, text_of }
+import ../screen { log_rows, meter_at, open_log, shows_fit, t10, text_of }
 
 with test_tabs
 
@@ -55,4 +55,57 @@ test "a dot picks its meter, and only the brushed streets have dots" {
   expect text_of(tab, "#address") == "9 Dynamo Way"
   tab.click("Alder Row")
   expect tab.count(css(".dot")) == 8
+}
+
+const panel = css(".fits")
+
+fn open_desktop(town_number: Int) -> BrowserTab {
+  tab = open_log(town_number: town_number)
+  tab.set_reduced_motion(true)
+  tab.resize(1400, 1000)
+  tab
+}
+
+// Where an element's middle is in the chart's panel, which stays the same when the page scrolls.
+fn place(tab: BrowserTab, target: Str) -> (F64, F64) {
+  ((x, y), box) = (middle(tab, target), tab.bounding_box(panel))
+  (x - box.x, y - box.y)
+}
+
+fn dot_place(tab: BrowserTab, wanted: Str) -> (F64, F64) { place(tab, dot(meter_at(wanted))) }
+
+fn tooltips_at(tab: BrowserTab, spot: (F64, F64)) -> List<Text> {
+  tab.point_at(panel, spot.0, spot.1)
+  wait(500ms)
+  tab.texts(role(:tooltip))
+}
+
+// Gives the home that's chosen afterward.
+fn click_at(tab: BrowserTab, spot: (F64, F64)) -> Text {
+  tab.point_at(panel, spot.0, spot.1)
+  tab.pointer_down()
+  tab.pointer_up()
+  text_of(tab, "#address")
+}
+
+test "a dot's middle names and chooses its own home, and a click far from any does nothing" {
+  set_time_limit(2m)
+  tab = open_desktop(1)
+  expect tooltips_at(tab, dot_place(tab, "3 Alder Row")) == ["3 Alder Row: fit 0.88"]
+  for wanted in ["3 Alder Row", "5 Alder Row"] {
+    expect click_at(tab, dot_place(tab, wanted)) == wanted
+  }
+
+  column = place(tab, css(".columns-behind span", text: "T3"))
+  empty = (column.0, place(tab, css(".level span", text: "0.00")).1)
+  expect tooltips_at(tab, empty).is_empty() and click_at(tab, empty) == "5 Alder Row"
+}
+
+test "Accept moves the home whose dot was clicked, and not the chosen one beside it" {
+  tab = open_desktop(8)
+  expect text_of(tab, "#address") == "13 Ember Lane"
+  expect click_at(tab, dot_place(tab, "15 Ember Lane")) == "15 Ember Lane"
+  tab.click("Accept move to T6")
+  [row] = log_rows(tab) else panic("one move was accepted")
+  expect row.starts_with("15 Ember Lane | T10 | T6 |") and row.contains("327 shared, 0.88 vs 0.06")
 }
