@@ -1,5 +1,5 @@
-// Opens the built site in Chromium, for the scripts beside this file. They check the colors that
-// are painted, which a page test can't read.
+// Opens the built site in Chromium, for the scripts beside this file. They do what a page test
+// can't, such as reading the colors that are painted, or pressing with a finger that has a width.
 import { spawn, spawnSync } from "node:child_process";
 import { once } from "node:events";
 import { existsSync, mkdtempSync, readFileSync } from "node:fs";
