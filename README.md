@@ -27,6 +27,8 @@ pages are experimental and have been tried mostly in Chromium.
 
 - **Click a home,** and the homes whose voltage wiggles like it light up. Its traces are laid over
   its recorded group's and a rival's. Click any transformer to make that the rival.
+- **Click or tap in the fit chart** to choose the home whose dot is nearest, within 12 pixels. The
+  tooltip names it first.
 - **Accept a suggested move,** and both load charts redraw. One of them may be over its rating. The
   two transformers keep their colors, through an Undo too.
 - **Brush** hours by dragging over the week, and streets by dragging over the map or clicking their
@@ -173,14 +175,19 @@ Take back, and with the raw readings.
 **Downloading changes nothing.** That's only tested, for the log and the records as well as for the
 brush and the chosen home.
 
+**A press in the fit chart chooses the home whose dot has its middle nearest, within 12 pixels.** Given
+the dots' middles and the pointer's place, it's proved that a home is found just if a dot is within 12
+pixels, and that no dot is nearer than that home's. Measuring the dots, and the tooltip, are only tested.
+A script presses all 96 middles on three screens, by mouse and by finger, and other places around them.
+
 Page tests read back the figures, traces, loads, dots and lights, and compare them with the raw
 readings or with a second, plain model of the fits. They also play a whole audit, interrupt drags,
 compare a finger with a mouse, use two tabs at once, and use a tab that has missed another's saves.
 
-A page test can't read colors, so two scripts in test/ drive Chromium from Node. One checks that
-transformers keep their colors. The other measures the contrast of every text and key in print, in
-six states of the page. Where the sheets break was checked only by eye, for Letter and A4, and before
-there was a log.
+A page test can't read colors, or press with a wide finger, so three scripts in test/ drive Chromium
+from Node. One presses the dots, and one checks that transformers keep their colors. The third measures
+the contrast of every text and key in print, in six states of the page. Where the sheets break was
+checked only by eye, for Letter and A4, and before there was a log.
 
 ## Choices that the brief left open
 
@@ -198,6 +205,7 @@ there was a log.
 - Take back chooses the row's home, as Undo does, so that both loads are seen to change.
 - The file of loads has two columns after the five that were asked for, so that a missing reading
   can't pass for zero. Load and Spare stay plain numbers in every row, to sort and chart.
+- A press in the fit chart goes by where it began, and chooses nothing if it's dragged over 12 pixels.
 - A shortcut acts once for each press, however long its key is held.
 
 ## The code

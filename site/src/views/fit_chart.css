@@ -21,7 +21,7 @@
 
 .dot, .stem { position: absolute; transition: left 0.6s, top 0.25s, bottom 0.25s }
 
-/* The border is a margin for the pointer, and isn't painted. */
+/* The border isn't painted. It keeps an outline clear of the dot. */
 .dot {
   width: 12px; height: 12px; min-height: 0; padding: 0; border: 3px solid transparent; border-radius: 50%;
   background: var(--dot, #7f8fb8) padding-box; translate: -50% -50%; cursor: pointer;
@@ -31,6 +31,13 @@
 .dot:is([data-standing="settled"], [data-standing="confirmed"]) { --dot: var(--done) }
 .dot.dot.chosen { z-index: 2; width: 16px; height: 16px; outline: 1.5px solid var(--ink); --dot: var(--meter) }
 .dot:hover { outline: 1.5px solid light-dark(#00000080, #ffffff80) }
+
+/*
+The field hears a pointer as far from its dots as aim.reach, even past its own edge. Only the dot that's
+pointed at can be hovered, from that far too, which gives it the tooltip.
+*/
+.field::before, .pointed::before { content: ""; position: absolute; inset: -13px }
+.field:hover .dot:not(.pointed) { pointer-events: none }
 
 .stem { width: 1px; background: var(--to); translate: -50% 0; pointer-events: none }
 .stem::before {

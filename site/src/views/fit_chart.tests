@@ -109,3 +109,22 @@ test "Accept moves the home whose dot was clicked, and not the chosen one beside
   [row] = log_rows(tab) else panic("one move was accepted")
   expect row.starts_with("15 Ember Lane | T10 | T6 |") and row.contains("327 shared, 0.88 vs 0.06")
 }
+
+test "a press may slip a little, but one that's dragged away chooses nothing" {
+  tab = open_desktop(1)
+  (x, y) = dot_place(tab, "9 Alder Row")
+  for (slip, chosen) in [(30.0, "8 Garden Walk"), (6.0, "9 Alder Row")] {
+    tab.point_at(panel, x, y)
+    tab.pointer_down()
+    tab.point_at(panel, x, y - slip)
+    tab.pointer_up()
+    expect text_of(tab, "#address") == chosen
+  }
+}
+
+test "Tab skips the dots, but one that's pressed with no pointer chooses its own home" {
+  tab = open_tab("/")
+  expect tab.count(css(`.fits [tabindex="-1"]`)) == 96
+  tab.press_in(dot(1), "enter")
+  expect text_of(tab, "#address") == "3 Alder Row"
+}
