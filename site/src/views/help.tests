@@ -1,5 +1,5 @@
 // When the shortcuts act, and when a key is left to a list or a dialog.
-import test_tabs { open_tab, role }
+import test_tabs { css, open_tab, role, wait }
 import ../screen { text_of }
 
 with test_tabs
@@ -16,5 +16,47 @@ test "typing in an open list changes nothing, and the keys work again once it's 
   expect text_of(tab, "#accepted, .transformer.recorded, #address") == "1 | T10 | 8 Garden Walk"
   tab.click(role(:button, list))
   tab.press("ctrl+z")
+  expect text_of(tab, "#accepted") == "1"
+}
+
+const lists: List<Text> = ["Filter by Finding", "Columns"]
+const dialogs: List<Text> = ["How it works", "Show answers", "New town", "Send a crew"]
+
+test "no shortcut acts while a list or a dialog is open, wherever Tab takes the focus" {
+  set_time_limit(3m)
+  tab = open_tab("/")
+  expect tab.count(css("[popovertarget]")) == lists.size
+
+  // From here, each of the shortcuts has something to change.
+  for step in ["Accept move to T10", "Next", "Dark"] { tab.click(step) }
+  shown = "#accepted, #address, #hours, .replay"
+  before = text_of(tab, shown)
+  for opener in lists + dialogs {
+    tab.click(role(:button, opener))
+    for move in ["shift+tab", "tab", "tab", "tab", "tab"] {
+      for command in commands { tab.press(command.keys.replace("mod", "ctrl")) }
+      expect (opener, text_of(tab, shown)) == (opener, before)
+      tab.press(move)
+    }
+
+    tab.press("escape")
+  }
+
+  tab.press("ctrl+z")
+  expect text_of(tab, "#accepted") == "0"
+}
+
+test "a list keeps its own keys, and a tooltip or a toast doesn't stop the shortcuts" {
+  tab = open_tab("/")
+  tab.press_in(role(:button, "Filter by Finding"), "enter")
+  for key in ["tab", "tab", "space", "escape"] { tab.press(key) }
+  expect text_of(tab, "tbody td:first-child") == "6 Cooper St"
+
+  tab.store(:unsent, "work", screen.work(2, []), is_heard: false)
+  tab.press("a")
+  tab.hover("How it works")
+  wait(500ms)
+  expect tab.count(css(`.toast, [role="tooltip"]`)) == 2
+  tab.press("a")
   expect text_of(tab, "#accepted") == "1"
 }
