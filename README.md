@@ -180,6 +180,9 @@ the dots' middles and the pointer's place, it's proved that a home is found just
 pixels, and that no dot is nearer than that home's. Measuring the dots, and the tooltip, are only tested.
 A script presses all 96 middles on three screens, by mouse and by finger, and other places around them.
 
+**No shortcut acts while a filter, a list of choices or a dialog is open.** That's only tested, for each
+shortcut under each list and dialog, as Tab moves the focus. A phone's Sort by list was tried only by hand.
+
 Page tests read back the figures, traces, loads, dots and lights, and compare them with the raw
 readings or with a second, plain model of the fits. They also play a whole audit, interrupt drags,
 compare a finger with a mouse, use two tabs at once, and use a tab that has missed another's saves.

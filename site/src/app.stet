@@ -1,4 +1,5 @@
 // The page: the town on one side, the chosen meter on the other, and the tables below.
+import page
 import widgets/dialog { ConfirmDialog }
 import widgets/shortcuts
 import widgets/toasts { ToastList }
@@ -32,11 +33,16 @@ claim before desk.open_next_town(seen) { seen.log.is_empty() or dialog.confirm r
 // Nor is a visit spent without one.
 claim before desk.send_crew(_, _) { dialog.confirm returned true }
 
+// An open filter, list of choices or dialog. Tooltips and toasts are manual popovers, so they don't
+// count. Inside :is, a browser skips a part that it doesn't know.
+const open_list_or_dialog = `:is([popover="auto"]:popover-open, select:open, dialog[open])`
+
 view Page() {
   var keys = shortcuts.Listener()
 
   // A key that's held acts once, since Undo would otherwise run through the whole audit.
   fn press(event: KeyEvent) {
+    if page.exists(open_list_or_dialog) { return }
     if @keys.press(event, help.commands) is some(id) and not event.repeat { help.run(id) }
   }
 
