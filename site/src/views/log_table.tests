@@ -1,4 +1,4 @@
-import test_tabs { css, role }
+import test_tabs { BrowserTab, css, role, wait }
 import ../rules/plan { meters }
 import ../rules/records { Move }
 import ../screen { accept_move, home, log_rows, meter_at, open_log, text_of }
@@ -88,4 +88,35 @@ test "a double click or a second Enter takes back one move, and the focus stays 
   tab.press("enter")
   expect text_of(tab, "#accepted") == "2"
   expect tab.count(css(`[role="tabpanel"]:focus-within`)) == 1
+}
+
+const five_homes: List<Text> = [
+  "8 Garden Walk", "7 Ember Lane", "9 Alder Row", "9 Dynamo Way", "2 Foundry St",
+]
+
+fn open_five_moves() -> BrowserTab {
+  tab = open_log()
+  for i, to in ["T10", "T10", "T1", "T7", "T11"] { accept_move(tab, five_homes[i], to) }
+  tab
+}
+
+fn logged_homes(tab: BrowserTab) -> List<Text> { tab.texts(css("tr:has(.why) td:first-child")) }
+
+test "two taps on Take back, half a second apart, leave the other rows" {
+  set_time_limit(2m)
+  tab = open_five_moves()
+  tab.resize(390, 844)
+
+  // At the page's very end, losing a row would scroll it, and the next wouldn't slide into place.
+  tab.focus("Take back 8 Garden Walk")
+  tab.scroll_by("Take back 8 Garden Walk", 0.0, -300.0)
+  button = tab.bounding_box("Take back 8 Garden Walk")
+  for _ in 0..2 {
+    whole = tab.bounding_box(css("html"))
+    tab.finger_down(css("html"), button.x - whole.x + 20.0, button.y - whole.y + 10.0)
+    tab.finger_up()
+    wait(500ms)
+  }
+
+  expect logged_homes(tab).ends_with(five_homes[1..])
 }
