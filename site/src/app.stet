@@ -33,6 +33,9 @@ claim before desk.open_next_town(seen) { seen.log.is_empty() or dialog.confirm r
 // Nor is a visit spent without one.
 claim before desk.send_crew(_, _) { dialog.confirm returned true }
 
+// Nor is a move taken back, except by Undo.
+claim before desk.take_back(_) { dialog.confirm returned true }
+
 // An open filter, list of choices or dialog. Tooltips and toasts are manual popovers, so they don't
 // count. Inside :is, a browser skips a part that it doesn't know.
 const open_list_or_dialog = `:is([popover="auto"]:popover-open, select:open, dialog[open])`
