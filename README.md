@@ -36,8 +36,8 @@ pages are experimental and have been tried mostly in Chromium.
 - **Send a crew** to the chosen home, to put its record where its line really goes. A town has three
   visits, and none can be taken back.
 - **Read the Log,** beside the two tables, for each move and its evidence, and each visit. **Show**
-  chooses a row's home and restores its brush, and **Take back** removes that move alone. **Undo** takes
-  back the last row, if that's a move.
+  chooses a row's home and restores its brush, and **Take back** asks, and then removes that move
+  alone. **Undo** takes back the last row without asking, if that's a move.
 - **Bring Open down to 0,** and the audit is finished.
 - **Replay** plays the week on the map, **Show answers** gives away all nine mistakes, and **New town**
   makes up another. The town and its log are kept in the browser, even if it crashes.
@@ -117,6 +117,11 @@ never refused that move.
 is what it showed (but see Limits, on two tabs at once). So is that New town asks before it drops any
 rows, and that Send a crew always asks. The compiler checks that the page saves only by an Accept, a
 visit, a Take back, an Undo or a New town. Which button does which is only tested.
+
+**Take back removes no move without a yes, and then only the one that its question named.** It's proved
+that the page takes a row back only after a yes to the question that's made from that row, and only if
+what's saved is still the audit that it asked about. The question's wording is only tested, and so is
+that a no changes nothing, and that the page says when another tab has changed the audit.
 
 **The records are the original ones with just the log's rows applied in order.** That's proved, and
 so is each change to the log. Accept and a visit add one row at its end. Take back removes just the
@@ -201,7 +206,8 @@ checked only by eye, for Letter and A4, and before there was a log.
 - Two of the nine mistakes, a weak radio and a wrong address, can't be corrected under the rules,
   so each needs a visit.
 - A tab that has missed another tab's change refuses to make one of its own. It catches up and
-  says so, and the next click acts on what it now shows.
+  says so, and the next click acts on what it now shows. A change that the other tab has since undone
+  doesn't count.
 - A home's recorded transformer starts out violet, and its rival teal. A move trades their roles and
   not their colors, so once a home has been moved, it's the recorded one that's teal. A visit that
   changes the record does the same.

@@ -83,7 +83,8 @@ await withPage(async (page) => {
   await page.click("[role=tab]", "Log");
   await page.click("td button", "Show");
   await page.click(".transformer", "T9");
-  await keepColors(["T9", "T10"], "Take back");
+  await page.click("button", "Take back");
+  await keepColors(["T9", "T10"], "Take it back");
   await page.click("button", "Send a crew");
   await keepColors(["T9", "T10"], "Send it");
 

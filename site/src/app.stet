@@ -17,6 +17,7 @@ import ./views/street_map { StreetMap }
 import ./views/tables { Tables }
 import ./views/traces { Traces }
 import ./views/verdict { Verdict }
+import ./views/wording { take_back_question }
 
 // No handler saves anything except through these, which each make one of Work's changes.
 claim never uses Storage.set except [
@@ -33,8 +34,10 @@ claim before desk.open_next_town(seen) { seen.log.is_empty() or dialog.confirm r
 // Nor is a visit spent without one.
 claim before desk.send_crew(_, _) { dialog.confirm returned true }
 
-// Nor is a move taken back, except by Undo.
-claim before desk.take_back(_) { dialog.confirm returned true }
+// Nor is a move taken back, except by Undo, and the yes has to be to a question about that row.
+claim before desk.take_back(seen, at) {
+  seen.log.get(at) is some(row) and dialog.confirm(title: take_back_question(row)) returned true
+}
 
 // An open filter, list of choices or dialog. Tooltips and toasts are manual popovers, so they don't
 // count. Inside :is, a browser skips a part that it doesn't know.

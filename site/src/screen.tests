@@ -64,6 +64,11 @@ pub fn send_crew(tab: BrowserTab, wanted: Str) {
   tab.click("Send it")
 }
 
+pub fn take_back(tab: BrowserTab, wanted: Str) {
+  tab.click("Take back {wanted}")
+  tab.click("Take it back")
+}
+
 // The homes on the map that match a selector, by their meters' numbers.
 pub fn homes_where(tab: BrowserTab, selector: Str) -> List<Int> {
   meters

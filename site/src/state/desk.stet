@@ -45,8 +45,7 @@ pub fn send_crew(seen: Work, meter: MeterId) -> Bool {
   @saved.change(latest => latest.send_crew(seen, meter, actual))
 }
 
-pub fn take_back(at: Int) -> Row? {
-  seen = @audit
+pub fn take_back(seen: Work, at: Int) -> Row? {
   @saved.change(latest => latest.take_back(seen, at))
 }
 

@@ -61,7 +61,7 @@ test "Take back is refused in a tab that's out of date" {
   tab = screen.open_log(moves: [garden_walk, alder_row])
   newer = each(work(2, [garden_walk, alder_row]), work(1, [alder_row]))
   save_unheard(tab, newer)
-  tab.click("Take back 8 Garden Walk")
+  screen.take_back(tab, "8 Garden Walk")
   expect saved_work(tab) == newer and says_behind(tab)
 }
 

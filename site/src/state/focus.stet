@@ -72,8 +72,9 @@ pub fn send_crew(seen: Work, meter: MeterId) {
   if desk.current[meter] != left { show_both(meter, left) }
 }
 
-pub fn take_back(at: Int) {
-  move = desk.take_back(at) else return say_behind()
+// `at` is a row of `seen`, the audit that was on the screen when the question was asked.
+pub fn take_back(seen: Work, at: Int) {
+  move = desk.take_back(seen, at) else return say_behind()
   show_both(move.meter, move.to)
 }
 

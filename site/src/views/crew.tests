@@ -1,7 +1,7 @@
 // What the page shows when a crew is sent to a home.
 import test_tabs { css, open_tab, role }
 import ../rules/records { Move }
-import ../screen { accept_move, home, log_rows, meter_at, open_log, send_crew, text_of }
+import ../screen { accept_move, home, log_rows, meter_at, open_log, send_crew, take_back, text_of }
 
 with test_tabs
 
@@ -83,6 +83,6 @@ test "Undo stops at a visit, and Take back reaches past it" {
   accept_move(tab, "9 Alder Row", "T1")
   for _ in 0..2 { tab.press("ctrl+z") }
   expect log_rows(tab).size == 2 and tab.is_disabled("Undo") and tab.count(css(".toast")) == 0
-  tab.click("Take back 8 Garden Walk")
+  take_back(tab, "8 Garden Walk")
   expect log_rows(tab) == ["11 Cooper St | T6 | T2 | Crew visit: its record was wrong"]
 }

@@ -2,7 +2,9 @@ import test_tabs { BrowserTab, css, open_blank_tab, open_tab, role }
 import ../made_up/town
 import ../rules/plan { meters }
 import ../rules/records { Move }
-import ../screen { accept_move, bar_heights, home, log_rows, open_log, send_crew, text_of }
+import ../screen {
+  accept_move, bar_heights, home, log_rows, open_log, send_crew, take_back, text_of,
+}
 
 with test_tabs
 
@@ -45,7 +47,7 @@ test "moves and a Take back change just their two transformers' rows" {
   expect after.lines()[1 + 10 * 336..] == before.lines()[1 + 10 * 336..]
 
   tab.click(role(:tab, "Log"))
-  tab.click("Take back 8 Garden Walk")
+  take_back(tab, "8 Garden Walk")
   last = rows(download(tab))
   expect last.has("T9,Wed 18:30,26.626,55.000,28.374")
   expect last.has("T10,Wed 18:30,38.252,30.000,-8.252")
@@ -128,10 +130,10 @@ test "the file agrees with all twelve charts after moves, a visit, an Undo and a
   accept_move(tab, "9 Alder Row", "T1")
   accept_move(tab, "7 Ember Lane", "T10")
   expect_file_matches_charts(tab)
-  for step in ["Undo", "Take back 8 Garden Walk"] {
-    tab.click(step)
-    expect_file_matches_charts(tab)
-  }
+  tab.click("Undo")
+  expect_file_matches_charts(tab)
+  take_back(tab, "8 Garden Walk")
+  expect_file_matches_charts(tab)
 }
 
 test "a tab that has missed a move downloads what its charts show, and saves nothing" {

@@ -1,6 +1,6 @@
 import test_tabs { BrowserTab, css }
 import ../rules/records { Move }
-import ../screen { accept_move, open_log, send_crew, text_of }
+import ../screen { accept_move, open_log, send_crew, take_back, text_of }
 
 with test_tabs
 
@@ -36,7 +36,7 @@ test "an audit is finished for just as long as no home is open" {
   tab.type("To", "200")
   expect text_of(tab, "#ending") == finished
 
-  tab.click("Take back 9 Alder Row")
+  take_back(tab, "9 Alder Row")
   expect text_of(tab, "#open, #ending") == "1"
 }
 
@@ -47,6 +47,6 @@ test "an audit can be finished on a phone, and a home that went there and back h
   finish_town_1(tab)
   expect text_of(tab, "#accepted, #ending") == "9 | {finished}"
   expect not tab.overflows_horizontally(css("html"))
-  tab.tap("Take back 9 Beacon Hill")
+  for step in ["Take back 9 Beacon Hill", "Take it back"] { tab.tap(step) }
   expect text_of(tab, "#open, #ending") == "1"
 }

@@ -20,7 +20,14 @@ test "typing in an open list changes nothing, and the keys work again once it's 
 }
 
 const lists: List<Text> = ["Filter by Finding", "Columns"]
-const dialogs: List<Text> = ["How it works", "Show answers", "New town", "Send a crew"]
+
+const dialogs: List<Text> = [
+  "How it works",
+  "Show answers",
+  "New town",
+  "Send a crew",
+  "Take back 8 Garden Walk",
+]
 
 test "no shortcut acts while a list or a dialog is open, wherever Tab takes the focus" {
   set_time_limit(3m)
@@ -32,6 +39,7 @@ test "no shortcut acts while a list or a dialog is open, wherever Tab takes the 
   shown = "#accepted, #address, #hours, .replay"
   before = text_of(tab, shown)
   for opener in lists + dialogs {
+    if opener.starts_with("Take back") { tab.click(role(:tab, "Log")) }
     tab.click(role(:button, opener))
     for move in ["shift+tab", "tab", "tab", "tab", "tab"] {
       for command in commands { tab.press(command.keys.replace("mod", "ctrl")) }

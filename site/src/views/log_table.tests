@@ -1,7 +1,7 @@
-import test_tabs { BrowserTab, css, role, wait }
+import test_tabs { BrowserTab, css, open_tab, role, wait }
 import ../rules/plan { meters }
 import ../rules/records { Move }
-import ../screen { accept_move, home, log_rows, meter_at, open_log, text_of }
+import ../screen { accept_move, home, log_rows, meter_at, open_log, take_back, text_of }
 
 with test_tabs
 
@@ -63,7 +63,7 @@ test "Take back removes that move alone, and the other keeps its evidence" {
   accept_move(tab, "7 Ember Lane", "T10")
   expect text_of(tab, "#load-10 .strain") == "Overloaded ≥ 18.5 h"
 
-  tab.click("Take back 8 Garden Walk")
+  take_back(tab, "8 Garden Walk")
   expect log_rows(tab) == [ember_lane]
   expect text_of(tab, "#load-10 .strain") == "Overloaded ≥ 8.5 h"
   expect text_of(tab, "#address, #accept") == "8 Garden Walk | Accept move to T10"
@@ -74,7 +74,7 @@ test "only a home's latest move can be taken back" {
   meter = meter_at("9 Beacon Hill")
   tab = open_log(moves: [Move { meter, to: 2 }, Move { meter, to: 3 }, Move { meter: 4, to: 0 }])
   expect text_of(tab, "tbody button") == "Show | Show | Take back | Show | Take back"
-  tab.click("Take back 9 Beacon Hill")
+  take_back(tab, "9 Beacon Hill")
   expect log_rows(tab)
     == ["9 Beacon Hill | T4 | T3 | No evidence kept", "9 Alder Row | T2 | T1 | No evidence kept"]
   expect text_of(tab, "tbody button") == "Show | Take back | Show | Take back"
@@ -83,8 +83,11 @@ test "only a home's latest move can be taken back" {
 test "a double click or a second Enter takes back one move, and the focus stays in the log" {
   tab = open_log(moves: meters[..4].map(meter => Move { meter, to: 1 }))
   tab.double_click("Take back 3 Alder Row")
-  expect text_of(tab, "#accepted") == "3"
+  expect text_of(tab, "#accepted") == "4"
+  tab.double_click("Take it back")
+  expect text_of(tab, "#accepted") == "3" and tab.count(role(:dialog)) == 0
   tab.press_in("Take back 1 Alder Row", "enter")
+  tab.press_in("Take it back", "enter")
   tab.press("enter")
   expect text_of(tab, "#accepted") == "2"
   expect tab.count(css(`[role="tabpanel"]:focus-within`)) == 1
@@ -112,11 +115,44 @@ test "two taps on Take back, half a second apart, leave the other rows" {
   tab.scroll_by("Take back 8 Garden Walk", 0.0, -300.0)
   button = tab.bounding_box("Take back 8 Garden Walk")
   for _ in 0..2 {
-    whole = tab.bounding_box(css("html"))
-    tab.finger_down(css("html"), button.x - whole.x + 20.0, button.y - whole.y + 10.0)
+    topmost = css(if tab.count(role(:dialog)) > 0 { "dialog" } else { "html" })
+    box = tab.bounding_box(topmost)
+    tab.finger_down(topmost, button.x - box.x + 20.0, button.y - box.y + 10.0)
     tab.finger_up()
     wait(500ms)
   }
 
   expect logged_homes(tab).ends_with(five_homes[1..])
+}
+
+test "Take back asks first, a no changes nothing, and Undo doesn't ask" {
+  set_time_limit(2m)
+  tab = open_five_moves()
+  (shown, saved) = (tab.screen(), tab.stored(:unsent, "work"))
+  expect text_of(tab, "#open, #address") == "4 | 2 Foundry St"
+  for is_by_key in [false, true] {
+    tab.click("Take back 8 Garden Walk")
+    expect text_of(tab, "dialog :is(h2, p)")
+      == "Take back the move of 8 Garden Walk to T10? | Its row and its evidence will leave the log."
+    if is_by_key { tab.press("escape") } else { tab.click("Cancel") }
+    expect tab.screen() == shown and tab.stored(:unsent, "work") == saved
+  }
+
+  take_back(tab, "8 Garden Walk")
+  expect logged_homes(tab) == five_homes[1..]
+  expect text_of(tab, "#open, .transformer.recorded, #address") == "5 | T9 | 8 Garden Walk"
+  tab.click("Undo")
+  expect logged_homes(tab) == five_homes[1..4] and tab.count(role(:dialog)) == 0
+}
+
+test "a yes takes nothing back once another tab has changed the audit" {
+  set_time_limit(2m)
+  (first, second) = (open_five_moves(), open_tab("/"))
+  (asked, gone) = each((0, 0), (1, 0), (0, 4), (4, 4))
+  first.click("Take back {five_homes[asked]}")
+  second.click(role(:tab, "Log"))
+  take_back(second, five_homes[gone])
+  first.click("Take it back")
+  expect first.is_visible("Another tab has changed this audit, so nothing was done. Look again.")
+  expect logged_homes(first) == five_homes.filter(other => other != five_homes[gone])
 }

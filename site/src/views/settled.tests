@@ -1,7 +1,9 @@
 // What the page shows of a home that the whole week can't judge, once a brush has moved it.
 import test_tabs { css, open_tab, role }
 import ../rules/records { Move }
-import ../screen { accept_move, home, homes_where, log_rows, meter_at, open_log, text_of }
+import ../screen {
+  accept_move, home, homes_where, log_rows, meter_at, open_log, take_back, text_of,
+}
 
 with test_tabs
 
@@ -59,7 +61,7 @@ test "a home is settled only while its brush passes it, on the records as they n
   tab.press("r")
   expect text_of(tab, "#open, #standing") == "6 | Settled"
 
-  tab.click("Take back 13 Foundry St")
+  take_back(tab, "13 Foundry St")
   tab.click(home("12 Foundry St"))
   expect text_of(tab, "#open, .transformer.recorded, #standing") == "8 | T12 | No clear match"
   expect log_rows(tab)[1] == row

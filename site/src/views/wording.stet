@@ -1,8 +1,8 @@
 // How the page writes its numbers and verdicts.
 import ../rules/load { Energy, Strain }
-import ../rules/logbook { Brush }
+import ../rules/logbook { Brush, Row }
 import ../rules/matching { Finding }
-import ../rules/plan { Street }
+import ../rules/plan { Street, address, transformer_name }
 import ../rules/series { Fit }
 import ../rules/week { time_label, whole_week }
 
@@ -43,6 +43,10 @@ pub fn brush_text(brush: Brush) -> Text {
   names = brush.streets.map(street => street.label).join(", ")
   streets = if brush.streets == Street.all { "Every street" } else { names }
   "{span} · {brush.day_part.label} · {streets}"
+}
+
+pub fn take_back_question(row: Row) -> Text {
+  "Take back the move of {address(row.meter)} to {transformer_name(row.to)}?"
 }
 
 // While readings are missing, nobody can say that a transformer stayed within its rating.
