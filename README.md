@@ -140,9 +140,9 @@ is left or the home has had one. That the crew finds the real wiring at the week
 
 - "Confirmed by crew", once it has been visited, and never before. That's proved.
 - "Settled", while its latest row is a move with evidence, the whole week gives "No clear match", and
-  that move's brush passes the record as it now stands. That's proved, apart from two steps. Finding
-  the hours of that brush is only tested. **That the latest row is the one used, where a home has
-  several, is neither proved nor tested.**
+  that move's brush passes the record as it now stands. That's proved, and so is that the row which
+  is used is the home's last in the log, where it has several. A page test also settles a home by its
+  second row, and undoes that. Finding the hours of that brush is only tested.
 
 It's proved that a done home has no suggestion, and that Accept adds no move for it. Its finding is
 the same under any brush that includes its street, and changes no figure and no other home's finding.

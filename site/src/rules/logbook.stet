@@ -37,7 +37,18 @@ pub fn origin(original: Records, log: [Row], at: Int) -> TransformerId {
   latest(log[..at], meter)?.to else original[meter]
 }
 
-pub fn latest(log: [Row], meter: MeterId) -> read Row? { log.last_where(row => row.meter == meter) }
+pub fn latest(log: [Row], meter: MeterId) -> read Row? {
+  claim (result is none) == every row in log { row.meter != meter }
+
+  // It's the home's row that has no other after it.
+  claim every at in 0..log.size {
+    if log[at].meter == meter and every later in at + 1..log.size { log[later].meter != meter } {
+      result == log[at]
+    }
+  }
+
+  log.last_where(row => row.meter == meter)
+}
 
 // Only a move can be, and only while it's its home's latest row.
 pub fn can_take_back(log: [Row], at: Int) -> Bool {

@@ -90,3 +90,19 @@ test "the table names a settled home, Next skips it, and no brush changes Open" 
   expect text_of(tab, "#open, #standing") == "7 | Not brushed"
   expect homes_where(tab, `[data-standing="settled"]`).is_empty()
 }
+
+test "a home that has several rows is settled by its latest" {
+  tab = open_log(moves: [Move { meter: meter_at("13 Ember Lane"), to: 8 }])
+  tab.click("Show 13 Ember Lane")
+  expect text_of(tab, "#open, #standing") == "12 | No clear match"
+
+  for step in ["Dark", "Accept move to T6", "All day"] { tab.click(step) }
+  expect log_rows(tab) == [
+    "13 Ember Lane | T10 | T9 | No evidence kept",
+    "13 Ember Lane | T9 | T6 | 64 m, 165 shared, 0.96 vs −0.03 Whole week · Dark · Every street",
+  ]
+  expect text_of(tab, "#open, #standing") == "8 | Settled"
+
+  tab.click("Undo")
+  expect text_of(tab, "#open, #standing") == "12 | No clear match"
+}
