@@ -181,12 +181,14 @@ Take back, and with the raw readings.
 brush and the chosen home.
 
 **A press in the fit chart chooses the home whose dot has its middle nearest, within 12 pixels.** Given
-the dots' middles and the pointer's place, it's proved that a home is found just if a dot is within 12
-pixels, and that no dot is nearer than that home's. Measuring the dots, and the tooltip, are only tested.
-A script presses all 96 middles on three screens, by mouse and by finger, and other places around them.
+the distance to each dot's middle, it's proved that a home is found just if a dot is within 12 pixels,
+and that no dot is nearer than that home's. Measuring those distances is only tested, and so is that
+the click and the tooltip use the answer. A script presses all 96 middles on three screens, by mouse
+and by finger, and other places around them.
 
-**No shortcut acts while a filter, a list of choices or a dialog is open.** That's only tested, for each
-shortcut under each list and dialog, as Tab moves the focus. A phone's Sort by list was tried only by hand.
+**No shortcut acts while a filter, a list of choices or a dialog is open.** That's only tested, for
+each shortcut under each list and dialog, as Tab moves the focus. A phone's Sort by list was tried
+only by hand.
 
 Page tests read back the figures, traces, loads, dots and lights, and compare them with the raw
 readings or with a second, plain model of the fits. They also play a whole audit, interrupt drags,
@@ -215,6 +217,8 @@ checked only by eye, for Letter and A4, and before there was a log.
 - The file of loads has two columns after the five that were asked for, so that a missing reading
   can't pass for zero. Load and Spare stay plain numbers in every row, to sort and chart.
 - A press in the fit chart goes by where it began, and chooses nothing if it's dragged over 12 pixels.
+- A slow second tap on Take back can land on the question's own "Take it back". That's a yes, for the
+  row that was tapped.
 - A shortcut acts once for each press, however long its key is held.
 
 ## The code
