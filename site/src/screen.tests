@@ -26,6 +26,8 @@ pub fn home(wanted: Str) -> Text { css(`.home[data-meter="` + "{meter_at(wanted)
 
 pub fn pole(name: Str) -> Text { css(".transformer", text: name) }
 
+pub fn dot(meter: Int) -> Text { css(`[data-dot="` + "{meter}" + `"]`) }
+
 pub fn text_of(tab: BrowserTab, selector: Str) -> Text { tab.texts(css(selector)).join(" | ") }
 
 // What the page kept in the browser for a town with these moves, before it had a log.
@@ -48,6 +50,14 @@ pub fn open_log(town_number: Int = 1, moves: [Move] = []) -> BrowserTab {
   tab
 }
 
+// The same in a window of 1400 by 1000, with nothing sliding.
+pub fn open_desktop(town_number: Int = 1) -> BrowserTab {
+  tab = open_log(town_number: town_number)
+  tab.set_reduced_motion(true)
+  tab.resize(1400, 1000)
+  tab
+}
+
 // Each row of the log, without its buttons.
 pub fn log_rows(tab: BrowserTab) -> List<Text> {
   tab.texts(css("tr:has(.why) td:nth-child(-n+4)")).chunks(4).map(cells => cells.join(" | "))
@@ -67,6 +77,10 @@ pub fn send_crew(tab: BrowserTab, wanted: Str) {
 pub fn take_back(tab: BrowserTab, wanted: Str) {
   tab.click("Take back {wanted}")
   tab.click("Take it back")
+}
+
+pub fn brushed_streets(tab: BrowserTab) -> List<Text> {
+  tab.texts(css(`.sign[aria-pressed="true"]`))
 }
 
 // The homes on the map that match a selector, by their meters' numbers.

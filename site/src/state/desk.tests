@@ -95,6 +95,17 @@ test "two tabs that both ask for the last visit don't both get it" {
   expect text_of(second, "#visits") == "0 visits left" and says_behind(second)
 }
 
+test "a yes to a crew sends none to the new town that another tab has opened" {
+  (first, second) = (screen.open_desktop(), open_tab("/"))
+  for step in [screen.home("6 Cooper St"), "Send a crew"] { first.click(step) }
+  second.click("New town")
+  first.click("Send it")
+  expect saved_work(first) == work(2, []) and says_behind(first)
+  expect screen.log_rows(first).is_empty() and text_of(first, "#visits") == "3 visits left"
+  expect text_of(first, "#total") == text_of(second, "#total")
+  expect text_of(first, "#total") != "at least 20,962.049 kWh"
+}
+
 test "a new town doesn't throw away another tab's moves without asking" {
   tab = open_tab("/")
   save_unheard(tab, work(1, [garden_walk]))
@@ -133,6 +144,32 @@ test "an accepted move is kept, with its evidence, where a killed browser won't 
       + `"span":{"start":0,"end":336},"day_part":"all_day",`
       + `"streets":["alder","beacon","cooper","dynamo","ember","foundry","garden","harbor"]},`
       + `"distance":68,"shared":336,"fit":92,"recorded_fit":5}}}]}`
+}
+
+const brushed_move_and_visit = `{"town_number":1,"moves":[{"meter":70,"to":5,"basis":{"evidence":{`
+  + `"brush":{"span":{"start":48,"end":336},"day_part":"dark","streets":["cooper","ember"]},`
+  + `"distance":64,"shared":141,"fit":95,"recorded_fit":-17}}},`
+  + `{"meter":18,"to":10,"basis":"visit"}]}`
+
+test "a move is saved with every part of its brush, and a visit with none" {
+  tab = screen.open_desktop()
+  for step in ["Ember Lane", "Cooper St", "Dark"] { tab.click(step) }
+  tab.type("From", "48")
+  screen.accept_move(tab, "13 Ember Lane", "T6")
+  screen.send_crew(tab, "6 Cooper St")
+  expect tab.stored(:unsent, "work") == brushed_move_and_visit
+}
+
+test "a page that's opened with those saved shows them both" {
+  tab = open_tab("/")
+  tab.store(:unsent, "work", brushed_move_and_visit)
+  tab.reload()
+  for step in [screen.home("13 Ember Lane"), role(:tab, "Log")] { tab.click(step) }
+  expect text_of(tab, "#open, #accepted, #standing, #visits") == "7 | 1 | Settled | 2 visits left"
+  expect screen.log_rows(tab) == [
+    "13 Ember Lane | T10 | T6 | 64 m, 141 shared, 0.95 vs −0.17 Tue 00:00 to Sun 24:00 · Dark · Cooper St, Ember Lane",
+    "6 Cooper St | T1 | T11 | Crew visit: its record was wrong",
+  ]
 }
 
 test "an audit that an earlier version saved goes on, and doesn't come back once it's undone" {

@@ -1,11 +1,9 @@
 import test_tabs { BrowserTab, css, open_tab, role, wait }
 import ../made_up/town
 import ../model
-import ../screen { log_rows, meter_at, open_log, shows_fit, t10, text_of }
+import ../screen { dot, log_rows, meter_at, open_desktop, shows_fit, t10, text_of }
 
 with test_tabs
-
-fn dot(meter: Int) -> Text { css(`[data-dot="` + "{meter}" + `"]`) }
 
 fn middle(tab: BrowserTab, target: Str) -> (F64, F64) {
   box = tab.bounding_box(target)
@@ -59,13 +57,6 @@ test "a dot picks its meter, and only the brushed streets have dots" {
 
 const panel = css(".fits")
 
-fn open_desktop(town_number: Int) -> BrowserTab {
-  tab = open_log(town_number: town_number)
-  tab.set_reduced_motion(true)
-  tab.resize(1400, 1000)
-  tab
-}
-
 // Where an element's middle is in the chart's panel, which stays the same when the page scrolls.
 fn place(tab: BrowserTab, target: Str) -> (F64, F64) {
   ((x, y), box) = (middle(tab, target), tab.bounding_box(panel))
@@ -90,7 +81,7 @@ fn click_at(tab: BrowserTab, spot: (F64, F64)) -> Text {
 
 test "a dot's middle names and chooses its own home, and a click far from any does nothing" {
   set_time_limit(2m)
-  tab = open_desktop(1)
+  tab = open_desktop()
   expect tooltips_at(tab, dot_place(tab, "3 Alder Row")) == ["3 Alder Row: fit 0.88"]
   for wanted in ["3 Alder Row", "5 Alder Row"] {
     expect click_at(tab, dot_place(tab, wanted)) == wanted
@@ -102,7 +93,7 @@ test "a dot's middle names and chooses its own home, and a click far from any do
 }
 
 test "Accept moves the home whose dot was clicked, and not the chosen one beside it" {
-  tab = open_desktop(8)
+  tab = open_desktop(town_number: 8)
   expect text_of(tab, "#address") == "13 Ember Lane"
   expect click_at(tab, dot_place(tab, "15 Ember Lane")) == "15 Ember Lane"
   tab.click("Accept move to T6")
@@ -111,7 +102,7 @@ test "Accept moves the home whose dot was clicked, and not the chosen one beside
 }
 
 test "a press may slip a little, but one that's dragged away chooses nothing" {
-  tab = open_desktop(1)
+  tab = open_desktop()
   (x, y) = dot_place(tab, "9 Alder Row")
   for (slip, chosen) in [(30.0, "8 Garden Walk"), (6.0, "9 Alder Row")] {
     tab.point_at(panel, x, y)

@@ -1,7 +1,10 @@
 import test_tabs { BrowserTab, css, open_tab, role, wait }
 import ../rules/plan { meters }
 import ../rules/records { Move }
-import ../screen { accept_move, home, log_rows, meter_at, open_log, take_back, text_of }
+import ../screen {
+  accept_move, brushed_streets, home, log_rows, meter_at, open_desktop, open_log, send_crew,
+  take_back, text_of,
+}
 
 with test_tabs
 
@@ -40,6 +43,23 @@ test "Show chooses a row's home, and restores its hours, part of day and streets
   expect text_of(tab, `#address, #hours, .side:not(.case) [aria-pressed="true"]`).lower_ascii()
     == "ember lane | garden walk | tue 00:00 to sun 00:30 · 121 readings | dark | 8 garden walk"
   expect (tab.value("From"), tab.value("To")) == ("48", "289") and tab.is_focused(css("#address"))
+}
+
+test "Show leaves the brush alone for a visit, and clears it for a move that had none" {
+  tab = open_desktop()
+  accept_move(tab, "8 Garden Walk", "T10")
+  send_crew(tab, "6 Cooper St")
+  for step in ["Dark", "Alder Row"] { tab.click(step) }
+  tab.type("From", "48")
+
+  tab.click("Show 6 Cooper St")
+  expect text_of(tab, "#address, #standing") == "6 Cooper St | Not brushed"
+  expect brushed_streets(tab) == ["Alder Row"] and tab.attribute("Dark", "aria-pressed") == "true"
+  expect text_of(tab, "#hours") == "Tue 00:00 to Sun 24:00 · 144 readings"
+
+  tab.click("Show 8 Garden Walk")
+  expect text_of(tab, "#hours, #address") == "Mon 00:00 to Sun 24:00 · 336 readings | 8 Garden Walk"
+  expect tab.is_disabled("Reset hours") and tab.is_disabled("Reset streets")
 }
 
 test "moves that were saved earlier have no evidence, and Show leaves the brush alone" {

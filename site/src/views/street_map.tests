@@ -2,7 +2,7 @@ import test_tabs { BrowserTab, css, open_tab, wait }
 import ../made_up/town
 import ../model
 import ../rules/records { Move }
-import ../screen { home, homes_where, pole, shows_fit, text_of, work }
+import ../screen { brushed_streets, home, homes_where, pole, shows_fit, text_of, work }
 
 with test_tabs
 
@@ -61,12 +61,11 @@ test "any transformer but a home's own can be picked to compare with" {
   expect text_of(tab, ".transformer.rival") == "T5"
 }
 
-fn brushed(tab: BrowserTab) -> List<Text> { tab.texts(css(`.sign[aria-pressed="true"]`)) }
-
 test "brushing a street recalculates the fits from that street's homes alone" {
   tab = open_tab("/")
   tab.click("Ember Lane")
-  expect brushed(tab) == ["Ember Lane"] and tab.count(css(`.home[data-standing="left_out"]`)) == 80
+  expect brushed_streets(tab) == ["Ember Lane"]
+    and tab.count(css(`.home[data-standing="left_out"]`)) == 80
   expect text_of(tab, "#suggested, #address") == "1 | 7 Ember Lane"
 
   (lines, week) = (model.wiggles(town.make_up(1)), List.filled_by(336, slot => slot))
@@ -85,7 +84,7 @@ test "a home off the brushed streets can't be moved, and taking away the last st
   tab.click(home("9 Dynamo Way"))
   expect text_of(tab, "#standing") == "Not brushed" and tab.is_disabled("No move to accept")
   tab.click("Ember Lane")
-  expect brushed(tab) == ["Cooper St"]
+  expect brushed_streets(tab) == ["Cooper St"]
   tab.click("Cooper St")
   expect text_of(tab, "#suggested") == "5" and tab.is_disabled("Reset streets")
 }
@@ -97,22 +96,22 @@ test "a drag that starts on a home brushes streets, and doesn't pick that home" 
   tab.point_at(css("#map"), 300.0, 190.0)
   expect tab.count(css(".box")) == 1
   tab.pointer_up()
-  expect brushed(tab) == ["Ember Lane", "Foundry St", "Garden Walk", "Harbor Road"]
+  expect brushed_streets(tab) == ["Ember Lane", "Foundry St", "Garden Walk", "Harbor Road"]
   expect text_of(tab, "#address") == "8 Garden Walk" and tab.count(css(".box")) == 0
 
   tab.click(home("2 Foundry St"))
-  expect text_of(tab, "#address") == "2 Foundry St" and brushed(tab).size == 4
+  expect text_of(tab, "#address") == "2 Foundry St" and brushed_streets(tab).size == 4
   tab.click("Reset streets")
-  expect brushed(tab).is_empty()
+  expect brushed_streets(tab).is_empty()
 }
 
 test "a touch that turns into a scroll neither brushes nor picks" {
   tab = open_tab("/")
   tab.finger_down(css("#map"), 22.0, 36.0)
   tab.finger_move(css("#map"), 60.0, 36.0)
-  expect brushed(tab) == ["Alder Row"]
+  expect brushed_streets(tab) == ["Alder Row"]
   tab.cancel_touch()
-  expect brushed(tab).is_empty() and text_of(tab, "#address") == "8 Garden Walk"
+  expect brushed_streets(tab).is_empty() and text_of(tab, "#address") == "8 Garden Walk"
 }
 
 test "a replay lights each home by its wiggle, and goes round the brushed hours" {

@@ -1,7 +1,7 @@
 import test_tabs { BrowserTab, css, open_tab }
 import ../made_up/town
 import ../model
-import ../screen { home, pole, shows_fit, t10, t9, text_of }
+import ../screen { home, open_desktop, pole, shows_fit, t10, t9, text_of }
 
 with test_tabs
 
@@ -56,7 +56,8 @@ test "comparing with another transformer doesn't change where a move goes" {
 }
 
 test "Next goes round the suggestions, and then the doubts" {
-  tab = open_tab("/")
+  set_time_limit(2m)
+  tab = open_desktop()
   var visited = List<Text>()
   for _ in 0..5 {
     visited.push(text_of(tab, "#address"))
@@ -65,7 +66,28 @@ test "Next goes round the suggestions, and then the doubts" {
   }
 
   expect visited == ["8 Garden Walk", "9 Alder Row", "9 Dynamo Way", "2 Foundry St", "7 Ember Lane"]
-  expect text_of(tab, "#address, #standing") == "13 Ember Lane | No clear match"
+  for doubt in [
+    "13 Ember Lane | No clear match",
+    "9 Beacon Hill | No clear match",
+    "6 Cooper St | Match is too far",
+    "11 Cooper St | Too few readings",
+  ] {
+    expect text_of(tab, "#address, #standing") == doubt
+    tab.click("Next")
+  }
+
+  expect text_of(tab, "#address") == "13 Ember Lane"
+}
+
+test "a home with no better match has the best fit nearby for its rival, or else the nearest" {
+  tab = open_desktop()
+  tab.click(home("7 Cooper St"))
+  expect text_of(tab, ".transformer.rival, #standing") == "T1 | Fits its record"
+  expect text_of(tab, ".tests strong") == "74 m | 336 shared | −0.12 vs 0.92"
+
+  for step in ["Harbor Road", home("7 Cooper St")] { tab.click(step) }
+  expect text_of(tab, ".transformer.rival, #standing") == "T6 | Not brushed"
+  expect text_of(tab, ".tests :is(.name, strong)") == "T6 is nearby | 68 m"
 }
 
 test "moves outlast a reload, and Undo takes back the last one and shows it" {
