@@ -1,5 +1,6 @@
 // The meter that's being looked at, and the other transformer that it's being compared with.
 import widgets/toasts
+import ../rules/leads
 import ../rules/logbook { Row }
 import ../rules/plan { MeterId, TransformerId }
 import ../rules/survey
@@ -18,7 +19,7 @@ pub live finding = brush.findings[@meter]
 pub live rival = if @picked_rival is some(id) and id != @recorded {
   id
 } else {
-  survey.strongest_rival(@meter, @recorded, @finding)
+  leads.strongest_rival(@meter, @recorded, @finding)
 }
 
 // Each move of this meter turns the rival into the recorded transformer, and taking it back
@@ -27,7 +28,7 @@ pub live has_traded_roles =
   logbook.times_moved(desk.readings.wiring.recorded, desk.log, @meter) % 2 == 1
 
 // How well each meter's wiggle fits this one's.
-pub live likeness = survey.likeness(desk.wiggle_lines, @meter, brush.slots)
+pub live likeness = leads.likeness(desk.wiggle_lines, @meter, brush.slots)
 
 pub fn pick_meter(meter: MeterId) {
   @picked_meter = meter
@@ -44,7 +45,7 @@ pub fn pick_rival(id: TransformerId) {
 }
 
 // The other suggestions come first. When there are none, the meters in doubt take their turn.
-pub live next_meter = survey.next_lead(brush.findings, @meter)
+pub live next_meter = leads.next_lead(brush.findings, @meter)
 
 pub fn go_to_next() {
   if @next_meter is some(next) { pick_meter(next) }
