@@ -1,30 +1,26 @@
 // How far an audit has got: the homes that the log has dealt with, and those that are still open.
 import ./logbook { Row, is_visited, latest }
 import ./matching { Conclusion, Finding }
-import ./plan { MeterId, Street, meter_count, meters, street_of }
-import ./survey { Findings, Witnesses, fits_record, has_better_match }
-import ./week { all_week }
+import ./plan { MeterId, meter_count, meters, street_of }
+import ./survey { Findings, Witnesses }
 
 // It goes by the witnesses' records, and not by their streets, so no brush changes it.
 pub fn conclusion(witnesses: Witnesses, log: [Row], meter: MeterId) -> Conclusion? {
-  spec wiggles = witnesses.wiggles
-  spec records = witnesses.records
+  spec week = witnesses.week_facts()
 
   claim (result == :confirmed) == any row in log { row.meter == meter and row.basis is :visit }
   claim if not is_visited(log, meter)
       and latest(log, meter)?.basis is some(:evidence(kept))
       and witnesses.week_verdict(meter) is :unclear
       and kept.brush.streets.has(street_of(meter))
-      and fits_record(wiggles, records, kept.brush.streets, kept.brush.slots(), meter) {
+      and week.under(kept.brush).fits_record(meter) {
     result == :settled(kept.brush)
   } else {
     result is not some(:settled(_))
   }
 
   // Settling a home never hides a clearly better transformer that the whole week has found.
-  claim if result is some(:settled(_)) {
-    not has_better_match(wiggles, records, Street.all, all_week, meter)
-  }
+  claim if result is some(:settled(_)) { not week.has_better_match(meter) }
 
   if is_visited(log, meter) { return :confirmed }
   :evidence(kept) = (try latest(log, meter)).basis else return none
@@ -72,9 +68,7 @@ pub fn count_open(witnesses: Witnesses, done: Conclusions) -> Int {
 }
 
 fn is_open(witnesses: Witnesses, done: Conclusions, meter: MeterId) -> Bool {
-  claim result
-    == (done[meter] is none
-      and not fits_record(witnesses.wiggles, witnesses.records, Street.all, all_week, meter))
+  claim result == (done[meter] is none and not witnesses.week_facts().fits_record(meter))
 
   witnesses.week_verdict(meter) is not :fits and done[meter] is none
 }

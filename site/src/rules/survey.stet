@@ -1,8 +1,9 @@
 // Examines every meter on the brushed streets, over the brushed hours.
 import ./lemmas { filter_twice }
-import ./matching { Finding, GroupLines, Verdict, examine, reconcile, trusted_fit }
+import ./matching { Finding, GroupLines, Verdict, examine, reconcile }
 import ./plan { MeterId, Street, TransformerId, meters, street_of, transformers }
 import ./records { Move, Records, members }
+import ./rulebook { Facts, line_of, witnesses_for }
 import ./series { Series }
 import ./week { Slot, all_week, slot_count }
 import ./wiggles { Lines, group_line }
@@ -34,9 +35,7 @@ pub type Witnesses {
   claim every meter: MeterId {
     line_of(@wiggles, @records, Street.all, @records[meter], meter).size == slot_count
   }
-  claim every meter: MeterId {
-    is_finding_for(@week[meter], @wiggles, @records, Street.all, all_week, meter)
-  }
+  claim every meter: MeterId { @week_facts().bears_out(meter, @week[meter]) }
   claim every meter: MeterId {
     if @streets == Street.all {
       @week[meter]
@@ -45,29 +44,6 @@ pub type Witnesses {
   }
 
 type WeekFindings = List<Finding> where it.size == plan.meter_count
-
-// The homes that stand for a transformer are those that are recorded on it, and on a brushed
-// street. The meter that's being judged doesn't vouch for itself.
-pub spec fn standing_for(
-  records: Records,
-  streets: [Street],
-  id: TransformerId,
-  judged: MeterId?,
-) -> [MeterId] {
-  meters.filter(meter => records[meter] == id and streets.has(street_of(meter)) and judged != meter)
-}
-
-pub spec fn line_of(
-  wiggles: Lines,
-  records: Records,
-  streets: [Street],
-  id: TransformerId,
-  judged: MeterId?,
-) -> Series {
-  opaque
-
-  group_line(wiggles, standing_for(records, streets, id, judged))
-}
 
 // The witnesses on every street.
 pub fn witnesses(wiggles: Lines, records: Records) -> Witnesses {
@@ -79,10 +55,9 @@ pub fn witnesses(wiggles: Lines, records: Records) -> Witnesses {
     examine(meter, records[meter], wiggles[meter], peers[meter], groups, all_week)
   })
 
-  prove every meter: MeterId {
-    is_finding_for(week[meter], wiggles, records, Street.all, all_week, meter)
-  } by {
-    examine_goes_by_the_lines(wiggles, records, Street.all, all_week, meter, peers[meter], groups)
+  spec facts = Facts { wiggles, records, streets: Street.all, slots: all_week }
+  prove every meter: MeterId { facts.bears_out(meter, week[meter]) } by {
+    examine_goes_by_the_lines(facts, meter, peers[meter], groups)
   }
 
   Witnesses { wiggles, records, streets: Street.all, groups, peers, week }
@@ -118,14 +93,14 @@ pub fn on_streets(group: [MeterId], streets: [Street]) -> List<MeterId> {
 }
 
 pub fn homes_on(id: TransformerId, records: Records, streets: [Street]) -> List<MeterId> {
-  claim result == standing_for(records, streets, id, none)
+  claim result == witnesses_for(records, streets, id, none)
 
   proof filter_twice(meters, meter => records[meter] == id, meter => streets.has(street_of(meter)))
   on_streets(members(records, id), streets)
 }
 
 pub fn peers_of(meter: MeterId, records: Records, streets: [Street]) -> List<MeterId> {
-  claim result == standing_for(records, streets, records[meter], meter)
+  claim result == witnesses_for(records, streets, records[meter], meter)
 
   // A meter never vouches for its own record.
   claim not result.has(meter)
@@ -139,173 +114,48 @@ pub fn peers_of(meter: MeterId, records: Records, streets: [Street]) -> List<Met
   homes_on(records[meter], records, streets).filter(peer => peer != meter)
 }
 
-// The whole rule for a move, from the wiggles, the records and the brush.
-pub spec fn passes_rule(
-  wiggles: Lines,
-  records: Records,
-  streets: [Street],
-  slots: [Slot],
-  move: Move,
-) -> Bool {
-  streets.has(street_of(move.meter))
-    and move.to != records[move.meter]
-    and plan.squared_distance(move.meter, move.to) <= 100 * 100
-    and matching.is_backed_by_readings(
-      wiggles[move.meter],
-      line_of(wiggles, records, streets, records[move.meter], move.meter),
-      line_of(wiggles, records, streets, move.to, none),
-      slots,
-    )
+// What the rulebook goes by, for these witnesses over some hours.
+pub spec fn Witnesses.facts(self, slots: [Slot]) -> Facts {
+  Facts { wiggles: @wiggles, records: @records, streets: @streets, slots }
 }
 
-// Whether another transformer, however far away, fits a meter clearly better than its record does.
-spec fn is_better_match(
-  wiggles: Lines,
-  records: Records,
-  streets: [Street],
-  slots: [Slot],
-  meter: MeterId,
-  other: TransformerId,
-) -> Bool {
-  other != records[meter]
-    and matching.is_backed_by_readings(
-      wiggles[meter],
-      line_of(wiggles, records, streets, records[meter], meter),
-      line_of(wiggles, records, streets, other, none),
-      slots,
-    )
+pub spec fn Witnesses.week_facts(self) -> Facts {
+  Facts { wiggles: @wiggles, records: @records, streets: Street.all, slots: all_week }
 }
 
-pub spec fn has_better_match(
-  wiggles: Lines,
-  records: Records,
-  streets: [Street],
-  slots: [Slot],
-  meter: MeterId,
-) -> Bool {
-  any other: TransformerId {
-    is_better_match(wiggles, records, streets, slots, meter, other)
-  }
-}
-
-// Whether a meter fits the rest of its recorded group well, and has no better match.
-pub spec fn fits_record(
-  wiggles: Lines,
-  records: Records,
-  streets: [Street],
-  slots: [Slot],
-  meter: MeterId,
-) -> Bool {
-  rest = line_of(wiggles, records, streets, records[meter], meter)
-  trusted_fit(wiggles[meter], rest, slots) is some(own)
-    and own >= 70
-    and not has_better_match(wiggles, records, streets, slots, meter)
-}
-
-// Whether a finding says what these streets and hours show, taken by themselves.
-spec fn is_finding_for(
-  finding: Finding,
-  wiggles: Lines,
-  records: Records,
-  streets: [Street],
-  slots: [Slot],
-  meter: MeterId,
-) -> Bool {
-  rest = line_of(wiggles, records, streets, records[meter], meter)
-  finding.fit == trusted_fit(wiggles[meter], rest, slots)
-    and (finding.verdict is :fits) == fits_record(wiggles, records, streets, slots, meter)
-    and (finding.verdict is :move(_) | :too_far(_))
-      == has_better_match(wiggles, records, streets, slots, meter)
-}
-
-pub spec fn Witnesses.allows(self, move: Move, slots: [Slot]) -> Bool {
-  passes_rule(@wiggles, @records, @streets, slots, move)
-    and not fits_record(@wiggles, @records, Street.all, all_week, move.meter)
-}
-
-// How well a meter fits the transformer that a move would send it to.
-pub spec fn Witnesses.fit_after(self, move: Move, slots: [Slot]) -> Int {
-  matching.shared_fit(
-    @wiggles[move.meter],
-    line_of(@wiggles, @records, @streets, @records[move.meter], move.meter),
-    line_of(@wiggles, @records, @streets, move.to, none),
-    slots,
-  )
-}
-
-// It's none for a meter that's off the brushed streets.
 pub fn Witnesses.finding(self, meter: MeterId, slots: [Slot]) -> Finding? {
+  spec brush = @facts(slots)
+  spec week = @week_facts()
+
+  // Only a meter on a brushed street is judged.
   claim (result is none) == not @streets.has(street_of(meter))
 
-  // Whatever is suggested passes the rule.
-  claim if result is some(finding) and finding.verdict is :move(to) {
-    @allows(Move { meter, to: to.transformer }, slots)
+  // A move is suggested only if the rule allows it, and it comes with the figures that passed.
+  claim if result?.verdict is some(:move(to)) {
+    brush.allows(Move { meter, to: to.transformer }) and brush.measures(meter, to)
   }
 
-  // And it comes with the figures that passed.
-  claim if result is some(finding) and finding.verdict is :move(to) {
-    matching.is_measured(
-      to,
-      @wiggles[meter],
-      line_of(@wiggles, @records, @streets, @records[meter], meter),
-      line_of(@wiggles, @records, @streets, to.transformer, none),
-      slots,
-    )
-  }
-
-  // If any move passes it, and the week has no objection, one is suggested that fits at least as
-  // well.
+  // If the rule allows any move, one is suggested that fits at least as well.
   claim every other: TransformerId {
-    if @allows(Move { meter, to: other }, slots) {
-      result is some(finding)
-        and finding.verdict is :move(to)
-        and @fit_after(Move { meter, to: other }, slots)
-          <= @fit_after(Move { meter, to: to.transformer }, slots)
+    if brush.allows(Move { meter, to: other }) {
+      result?.verdict is some(:move(to))
+        and brush.fit_with(meter, other) <= brush.fit_with(meter, to.transformer)
     }
   }
 
-  // A record is passed as right only on a good fit with the rest of its group.
-  claim if result is some(finding) and finding.verdict is :fits {
-    rest = line_of(@wiggles, @records, @streets, @records[meter], meter)
-    trusted_fit(@wiggles[meter], rest, slots) is some(own) and own >= 70
-  }
+  // "Fits its record" is said only of a meter that does.
+  claim if result?.verdict is some(:fits) { brush.fits_record(meter) }
 
-  // And only if no other transformer fits clearly better, however far away it is.
-  claim every other: TransformerId {
-    if other != @records[meter] and result is some(finding) and finding.verdict is :fits {
-      not matching.is_backed_by_readings(
-        @wiggles[meter],
-        line_of(@wiggles, @records, @streets, @records[meter], meter),
-        line_of(@wiggles, @records, @streets, other, none),
-        slots,
-      )
-    }
-  }
+  // A brush can't overrule the whole week, either to call a record wrong or to pass it.
+  claim if week.fits_record(meter) { result?.verdict is not some(:move(_) | :too_far(_)) }
+  claim if week.has_better_match(meter) { result?.verdict is not some(:fits) }
 
-  // Whatever is brushed, a record that fits over the whole week is never called wrong.
-  claim if fits_record(@wiggles, @records, Street.all, all_week, meter) {
-    result?.verdict is not some(:move(_) | :too_far(_))
-  }
-
-  // Nor is a record passed while the whole week finds a clearly better transformer.
-  claim if has_better_match(@wiggles, @records, Street.all, all_week, meter) {
-    result?.verdict is not some(:fits)
-  }
-
-  // The week disagrees in just those two cases.
+  // "The week disagrees" just where the brush would have, and gives the week's own fit.
   claim if result is some(finding) {
-    (finding.verdict is :week_disagrees(_, _))
-      == ((has_better_match(@wiggles, @records, @streets, slots, meter)
-          and fits_record(@wiggles, @records, Street.all, all_week, meter))
-        or (fits_record(@wiggles, @records, @streets, slots, meter)
-          and has_better_match(@wiggles, @records, Street.all, all_week, meter)))
+    (finding.verdict is :week_disagrees(_, _)) == brush.is_at_odds_with_the_week(meter)
   }
 
-  // It then gives the week's own fit with the recorded group.
-  claim if result?.verdict is some(:week_disagrees(_, week_fit)) {
-    rest = line_of(@wiggles, @records, Street.all, @records[meter], meter)
-    week_fit == trusted_fit(@wiggles[meter], rest, all_week)
-  }
+  claim if result?.verdict is some(:week_disagrees(_, fit)) { fit == week.recorded_fit(meter) }
 
   // The figures are always the brush's, and so is any other verdict.
   claim if result is some(finding) {
@@ -318,6 +168,9 @@ pub fn Witnesses.finding(self, meter: MeterId, slots: [Slot]) -> Finding? {
 
   if not @streets.has(street_of(meter)) { return none }
 
+  prove week.bears_out(meter, @week[meter])
+  proof examine_goes_by_the_lines(brush, meter, @peers[meter], @groups)
+
   // With nothing brushed, the work has been done already.
   if @streets == Street.all and slots == all_week { return @week[meter] }
   brushed = examine(meter, @records[meter], @wiggles[meter], @peers[meter], @groups, slots)
@@ -326,17 +179,16 @@ pub fn Witnesses.finding(self, meter: MeterId, slots: [Slot]) -> Finding? {
 
 // What the readings say of a meter over every hour and every street.
 pub fn Witnesses.week_verdict(self, meter: MeterId) -> Verdict {
-  claim (result is :fits) == fits_record(@wiggles, @records, Street.all, all_week, meter)
-  claim (result is :move(_) | :too_far(_))
-    == has_better_match(@wiggles, @records, Street.all, all_week, meter)
+  claim (result is :fits) == @week_facts().fits_record(meter)
+  claim (result is :move(_) | :too_far(_)) == @week_facts().has_better_match(meter)
 
   @week[meter].verdict
 }
 
 // Whether these streets and hours pass one meter's record, whichever streets are brushed now.
 pub fn Witnesses.fits_under(self, meter: MeterId, streets: [Street], slots: [Slot]) -> Bool {
-  claim result
-    == (streets.has(street_of(meter)) and fits_record(@wiggles, @records, streets, slots, meter))
+  spec facts = Facts { ..@facts(slots), streets }
+  claim result == (streets.has(street_of(meter)) and facts.fits_record(meter))
 
   if not streets.has(street_of(meter)) { return false }
   groups = group_lines(@wiggles, @records, streets)
@@ -353,7 +205,7 @@ pub fn survey(witnesses: Witnesses, slots: [Slot]) -> Findings {
   // Each meter is judged by its own readings and its own record.
   claim every meter: MeterId {
     if result[meter] is some(finding) and finding.verdict is :move(to) {
-      witnesses.allows(Move { meter, to: to.transformer }, slots)
+      witnesses.facts(slots).allows(Move { meter, to: to.transformer })
     }
   }
 

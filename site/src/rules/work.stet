@@ -2,12 +2,13 @@
 // saved, so each change says what that tab was showing, and is refused if that's out of date.
 import json { Json }
 import ./logbook { Brush, Evidence, Row, applied, can_take_back, can_visit }
-import ./matching { Comparison, is_measured }
-import ./plan { MeterId, Street, TransformerId }
+import ./matching { Comparison }
+import ./plan { MeterId, TransformerId }
 import ./progress { conclusion }
 import ./records { Move, Records }
-import ./survey { Witnesses, fits_record, line_of, passes_rule }
-import ./week { DayPart, Span, all_week }
+import ./rulebook { Facts }
+import ./survey { Witnesses }
+import ./week { DayPart, Span }
 
 // Other files can't write the fields, so every change is made here.
 pub type Work { pub readonly town_number: u32 = 1, pub readonly log: List<Row> = [] }
@@ -44,14 +45,11 @@ pub data Shown {
 
 // Whether `evidence` has the brush that's shown, and the figures that it gives for a move.
 spec fn Shown.gives(self, evidence: Evidence, move: Move) -> Bool {
-  (wiggles, records, streets) = (@witnesses.wiggles, @witnesses.records, @witnesses.streets)
-  peers = line_of(wiggles, records, streets, records[move.meter], move.meter)
-  other = line_of(wiggles, records, streets, move.to, none)
   Evidence { brush, distance, shared, fit, recorded_fit } = evidence
   figures = Comparison { transformer: move.to, shared, fit, recorded_fit }
-  brush == Brush { span: @span, day_part: @day_part, streets }
+  brush == Brush { span: @span, day_part: @day_part, streets: @witnesses.streets }
     and distance == plan.distance(move.meter, move.to)
-    and is_measured(figures, wiggles[move.meter], peers, other, @span.slots(@day_part))
+    and @witnesses.facts(@span.slots(@day_part)).measures(move.meter, figures)
 }
 
 // Adds a row for the move that's suggested for a meter, and returns it.
@@ -59,6 +57,7 @@ pub fn Work.accept(edit self, shown: Shown, meter: MeterId) -> Row? {
   spec records = applied(shown.original, old @log)
   spec is_current = old self == shown.work and shown.witnesses.records == records
   spec slots = shown.span.slots(shown.day_part)
+  spec facts = Facts { ..shown.witnesses.facts(slots), records }
   spec is_done = conclusion(shown.witnesses, old @log, meter) is not none
 
   claim @town_number == old @town_number
@@ -66,15 +65,11 @@ pub fn Work.accept(edit self, shown: Shown, meter: MeterId) -> Row? {
 
   // The move passes the rule in this town, on the records that the saved log gives.
   claim if result is some(row) {
-    is_current
-      and row.meter == meter
-      and passes_rule(shown.witnesses.wiggles, records, shown.witnesses.streets, slots, row.move())
+    is_current and row.meter == meter and facts.allows(row.move())
   }
 
   // Whatever is brushed, a meter that fits its record over the whole week stays where it is.
-  claim if result is not none {
-    not fits_record(shown.witnesses.wiggles, records, Street.all, all_week, meter)
-  }
+  claim if result is not none { not facts.whole_week().fits_record(meter) }
 
   // So does one that's done.
   claim if result is not none { not is_done }
@@ -106,16 +101,14 @@ pub fn Work.accept(edit self, shown: Shown, meter: MeterId) -> Row? {
 
   // A tab that's up to date is refused only for those reasons, or if no move passes.
   claim every to: TransformerId {
-    if is_current and shown.witnesses.allows(Move { meter, to }, slots) {
-      result is not none or is_done
-    }
+    if is_current and facts.allows(Move { meter, to }) { result is not none or is_done }
   }
 
   if self != shown.work { return none }
   if shown.witnesses.records != applied(shown.original, @log) { return none }
   finding = shown.witnesses.finding(meter, shown.span.slots(shown.day_part))
   prove finding?.verdict is some(:move(_))
-    or every other: TransformerId { not shown.witnesses.allows(Move { meter, to: other }, slots) }
+    or every other: TransformerId { not facts.allows(Move { meter, to: other }) }
 
   :move(to) = (try finding).verdict else return none
   if conclusion(shown.witnesses, @log, meter) is not none { return none }

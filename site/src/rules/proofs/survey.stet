@@ -2,25 +2,26 @@ part of survey
 
 // Given the lines that some streets make, `examine` finds what those streets show.
 proof fn examine_goes_by_the_lines(
-  wiggles: Lines,
-  records: Records,
-  streets: [Street],
-  slots: [Slot],
+  facts: Facts,
   meter: MeterId,
   peers: Series,
   groups: GroupLines,
 ) {
-  require peers == line_of(wiggles, records, streets, records[meter], meter)
-  require every id: TransformerId { groups[id] == line_of(wiggles, records, streets, id, none) }
-  claim if examine(meter, records[meter], wiggles[meter], peers, groups, slots) returns finding {
-    is_finding_for(finding, wiggles, records, streets, slots, meter)
+  spec recorded = facts.records[meter]
+  spec wiggle = facts.wiggles[meter]
+
+  require peers == facts.peer_line(meter)
+  require every id: TransformerId { groups[id] == facts.line(id) }
+
+  claim if examine(meter, recorded, wiggle, peers, groups, facts.slots) returns finding {
+    facts.bears_out(meter, finding)
   }
 
-  if examine(meter, records[meter], wiggles[meter], peers, groups, slots) returns finding {
+  if examine(meter, recorded, wiggle, peers, groups, facts.slots) returns finding {
     if finding.verdict is :move(best) | :too_far(best) {
-      prove is_better_match(wiggles, records, streets, slots, meter, best.transformer)
+      prove facts.is_better_match(meter, best.transformer)
     } else {
-      prove not has_better_match(wiggles, records, streets, slots, meter)
+      prove not facts.has_better_match(meter)
     }
   }
 }
