@@ -2,7 +2,8 @@
 import ./logbook { Row, is_visited, latest }
 import ./matching { Conclusion, Finding }
 import ./plan { MeterId, meter_count, meters, street_of }
-import ./survey { Findings, Witnesses }
+import ./survey { Findings }
+import ./witnesses { Witnesses }
 
 // It goes by the witnesses' records, and not by their streets, so no brush changes it.
 pub fn conclusion(witnesses: Witnesses, log: [Row], meter: MeterId) -> Conclusion? {

@@ -1,11 +1,12 @@
 import ../made_up/town { Town, make_up }
 import ../made_up/wiring { Trouble, rewired_at }
 import ../model
-import ./records { after }
+import ./records { Records, after }
 import ./week { DayPart, Span, slot_count, whole_week }
+import ./wiggles { town_swing, wiggles }
 
 fn witnesses_in(town: Town, records: Records, streets: [Street]) -> Witnesses {
-  witnesses(wiggles.wiggles(town.volts, wiggles.town_swing(town.volts)), records).on(streets)
+  Witnesses(wiggles(town.volts, town_swing(town.volts)), records).on(streets)
 }
 
 fn findings_in(town: Town, records: Records, streets: [Street], slots: [Slot]) -> Findings {

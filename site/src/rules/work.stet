@@ -7,8 +7,9 @@ import ./plan { MeterId, TransformerId }
 import ./progress { conclusion }
 import ./records { Move, Records }
 import ./rulebook { Facts }
-import ./survey { Witnesses }
+import ./survey
 import ./week { DayPart, Span }
+import ./witnesses { Witnesses }
 
 // Other files can't write the fields, so every change is made here.
 pub type Work { pub readonly town_number: u32 = 1, pub readonly log: List<Row> = [] }
@@ -76,7 +77,7 @@ pub fn Work.accept(edit self, shown: Shown, meter: MeterId) -> Row? {
 
   // Of the moves that pass, it's the one that's suggested.
   claim if result is some(row) {
-    shown.witnesses.finding(meter, slots) is some(finding)
+    survey.finding(shown.witnesses, meter, slots) is some(finding)
       and finding.verdict is :move(to)
       and to.transformer == row.to
   }
@@ -106,7 +107,7 @@ pub fn Work.accept(edit self, shown: Shown, meter: MeterId) -> Row? {
 
   if self != shown.work { return none }
   if shown.witnesses.records != applied(shown.original, @log) { return none }
-  finding = shown.witnesses.finding(meter, shown.span.slots(shown.day_part))
+  finding = survey.finding(shown.witnesses, meter, shown.span.slots(shown.day_part))
   prove finding?.verdict is some(:move(_))
     or every other: TransformerId { not facts.allows(Move { meter, to: other }) }
 

@@ -9,7 +9,7 @@ fn lines_of(town: Town) -> Lines { wiggles(town.volts, town_swing(town.volts)) }
 // Tries to move a home, under the brush that shows its kind of mistake.
 fn try_move(edit work: Work, town: Town, lines: Lines, meter: MeterId) -> Row? {
   (original, trouble) = (town.wiring.recorded, town.wiring.trouble_at(meter))
-  witnesses = survey.witnesses(lines, applied(original, work.log))
+  witnesses = Witnesses(lines, applied(original, work.log))
   span = if trouble == :rewired { Span { start: rewired_at, end: slot_count } } else { whole_week }
   day_part: DayPart = if trouble == :solar_roof { :dark } else { :all_day }
   work.accept(Shown { work: copy work, original, witnesses, span, day_part }, meter)
@@ -28,7 +28,7 @@ test "seven moves and two visits finish an audit, with every record right" {
     }
   }
 
-  witnesses = survey.witnesses(lines, applied(town.wiring.recorded, work.log))
+  witnesses = Witnesses(lines, applied(town.wiring.recorded, work.log))
   expect witnesses.records == town.wiring.actual
   expect progress.count_open(witnesses, progress.conclusions(witnesses, work.log)) == 0
 }

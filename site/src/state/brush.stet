@@ -4,6 +4,7 @@ import ../rules/plan { Street }
 import ../rules/progress
 import ../rules/survey
 import ../rules/week { DayPart, Span, whole_week }
+import ../rules/witnesses { Witnesses }
 import ./desk
 
 pub var span = whole_week
@@ -13,7 +14,7 @@ pub var streets: List<Street> = Street.all
 pub live slots = @span.slots(@day_part)
 
 // These don't depend on the brush, so a drag needn't redo them.
-live every_witness = survey.witnesses(desk.wiggle_lines, desk.current)
+live every_witness = Witnesses(desk.wiggle_lines, desk.current)
 live conclusions = progress.conclusions(@every_witness, desk.log)
 pub live open_count = progress.count_open(@every_witness, @conclusions)
 

@@ -5,9 +5,9 @@ import ../made_up/town
 import ../rules/load
 import ../rules/logbook { Row }
 import ../rules/plan { MeterId, transformers }
-import ../rules/survey { Witnesses }
 import ../rules/week { DayPart, Span }
 import ../rules/wiggles
+import ../rules/witnesses { Witnesses }
 import ../rules/work { Shown, Work }
 
 // Only the area :unsent outlasts a browser that's killed. Earlier versions of the page saved in the

@@ -4,6 +4,7 @@ import ../rules/leads
 import ../rules/logbook { Row }
 import ../rules/plan { MeterId, TransformerId }
 import ../rules/survey
+import ../rules/witnesses { on_streets }
 import ../rules/work { Work }
 import ./brush
 import ./desk
@@ -54,7 +55,7 @@ pub fn go_to_next() {
 // If the chosen meter has been brushed away, this picks one that's on the brushed streets.
 pub fn follow_streets() {
   if @finding is not none { return }
-  pick_meter(@next_meter else survey.on_streets(plan.meters, brush.streets)[0])
+  pick_meter(@next_meter else on_streets(plan.meters, brush.streets)[0])
 }
 
 // This takes no move of its own, so the only one that can be accepted is the one that's suggested

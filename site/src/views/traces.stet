@@ -2,9 +2,9 @@
 import ../rules/matching { trusted_fit }
 import ../rules/plan { transformer_name }
 import ../rules/series { Series }
-import ../rules/survey { homes_on, peers_of }
 import ../rules/week { time_label }
 import ../rules/wiggles { group_line }
+import ../rules/witnesses { homes_on, peers_of }
 import ../state/brush
 import ../state/cursor
 import ../state/desk

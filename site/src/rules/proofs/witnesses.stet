@@ -1,4 +1,4 @@
-part of survey
+part of witnesses
 
 // Given the lines that some streets make, `examine` finds what those streets show.
 proof fn examine_goes_by_the_lines(
