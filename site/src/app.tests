@@ -1,6 +1,6 @@
 import test_tabs { TabStorageArea, css, open_tab, role }
 import ./made_up/town
-import ./screen { text_of }
+import ./testing/screen { home, text_of }
 
 with test_tabs
 
@@ -42,7 +42,7 @@ test "the page fits a phone, and a tap picks a home" {
   tab.resize(360, 740)
   tab.click("Accept move to T10")
   expect not tab.overflows_horizontally(css("html"))
-  tab.tap(screen.home("9 Alder Row"))
+  tab.tap(home("9 Alder Row"))
   expect text_of(tab, "#address") == "9 Alder Row"
 }
 

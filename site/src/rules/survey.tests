@@ -1,6 +1,6 @@
 import ../made_up/town { Town, make_up }
 import ../made_up/wiring { Trouble, rewired_at }
-import ../model
+import ../testing/model
 import ./records { Records, after }
 import ./week { DayPart, Span, slot_count, whole_week }
 import ./wiggles { town_swing, wiggles }

@@ -1,25 +1,18 @@
-// A tab that's frozen, or in the back/forward cache, doesn't hear what another tab saves.
+// What's saved: what's kept, what can be read back, and what a tab does when it has missed a save.
 import test_tabs { BrowserTab, TabStorageArea, open_blank_tab, open_tab, role }
 import ../rules/records { Move }
-import ../screen { saved_work, text_of, work }
+import ../testing/opening { open_desktop, open_log, open_saved }
+import ../testing/saves { bare_audit, save_heard, save_unheard, saved_moves, saved_text }
+import ../testing/screen { accept_move, home, log_rows, says_behind, text_of }
+import ../testing/town_1 { alder_row_move, garden_walk_move }
 
 with test_tabs
 
-// The first two suggestions in town 1.
-const garden_walk = Move { meter: 83, to: 9 }
-const alder_row = Move { meter: 4, to: 0 }
-
-fn save_unheard(tab: BrowserTab, text: Str) { tab.store(:unsent, "work", text, is_heard: false) }
-
-fn says_behind(tab: BrowserTab) -> Bool {
-  tab.is_visible("Another tab has changed this audit, so nothing was done. Look again.")
-}
-
 test "a move that another tab has accepted isn't saved again" {
   tab = open_tab("/")
-  save_unheard(tab, work(1, [garden_walk]))
+  save_unheard(tab, bare_audit(1, [garden_walk_move]))
   tab.click("Accept move to T10")
-  expect saved_work(tab) == work(1, [garden_walk])
+  expect saved_moves(tab) == bare_audit(1, [garden_walk_move])
   expect text_of(tab, "#suggested, #accepted") == "4 | 1" and says_behind(tab)
   tab.click("Undo")
   expect text_of(tab, "#suggested, #accepted") == "5 | 0"
@@ -27,42 +20,45 @@ test "a move that another tab has accepted isn't saved again" {
 
 test "a move isn't saved in a town that it wasn't suggested for" {
   tab = open_tab("/")
-  save_unheard(tab, work(2, []))
+  save_unheard(tab, bare_audit(2, []))
   tab.click("Accept move to T10")
-  expect saved_work(tab) == work(2, [])
+  expect saved_moves(tab) == bare_audit(2, [])
   expect text_of(tab, "#address") == "16 Cooper St" and says_behind(tab)
 }
 
 test "a move waits until the tab has shown what another tab moved" {
   tab = open_tab("/")
-  save_unheard(tab, work(1, [alder_row]))
+  save_unheard(tab, bare_audit(1, [alder_row_move]))
   tab.click("Accept move to T10")
-  expect saved_work(tab) == work(1, [alder_row]) and says_behind(tab)
+  expect saved_moves(tab) == bare_audit(1, [alder_row_move]) and says_behind(tab)
   tab.click("Accept move to T10")
-  expect saved_work(tab) == work(1, [alder_row, garden_walk])
+  expect saved_moves(tab) == bare_audit(1, [alder_row_move, garden_walk_move])
 }
 
 test "a key with nothing to do saves nothing, and blames no other tab" {
   tab = open_tab("/")
-  tab.click(screen.home("6 Cooper St"))
+  tab.click(home("6 Cooper St"))
   for key in ["a", "ctrl+z"] { tab.press(key) }
-  expect tab.stored(:unsent, "work") is none and not says_behind(tab)
+  expect saved_text(tab) is none and not says_behind(tab)
 }
 
 test "Undo takes back no move that this tab hasn't shown" {
-  (tab, newer) = (open_tab("/"), each(work(2, [garden_walk]), work(1, [garden_walk, alder_row])))
+  (tab, newer) = (
+    open_tab("/"),
+    each(bare_audit(2, [garden_walk_move]), bare_audit(1, [garden_walk_move, alder_row_move])),
+  )
   tab.click("Accept move to T10")
   save_unheard(tab, newer)
   tab.click("Undo")
-  expect saved_work(tab) == newer and says_behind(tab)
+  expect saved_moves(tab) == newer and says_behind(tab)
 }
 
 test "Take back is refused in a tab that's out of date" {
-  tab = screen.open_log(moves: [garden_walk, alder_row])
-  newer = each(work(2, [garden_walk, alder_row]), work(1, [alder_row]))
+  tab = open_log(moves: [garden_walk_move, alder_row_move])
+  newer = each(bare_audit(2, [garden_walk_move, alder_row_move]), bare_audit(1, [alder_row_move]))
   save_unheard(tab, newer)
   screen.take_back(tab, "8 Garden Walk")
-  expect saved_work(tab) == newer and says_behind(tab)
+  expect saved_moves(tab) == newer and says_behind(tab)
 }
 
 const cooper_st_visited = `{"town_number":1,"moves":[{"meter":37,"to":1,"basis":"visit"}]}`
@@ -71,7 +67,7 @@ test "a tab that missed a visit is refused another, and catches up" {
   tab = open_tab("/")
   save_unheard(tab, cooper_st_visited)
   screen.send_crew(tab, "1 Alder Row")
-  expect tab.stored(:unsent, "work") == cooper_st_visited and says_behind(tab)
+  expect saved_text(tab) == cooper_st_visited and says_behind(tab)
   expect text_of(tab, "#open, #standing, #visits") == "8 | Fits its record | 2 visits left"
 }
 
@@ -85,44 +81,44 @@ test "a tab that missed a visit is refused a move, even if no record changed" {
 test "two tabs that both ask for the last visit don't both get it" {
   (first, second) = (open_tab("/"), open_tab("/"))
   for address in ["1 Alder Row", "3 Alder Row"] { screen.send_crew(first, address) }
-  first.click(screen.home("5 Alder Row"))
+  first.click(home("5 Alder Row"))
   for step in ["Send a crew", "Send it"] {
     first.click(step)
     second.click(step)
   }
 
-  expect saved_work(second) == work(1, [0, 1, 2].map(meter => Move { meter, to: 0 }))
+  expect saved_moves(second) == bare_audit(1, [0, 1, 2].map(meter => Move { meter, to: 0 }))
   expect text_of(second, "#visits") == "0 visits left" and says_behind(second)
 }
 
 test "a yes to a crew sends none to the new town that another tab has opened" {
-  (first, second) = (screen.open_desktop(), open_tab("/"))
-  for step in [screen.home("6 Cooper St"), "Send a crew"] { first.click(step) }
+  (first, second) = (open_desktop(), open_tab("/"))
+  for step in [home("6 Cooper St"), "Send a crew"] { first.click(step) }
   second.click("New town")
   first.click("Send it")
-  expect saved_work(first) == work(2, []) and says_behind(first)
-  expect screen.log_rows(first).is_empty() and text_of(first, "#visits") == "3 visits left"
+  expect saved_moves(first) == bare_audit(2, []) and says_behind(first)
+  expect log_rows(first).is_empty() and text_of(first, "#visits") == "3 visits left"
   expect text_of(first, "#total") == text_of(second, "#total")
   expect text_of(first, "#total") != "at least 20,962.049 kWh"
 }
 
 test "a new town doesn't throw away another tab's moves without asking" {
   tab = open_tab("/")
-  save_unheard(tab, work(1, [garden_walk]))
+  save_unheard(tab, bare_audit(1, [garden_walk_move]))
   tab.click("New town")
-  expect saved_work(tab) == work(1, [garden_walk]) and says_behind(tab)
+  expect saved_moves(tab) == bare_audit(1, [garden_walk_move]) and says_behind(tab)
   tab.click("New town")
   tab.click("Open it")
-  expect saved_work(tab) == work(2, [])
+  expect saved_moves(tab) == bare_audit(2, [])
 }
 
 test "a yes to a new town doesn't cover what's saved while the question is open" {
   tab = open_tab("/")
   tab.click("Accept move to T10")
   tab.click("New town")
-  tab.store(:unsent, "work", work(2, [alder_row]))
+  save_heard(tab, bare_audit(2, [alder_row_move]))
   tab.click("Open it")
-  expect saved_work(tab) == work(2, [alder_row]) and says_behind(tab)
+  expect saved_moves(tab) == bare_audit(2, [alder_row_move]) and says_behind(tab)
 }
 
 test "the audit goes on when the browser's storage is full" {
@@ -139,7 +135,7 @@ test "the audit goes on when the browser's storage is full" {
 test "an accepted move is kept, with its evidence, where a killed browser won't lose it" {
   tab = open_tab("/")
   tab.click("Accept move to T10")
-  expect tab.stored(:unsent, "work")
+  expect saved_text(tab)
     == `{"town_number":1,"moves":[{"meter":83,"to":9,"basis":{"evidence":{"brush":{`
       + `"span":{"start":0,"end":336},"day_part":"all_day",`
       + `"streets":["alder","beacon","cooper","dynamo","ember","foundry","garden","harbor"]},`
@@ -152,21 +148,19 @@ const brushed_move_and_visit = `{"town_number":1,"moves":[{"meter":70,"to":5,"ba
   + `{"meter":18,"to":10,"basis":"visit"}]}`
 
 test "a move is saved with every part of its brush, and a visit with none" {
-  tab = screen.open_desktop()
+  tab = open_desktop()
   for step in ["Ember Lane", "Cooper St", "Dark"] { tab.click(step) }
   tab.type("From", "48")
-  screen.accept_move(tab, "13 Ember Lane", "T6")
+  accept_move(tab, "13 Ember Lane", "T6")
   screen.send_crew(tab, "6 Cooper St")
-  expect tab.stored(:unsent, "work") == brushed_move_and_visit
+  expect saved_text(tab) == brushed_move_and_visit
 }
 
 test "a page that's opened with those saved shows them both" {
-  tab = open_tab("/")
-  tab.store(:unsent, "work", brushed_move_and_visit)
-  tab.reload()
-  for step in [screen.home("13 Ember Lane"), role(:tab, "Log")] { tab.click(step) }
+  tab = open_saved(brushed_move_and_visit)
+  for step in [home("13 Ember Lane"), role(:tab, "Log")] { tab.click(step) }
   expect text_of(tab, "#open, #accepted, #standing, #visits") == "7 | 1 | Settled | 2 visits left"
-  expect screen.log_rows(tab) == [
+  expect log_rows(tab) == [
     "13 Ember Lane | T10 | T6 | 64 m, 141 shared, 0.95 vs −0.17 Tue 00:00 to Sun 24:00 · Dark · Cooper St, Ember Lane",
     "6 Cooper St | T1 | T11 | Crew visit: its record was wrong",
   ]
@@ -174,10 +168,10 @@ test "a page that's opened with those saved shows them both" {
 
 test "an audit that an earlier version saved goes on, and doesn't come back once it's undone" {
   tab = open_blank_tab()
-  tab.store(:local, "work", work(1, [alder_row]))
+  tab.store(:local, "work", bare_audit(1, [alder_row_move]))
   tab.visit("/")
   tab.click("Accept move to T10")
-  expect saved_work(tab) == work(1, [alder_row, garden_walk])
+  expect saved_moves(tab) == bare_audit(1, [alder_row_move, garden_walk_move])
   for _ in 0..2 { tab.click("Undo") }
   tab.reload()
   expect text_of(tab, "#suggested, #accepted") == "5 | 0"
@@ -188,25 +182,23 @@ fn says_unreadable(tab: BrowserTab) -> Bool {
 }
 
 test "an audit that can't be read doesn't vanish without a word" {
-  tab = open_tab("/")
-  tab.store(:unsent, "work", `{"town_number":7,"moves":[{"meter":4,"to":0},{"meter":83,"to":12}]}`)
-  tab.reload()
+  tab = open_saved(`{"town_number":7,"moves":[{"meter":4,"to":0},{"meter":83,"to":12}]}`)
   expect text_of(tab, "#accepted") == "0" and says_unreadable(tab)
   tab.click("Accept move to T10")
-  expect saved_work(tab) == work(1, [garden_walk]) and not says_unreadable(tab)
+  expect saved_moves(tab) == bare_audit(1, [garden_walk_move]) and not says_unreadable(tab)
 }
 
 test "a saved log with a fourth visit, or a move after a visit, isn't loaded" {
   visits = [0, 1, 2].map(meter => `{"meter":` + "{meter}" + `,"to":0,"basis":"visit"}`).join(",")
   extra = each("", `,{"meter":3,"to":0,"basis":"visit"}`, `,{"meter":1,"to":1}`)
   tab = open_tab("/")
-  tab.store(:unsent, "work", `{"town_number":1,"moves":[` + visits + extra + `]}`)
+  save_heard(tab, `{"town_number":1,"moves":[` + visits + extra + `]}`)
   expect says_unreadable(tab) == (extra != "")
 }
 
 test "whatever is saved, in either place, is shown in full or else reported" {
   set_time_limit(2m)
-  whole = work(1, [garden_walk, alder_row])
+  whole = bare_audit(1, [garden_walk_move, alder_row_move])
   damaged = [
     whole[..whole.size - 1], whole.replace("83", "96"), whole.replace("9\}", "-1\}"),
     whole.replace(":1,", ":-1,"), whole.replace("meter", "home"), "[]", "",
@@ -224,5 +216,5 @@ test "whatever is saved, in either place, is shown in full or else reported" {
   tab.store(area, "work", damaged[0])
   expect text_of(tab, "#accepted") == "2" and says_unreadable(tab)
   tab.click("Undo")
-  expect saved_work(tab) == work(1, [garden_walk]) and not says_unreadable(tab)
+  expect saved_moves(tab) == bare_audit(1, [garden_walk_move]) and not says_unreadable(tab)
 }

@@ -1,16 +1,15 @@
 import test_tabs { css, open_tab, role }
-import ../screen { home, text_of }
+import ../rules/records { Move }
+import ../testing/opening { open_audit }
+import ../testing/screen { home, text_of }
+import ../testing/town_1 { accept_five_moves }
 
 with test_tabs
 
 test "a whole audit corrects all that the readings can settle" {
   set_time_limit(2m)
   tab = open_tab("/")
-  for _ in 0..5 {
-    tab.click(css("#accept"))
-    tab.click("Next")
-  }
-
+  accept_five_moves(tab)
   tab.click("Show answers")
   expect text_of(tab, "#score") == "You've corrected 5 of 9 mistakes in the records."
   tab.click(css("dialog button", text: "13 Ember Lane"))
@@ -40,8 +39,7 @@ test "the help calls Show answers by its name, and nothing speaks of a field che
 }
 
 test "a move that spoils a right record is reported, and earns nothing" {
-  tab = open_tab("/")
-  tab.store(:unsent, "work", `{"town_number":1,"moves":[{"meter":3,"to":1},{"meter":83,"to":4}]}`)
+  tab = open_audit(moves: [Move { meter: 3, to: 1 }, Move { meter: 83, to: 4 }])
   tab.click("Show answers")
   expect text_of(tab, "#score")
     == "You've corrected 0 of 9 mistakes in the records. You've also moved 1 meter that had the right record."

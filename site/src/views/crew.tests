@@ -1,7 +1,9 @@
 // What the page shows when a crew is sent to a home.
 import test_tabs { css, open_tab, role }
 import ../rules/records { Move }
-import ../screen { accept_move, home, log_rows, meter_at, open_log, send_crew, take_back, text_of }
+import ../testing/opening { open_log }
+import ../testing/saves { saved_text }
+import ../testing/screen { accept_move, home, log_rows, meter_at, send_crew, take_back, text_of }
 
 with test_tabs
 
@@ -12,7 +14,7 @@ test "a crew is sent only on a yes, and moves a weak radio's record and load" {
   expect tab.screen().contains("Send a crew to 11 Cooper St?")
   tab.click(role(:button, "Cancel"))
   expect text_of(tab, "#open, #standing, #visits") == "9 | Too few readings | 3 visits left"
-  expect tab.stored(:unsent, "work") is none
+  expect saved_text(tab) is none
 
   tab.press_in("Send a crew", "enter")
   tab.press_in("Send it", "enter")

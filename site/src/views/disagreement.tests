@@ -3,19 +3,14 @@ import test_tabs { BrowserTab, css, open_tab }
 import ../made_up/town
 import ../rules/plan { TransformerId, meters }
 import ../rules/records { Move }
-import ../screen { home, homes_where, meter_at, text_of, work }
+import ../testing/opening { open_audit }
+import ../testing/saves { bare_audit, saved_text }
+import ../testing/screen { both_fits, chosen_dot_label, home, homes_where, meter_at, text_of }
 
 with test_tabs
 
 const monday = 0
 const saturday = 5
-
-fn open_town_10(moves: [Move]) -> BrowserTab {
-  tab = open_tab("/")
-  tab.store(:unsent, "work", work(10, moves))
-  tab.reload()
-  tab
-}
 
 fn brush_foundry_st(tab: BrowserTab, day: Int) {
   tab.click("Foundry St")
@@ -34,10 +29,8 @@ fn listed_as(tab: BrowserTab, finding: Str) -> List<Text> {
   listed.sorted()
 }
 
-fn dot_label(tab: BrowserTab) -> Text { tab.name_of(css(".dot.chosen")) }
-
 test "one day's chance resemblance doesn't move a home that fits its record all week" {
-  tab = open_town_10([])
+  tab = open_audit(town_number: 10)
   brush_foundry_st(tab, monday)
   tab.click(home("14 Foundry St"))
   expect text_of(tab, "#standing, #verdict")
@@ -45,22 +38,22 @@ test "one day's chance resemblance doesn't move a home that fits its record all 
   expect text_of(tab, ".tests .name") == "T12 is nearby | Enough readings | T12 fits clearly better"
   expect text_of(tab, ".tests strong") == "64 m | 48 shared | 0.72 vs 0.49"
   expect text_of(tab, ".lane .readout") == "fit 0.49 | fit 0.72"
-  expect dot_label(tab) == "14 Foundry St: fit 0.49"
+  expect chosen_dot_label(tab) == "14 Foundry St: fit 0.49"
 
   expect tab.is_disabled("No move to accept")
   tab.press("a")
   expect text_of(tab, "#suggested, #accepted") == "0 | 0"
-  expect tab.stored(:unsent, "work") == work(10, [])
+  expect saved_text(tab) == bare_audit(10, [])
   expect tab.count(css(`.proposal, .stem, [data-standing="suggested"]`)) == 0
 }
 
 test "one day's good fit doesn't pass a record that the whole week would move" {
-  tab = open_town_10([])
+  tab = open_audit(town_number: 10)
   brush_foundry_st(tab, saturday)
   tab.click(home("13 Foundry St"))
   expect text_of(tab, "#standing, #verdict")
     == "The week disagrees | It follows T12 here, but the whole week suggests T8, and gives only 0.18 for T12."
-  expect dot_label(tab) == "13 Foundry St: fit 0.72"
+  expect chosen_dot_label(tab) == "13 Foundry St: fit 0.72"
   expect tab.is_disabled("No move to accept")
   expect text_of(tab, "#suggested") == "1" and listed_as(tab, "Move suggested") == ["8 Foundry St"]
 }
@@ -74,7 +67,7 @@ fn exchange_with_t1(id: TransformerId) -> List<Move> {
 }
 
 test "the week disagrees with a brush's match that's too far, which is still the one compared" {
-  tab = open_town_10(exchange_with_t1(11))
+  tab = open_audit(town_number: 10, moves: exchange_with_t1(11))
   brush_foundry_st(tab, monday)
   tab.click(home("14 Foundry St"))
   expect text_of(tab, "#standing, #verdict")
@@ -83,7 +76,7 @@ test "the week disagrees with a brush's match that's too far, which is still the
 }
 
 test "a match that's too far over the whole week keeps a brush from passing the record" {
-  tab = open_town_10(exchange_with_t1(7))
+  tab = open_audit(town_number: 10, moves: exchange_with_t1(7))
   brush_foundry_st(tab, saturday)
   tab.click(home("13 Foundry St"))
   expect text_of(tab, "#standing, #verdict")
@@ -91,18 +84,18 @@ test "a match that's too far over the whole week keeps a brush from passing the 
 }
 
 test "the week goes by the records as they now stand" {
-  tab = open_town_10([])
+  tab = open_audit(town_number: 10)
   tab.click(home("13 Foundry St"))
   tab.click("Accept move to T8")
   brush_foundry_st(tab, saturday)
   expect text_of(tab, "#standing") == "Fits its record"
-  expect dot_label(tab) == "13 Foundry St: fit 0.86"
+  expect chosen_dot_label(tab) == "13 Foundry St: fit 0.86"
   tab.click("Undo")
   expect text_of(tab, "#address, #standing") == "13 Foundry St | The week disagrees"
 }
 
 test "a bad move that was saved earlier loads, leads to no others, and can be put right" {
-  tab = open_town_10([Move { meter: meter_at("14 Foundry St"), to: 11 }])
+  tab = open_audit(town_number: 10, moves: [Move { meter: meter_at("14 Foundry St"), to: 11 }])
   brush_foundry_st(tab, monday)
   expect text_of(tab, "#suggested, #accepted") == "0 | 1"
   expect listed_as(tab, "The week disagrees") == ["10 Foundry St", "14 Foundry St", "16 Foundry St"]
@@ -110,11 +103,11 @@ test "a bad move that was saved earlier loads, leads to no others, and can be pu
   tab.press("r")
   tab.click(home("14 Foundry St"))
   expect tab.is_enabled("Accept move to T8")
-  expect tab.texts(css(".tests strong"))[2] == "0.88 vs 0.33"
+  expect both_fits(tab) == "0.88 vs 0.33"
 }
 
 test "the map marks a disagreement as a doubt, and Next goes round to it" {
-  tab = open_town_10([])
+  tab = open_audit(town_number: 10)
   brush_foundry_st(tab, monday)
   expect homes_where(tab, `[data-standing="week_disagrees"]`) == [meter_at("14 Foundry St")]
   expect text_of(tab, `.home[data-standing="week_disagrees"] .flag`) == "?"
@@ -128,16 +121,16 @@ test "where the week is unclear, the brush's finding stands" {
   tab.click("Dark")
   tab.click(home("13 Ember Lane"))
   expect tab.is_enabled("Accept move to T6")
-  expect tab.texts(css(".tests strong"))[2] == "0.96 vs −0.11"
+  expect both_fits(tab) == "0.96 vs −0.11"
 
   tab.click("All day")
   tab.type("From", "192")
   tab.click(home("9 Beacon Hill"))
   expect tab.is_enabled("Accept move to T3")
-  expect tab.texts(css(".tests strong"))[2] == "0.90 vs −0.21"
+  expect both_fits(tab) == "0.90 vs −0.21"
 
   tab.type("From", "0")
   tab.type("To", "144")
   expect text_of(tab, "#standing") == "Fits its record"
-  expect dot_label(tab) == "9 Beacon Hill: fit 0.92"
+  expect chosen_dot_label(tab) == "9 Beacon Hill: fit 0.92"
 }

@@ -1,10 +1,13 @@
-import test_tabs { BrowserTab, css, open_blank_tab, open_tab, role }
+import test_tabs { BrowserTab, css, open_tab, role }
 import ../made_up/town
 import ../rules/plan { meters }
 import ../rules/records { Move }
-import ../screen {
-  accept_move, bar_heights, home, log_rows, open_log, send_crew, take_back, text_of,
+import ../testing/opening { open_log, open_touch_screen }
+import ../testing/saves { bare_audit, save_unheard, saved_text }
+import ../testing/screen {
+  accept_move, bar_heights, home, log_rows, pole, send_crew, take_back, text_of,
 }
+import ../testing/town_1 { garden_walk_move }
 
 with test_tabs
 
@@ -87,14 +90,11 @@ test "a download by keyboard ignores the brush and the chosen home, and leaves t
   expect text_of(tab, `#hours, #address, .side:not(.case) [aria-pressed="true"]`).lower_ascii()
     == "alder row | fri 00:00 to sun 24:00 · 72 readings | dark | 9 alder row"
   expect tab.screen() == shown and tab.is_focused("Download loads")
-  expect log_rows(tab).is_empty() and tab.stored(:unsent, "work") is none
+  expect log_rows(tab).is_empty() and saved_text(tab) is none
 }
 
 test "a tap on a phone downloads the new town's loads" {
-  tab = open_blank_tab()
-  tab.add_touch_screen()
-  tab.visit("/")
-  tab.resize(360, 740)
+  tab = open_touch_screen(360, height: 740)
   for step in ["New town", "Download loads"] { tab.tap(step) }
   expect tab.downloads().map(it => copy it.name) == ["town-2-loads.csv"]
   found = rows(tab.downloads()[0].text())
@@ -103,7 +103,7 @@ test "a tap on a phone downloads the new town's loads" {
   expect not tab.overflows_horizontally(css("html"))
 }
 
-fn watts(cell: Str) -> Int {
+fn watts_in(cell: Str) -> Int {
   cell.replace(".", "").to_int() else panic("{cell} isn't a figure")
 }
 
@@ -113,11 +113,11 @@ fn expect_file_matches_charts(tab: BrowserTab) {
   for number in 1..=12 {
     tab.click(css(`.transformer[data-transformer="` + "{number - 1}" + `"]`))
     (chart, week) = ("#load-{number}", lines.filter(cells => cells[0] == "T{number}"))
-    expect bar_heights(tab, "{chart} .partial") == week.map(cells => watts(cells[2]))
+    expect bar_heights(tab, "{chart} .partial") == week.map(cells => watts_in(cells[2]))
     expect bar_heights(tab, "{chart} .measured")
-      == week.map(cells => if cells[5] == "0" { watts(cells[2]) } else { 0 })
+      == week.map(cells => if cells[5] == "0" { watts_in(cells[2]) } else { 0 })
     rating = tab.attribute(css("{chart} .rating"), "d")
-    expect week.all(cells => rating == "M0 -{watts(cells[3])}H336")
+    expect week.all(cells => rating == "M0 -{watts_in(cells[3])}H336")
   }
 }
 
@@ -137,20 +137,20 @@ test "the file agrees with all twelve charts after moves, a visit, an Undo and a
 }
 
 test "a tab that has missed a move downloads what its charts show, and saves nothing" {
-  (tab, newer) = (open_tab("/"), screen.work(2, [Move { meter: 83, to: 9 }]))
-  tab.store(:unsent, "work", newer, is_heard: false)
+  (tab, newer) = (open_tab("/"), bare_audit(2, [garden_walk_move]))
+  save_unheard(tab, newer)
   expect_file_matches_charts(tab)
-  expect tab.downloads()[0].name == "town-1-loads.csv" and tab.stored(:unsent, "work") == newer
+  expect tab.downloads()[0].name == "town-1-loads.csv" and saved_text(tab) == newer
 }
 
 test "a download leaves the log, the rival and the rest of the screen as they were" {
   tab = open_log()
   accept_move(tab, "8 Garden Walk", "T10")
   send_crew(tab, "6 Cooper St")
-  tab.click(screen.pole("T4"))
-  (shown, saved) = (tab.screen(), tab.stored(:unsent, "work"))
+  tab.click(pole("T4"))
+  (shown, saved) = (tab.screen(), saved_text(tab))
   expect download(tab) == download(tab)
-  expect tab.screen() == shown and tab.stored(:unsent, "work") == saved
+  expect tab.screen() == shown and saved_text(tab) == saved
 }
 
 fn plain_figure(amount: Int) -> Text { (F64(amount) / 1000.0).to_fixed(3) }

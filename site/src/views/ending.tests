@@ -1,15 +1,13 @@
 import test_tabs { BrowserTab, css }
 import ../rules/records { Move }
-import ../screen { accept_move, open_log, send_crew, take_back, text_of }
+import ../testing/opening { open_log }
+import ../testing/screen { accept_move, send_crew, take_back, text_of }
+import ../testing/town_1 { accept_five_moves }
 
 with test_tabs
 
 fn finish_town_1(tab: BrowserTab) {
-  for _ in 0..5 {
-    tab.click(css("#accept"))
-    tab.click("Next")
-  }
-
+  accept_five_moves(tab)
   tab.click("Dark")
   accept_move(tab, "13 Ember Lane", "T6")
   tab.click("Reset hours")

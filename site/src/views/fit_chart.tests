@@ -1,7 +1,9 @@
 import test_tabs { BrowserTab, css, open_tab, role, wait }
 import ../made_up/town
-import ../model
-import ../screen { dot, log_rows, meter_at, open_desktop, shows_fit, t10, text_of }
+import ../testing/model
+import ../testing/opening { open_desktop }
+import ../testing/screen { dot, log_rows, meter_at, mouse_drag, shows_fit, text_of }
+import ../testing/town_1 { t10 }
 
 with test_tabs
 
@@ -105,10 +107,7 @@ test "a press may slip a little, but one that's dragged away chooses nothing" {
   tab = open_desktop()
   (x, y) = dot_place(tab, "9 Alder Row")
   for (slip, chosen) in [(30.0, "8 Garden Walk"), (6.0, "9 Alder Row")] {
-    tab.point_at(panel, x, y)
-    tab.pointer_down()
-    tab.point_at(panel, x, y - slip)
-    tab.pointer_up()
+    mouse_drag(tab, panel, (x, y), (x, y - slip))
     expect text_of(tab, "#address") == chosen
   }
 }

@@ -1,6 +1,7 @@
 // When the shortcuts act, and when a key is left to a list or a dialog.
 import test_tabs { css, open_tab, role, wait }
-import ../screen { text_of }
+import ../testing/saves { bare_audit, save_unheard }
+import ../testing/screen { text_of }
 
 with test_tabs
 
@@ -60,7 +61,7 @@ test "a list keeps its own keys, and a tooltip or a toast doesn't stop the short
   for key in ["tab", "tab", "space", "escape"] { tab.press(key) }
   expect text_of(tab, "tbody td:first-child") == "6 Cooper St"
 
-  tab.store(:unsent, "work", screen.work(2, []), is_heard: false)
+  save_unheard(tab, bare_audit(2, []))
   tab.press("a")
   tab.hover("How it works")
   wait(500ms)

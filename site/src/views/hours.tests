@@ -1,7 +1,8 @@
-import test_tabs { BrowserTab, css, open_tab, role, wait }
+import test_tabs { css, open_tab, role, wait }
 import ../made_up/town
-import ../model
-import ../screen { home, points, shows_fit, t9, text_of }
+import ../testing/model
+import ../testing/screen { home, mouse_drag, points, shows_fit, text_of }
+import ../testing/town_1 { t9 }
 
 with test_tabs
 
@@ -9,10 +10,7 @@ const strip = css("#week")
 
 test "dragging backward over the week recalculates the fits for just those hours" {
   tab = open_tab("/")
-  tab.point_at(strip, 143.5, 10.0)
-  tab.pointer_down()
-  tab.point_at(strip, 60.5, 10.0)
-  tab.pointer_up()
+  mouse_drag(tab, strip, (143.5, 10.0), (60.5, 10.0))
   tab.point_at(strip, 300.5, 10.0)
   expect text_of(tab, "#hours") == "Tue 06:00 to Thu 00:00 · 84 readings"
   expect (tab.value("From"), tab.value("To")) == ("60", "144")

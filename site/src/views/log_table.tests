@@ -1,17 +1,20 @@
 import test_tabs { BrowserTab, css, open_tab, role, wait }
 import ../rules/plan { meters }
 import ../rules/records { Move }
-import ../screen {
-  accept_move, brushed_streets, home, log_rows, meter_at, open_desktop, open_log, send_crew,
-  take_back, text_of,
+import ../testing/opening { open_desktop, open_log }
+import ../testing/saves { saved_text }
+import ../testing/screen {
+  accept_move, both_fits, brushed_streets, log_rows, meter_at, says_behind, send_crew, take_back,
+  text_of,
 }
+import ../testing/town_1 { accept_five_moves, five_homes }
 
 with test_tabs
 
-const garden_walk =
+const garden_walk_row =
   "8 Garden Walk | T9 | T10 | 68 m, 336 shared, 0.92 vs 0.05 Whole week · All day · Every street"
 
-const ember_lane =
+const ember_lane_row =
   "7 Ember Lane | T9 | T10 | 68 m, 333 shared, 0.90 vs −0.14 Whole week · All day · Every street"
 
 test "each move is listed, oldest first, with its evidence as it stood" {
@@ -19,12 +22,12 @@ test "each move is listed, oldest first, with its evidence as it stood" {
   expect log_rows(tab).is_empty() and tab.screen().contains("Nothing yet.")
   accept_move(tab, "8 Garden Walk", "T10")
   accept_move(tab, "7 Ember Lane", "T10")
-  expect log_rows(tab) == [garden_walk, ember_lane]
+  expect log_rows(tab) == [garden_walk_row, ember_lane_row]
 
   tab.reload()
   tab.click(role(:tab, "Log"))
   for step in ["Dark", "Alder Row"] { tab.click(step) }
-  expect log_rows(tab) == [garden_walk, ember_lane]
+  expect log_rows(tab) == [garden_walk_row, ember_lane_row]
 }
 
 test "Show chooses a row's home, and restores its hours, part of day and streets" {
@@ -84,10 +87,10 @@ test "Take back removes that move alone, and the other keeps its evidence" {
   expect text_of(tab, "#load-10 .strain") == "Overloaded ≥ 18.5 h"
 
   take_back(tab, "8 Garden Walk")
-  expect log_rows(tab) == [ember_lane]
+  expect log_rows(tab) == [ember_lane_row]
   expect text_of(tab, "#load-10 .strain") == "Overloaded ≥ 8.5 h"
   expect text_of(tab, "#address, #accept") == "8 Garden Walk | Accept move to T10"
-  expect tab.texts(css(".tests strong"))[2] == "0.93 vs −0.13"
+  expect both_fits(tab) == "0.93 vs −0.13"
 }
 
 test "only a home's latest move can be taken back" {
@@ -113,21 +116,12 @@ test "a double click or a second Enter takes back one move, and the focus stays 
   expect tab.count(css(`[role="tabpanel"]:focus-within`)) == 1
 }
 
-const five_homes: List<Text> = [
-  "8 Garden Walk", "7 Ember Lane", "9 Alder Row", "9 Dynamo Way", "2 Foundry St",
-]
-
-fn open_five_moves() -> BrowserTab {
-  tab = open_log()
-  for i, to in ["T10", "T10", "T1", "T7", "T11"] { accept_move(tab, five_homes[i], to) }
-  tab
-}
-
 fn logged_homes(tab: BrowserTab) -> List<Text> { tab.texts(css("tr:has(.why) td:first-child")) }
 
 test "two taps on Take back, half a second apart, leave the other rows" {
   set_time_limit(2m)
-  tab = open_five_moves()
+  tab = open_log()
+  accept_five_moves(tab)
   tab.resize(390, 844)
 
   // At the page's very end, losing a row would scroll it, and the next wouldn't slide into place.
@@ -147,15 +141,16 @@ test "two taps on Take back, half a second apart, leave the other rows" {
 
 test "Take back asks first, a no changes nothing, and Undo doesn't ask" {
   set_time_limit(2m)
-  tab = open_five_moves()
-  (shown, saved) = (tab.screen(), tab.stored(:unsent, "work"))
-  expect text_of(tab, "#open, #address") == "4 | 2 Foundry St"
+  tab = open_log()
+  accept_five_moves(tab)
+  (shown, saved) = (tab.screen(), saved_text(tab))
+  expect text_of(tab, "#open, #address") == "4 | 13 Ember Lane"
   for is_by_key in [false, true] {
     tab.click("Take back 8 Garden Walk")
     expect text_of(tab, "dialog :is(h2, p)")
       == "Take back the move of 8 Garden Walk to T10? | Its row and its evidence will leave the log."
     if is_by_key { tab.press("escape") } else { tab.click("Cancel") }
-    expect tab.screen() == shown and tab.stored(:unsent, "work") == saved
+    expect tab.screen() == shown and saved_text(tab) == saved
   }
 
   take_back(tab, "8 Garden Walk")
@@ -167,12 +162,13 @@ test "Take back asks first, a no changes nothing, and Undo doesn't ask" {
 
 test "a yes takes nothing back once another tab has changed the audit" {
   set_time_limit(2m)
-  (first, second) = (open_five_moves(), open_tab("/"))
+  (first, second) = (open_log(), open_tab("/"))
+  accept_five_moves(first)
   (asked, gone) = each((0, 0), (1, 0), (0, 4), (4, 4))
   first.click("Take back {five_homes[asked]}")
   second.click(role(:tab, "Log"))
   take_back(second, five_homes[gone])
   first.click("Take it back")
-  expect first.is_visible("Another tab has changed this audit, so nothing was done. Look again.")
+  expect says_behind(first)
   expect logged_homes(first) == five_homes.filter(other => other != five_homes[gone])
 }

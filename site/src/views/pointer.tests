@@ -1,6 +1,7 @@
 // How the map, the week and the fit chart each tell a mouse's click from its drag.
 import test_tabs { BrowserTab, css }
-import ../screen { brushed_streets, dot, home, meter_at, open_desktop, text_of }
+import ../testing/opening { open_desktop }
+import ../testing/screen { brushed_streets, dot, home, meter_at, mouse_drag, text_of }
 
 with test_tabs
 
@@ -12,10 +13,7 @@ fn after_slipping(target: Str, pixels: F64) -> BrowserTab {
   tab = open_desktop()
   (box, page) = (tab.bounding_box(target), tab.bounding_box(css("main")))
   (x, y) = (box.x - page.x + box.width / 2.0, box.y - page.y + box.height / 2.0)
-  tab.point_at(css("main"), x, y)
-  tab.pointer_down()
-  tab.point_at(css("main"), x + pixels, y)
-  tab.pointer_up()
+  mouse_drag(tab, css("main"), (x, y), (x + pixels, y))
   tab
 }
 

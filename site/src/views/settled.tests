@@ -1,8 +1,9 @@
 // What the page shows of a home that the whole week can't judge, once a brush has moved it.
 import test_tabs { css, open_tab, role }
 import ../rules/records { Move }
-import ../screen {
-  accept_move, home, homes_where, log_rows, meter_at, open_log, take_back, text_of,
+import ../testing/opening { open_log }
+import ../testing/screen {
+  accept_move, chosen_dot_label, home, homes_where, log_rows, meter_at, take_back, text_of,
 }
 
 with test_tabs
@@ -22,7 +23,7 @@ test "a solar home that was moved after dark is settled, all day and after a rel
   expect text_of(tab, "#open, #standing") == "8 | Settled"
   expect text_of(tab, "#verdict")
     == "Moved from T10. It follows the other homes on T6 under the brush that moved it: Whole week · Dark · Every street."
-  expect tab.name_of(css(".dot.chosen")) == "13 Ember Lane: fit 0.45"
+  expect chosen_dot_label(tab) == "13 Ember Lane: fit 0.45"
   expect text_of(tab, `.home[data-standing="settled"] .flag, .key.done`) == "✓ | ✓"
 
   tab.click("Next")
@@ -66,7 +67,7 @@ test "a home is settled only while its brush passes it, on the records as they n
   expect text_of(tab, "#open, .transformer.recorded, #standing") == "8 | T12 | No clear match"
   expect log_rows(tab)[1] == row
   tab.click("Show 12 Foundry St")
-  expect tab.name_of(css(".dot.chosen")) == "12 Foundry St: fit 0.67"
+  expect chosen_dot_label(tab) == "12 Foundry St: fit 0.67"
 }
 
 test "a move with no evidence settles nothing" {

@@ -1,8 +1,10 @@
 import test_tabs { BrowserTab, css, open_tab, wait }
 import ../made_up/town
-import ../model
 import ../rules/records { Move }
-import ../screen { brushed_streets, home, homes_where, pole, shows_fit, text_of, work }
+import ../testing/model
+import ../testing/opening { open_audit }
+import ../testing/saves { bare_audit, saved_moves }
+import ../testing/screen { both_fits, brushed_streets, home, homes_where, pole, shows_fit, text_of }
 
 with test_tabs
 
@@ -69,8 +71,7 @@ test "brushing a street recalculates the fits from that street's homes alone" {
   expect text_of(tab, "#suggested, #address") == "1 | 7 Ember Lane"
 
   (lines, week) = (model.wiggles(town.make_up(1)), List.filled_by(336, slot => slot))
-  [rival_fit, _, recorded_fit] =
-    tab.texts(css(".tests strong"))[2].words().list() else panic("two fits")
+  [rival_fit, _, recorded_fit] = both_fits(tab).words().list() else panic("two fits")
   expect shows_fit(rival_fit, model.fit(lines, 67, [68, 69, 70, 71], week))
   expect shows_fit(recorded_fit, model.fit(lines, 67, [64, 65, 66], week))
   expect text_of(tab, ".lane .readout") == "fit {recorded_fit} | fit {rival_fit}"
@@ -144,7 +145,7 @@ test "a dashed line runs from a suggested home to the pole that it would move to
   expect tab.attribute(css(".proposal"), "d") == "M262 152Q262 214 301 214"
 }
 
-fn place(tab: BrowserTab, selector: Str) -> (F64, F64) {
+fn map_place(tab: BrowserTab, selector: Str) -> (F64, F64) {
   transform = tab.attribute(css(selector), "transform") else ""
   numbers = transform.replace("translate(", "").replace(")", "").words().list()
   [some(x), some(y)] = numbers.map(word => word.to_float()) else panic("{selector} has no place")
@@ -153,9 +154,9 @@ fn place(tab: BrowserTab, selector: Str) -> (F64, F64) {
 
 test "the distance that the rule goes by is the one on the map" {
   tab = open_tab("/")
-  poles = transformers.map(id => place(tab, `.transformer[data-transformer="` + "{id}" + `"]`))
+  poles = transformers.map(id => map_place(tab, `.transformer[data-transformer="` + "{id}" + `"]`))
   for meter in meters {
-    (x, y) = place(tab, `.home[data-meter="` + "{meter}" + `"]`)
+    (x, y) = map_place(tab, `.home[data-meter="` + "{meter}" + `"]`)
     for id in transformers {
       drawn = (x - poles[id].0).hypot(y - poles[id].1)
       expect F64(plan.squared_distance(meter, id)).sqrt().is_near(drawn, 0.001)
@@ -165,14 +166,13 @@ test "the distance that the rule goes by is the one on the map" {
 
 test "Accept goes by the brushed streets, as the suggestion does" {
   // With half of the town wrongly on T10, only Ember Lane's own homes still stand for it.
-  tab = open_tab("/")
   crowding = meters[..48].map(meter => Move { meter, to: 9 })
-  tab.store(:unsent, "work", work(1, crowding))
+  tab = open_audit(moves: crowding)
   tab.click(home("7 Ember Lane"))
   expect tab.is_disabled("No move to accept")
   tab.click("Ember Lane")
   tab.click("Accept move to T10")
-  expect screen.saved_work(tab) == work(1, crowding + [Move { meter: 67, to: 9 }])
+  expect saved_moves(tab) == bare_audit(1, crowding + [Move { meter: 67, to: 9 }])
 }
 
 test "brushing other streets can't hide an overload" {

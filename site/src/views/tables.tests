@@ -1,7 +1,9 @@
 import test_tabs { BrowserTab, css, open_tab, role, wait }
 import ../made_up/town
 import ../rules/records { Move }
-import ../screen { t10, text_of, work }
+import ../testing/opening { open_audit }
+import ../testing/screen { meter_at, text_of }
+import ../testing/town_1 { t10 }
 
 with test_tabs
 
@@ -47,14 +49,14 @@ test "the transformers add up to the town's total after a move" {
 }
 
 test "each transformer's row follows the readings, with no gaps, a few, many, or no meters" {
-  (tab, readings) = (open_tab("/"), town.make_up(1))
+  readings = town.make_up(1)
   gaps = readings.usage.map(week => week.count(wh => wh is none))
 
   // The meters are sorted by how many readings they lost, and one that lost two stands alone.
   alone = gaps.find(2) else panic("no meter lost just two")
   moves =
     meters.map(meter => Move { meter, to: if meter == alone { 11 } else { min(gaps[meter], 9) } })
-  tab.store(:unsent, "work", work(1, moves))
+  tab = open_audit(moves: moves)
   tab.click(role(:tab, "Transformers"))
 
   var overloads = List<Text>()
@@ -92,7 +94,7 @@ test "a week with gaps isn't passed off as all that a home used" {
 test "a home's week is stated outright just if all its readings arrived" {
   (tab, readings) = (open_tab("/"), town.make_up(1))
   tab.click("Alder Row")
-  weeks = cells(tab, 1).map(address => readings.usage[screen.meter_at(address)])
+  weeks = cells(tab, 1).map(address => readings.usage[meter_at(address)])
   has_gaps = weeks.map(week => week.has(none))
   expect has_gaps.has(true) and has_gaps.has(false)
   expect cells(tab, 7).map(shown => shown.starts_with("at least ")) == has_gaps

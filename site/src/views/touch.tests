@@ -1,29 +1,20 @@
 // The map and the week each take both taps and drags, which a finger makes less tidily than a
 // mouse.
-import test_tabs { BrowserTab, css, open_blank_tab }
-import ../screen { text_of }
+import test_tabs { BrowserTab, css }
+import ../testing/opening { open_touch_screen }
+import ../testing/screen { brushed_streets, home, mouse_drag, text_of }
 
 with test_tabs
 
 const map = css("#map")
 const week = css("#week")
 
-fn open_touch_screen(width: Int) -> BrowserTab {
-  tab = open_blank_tab()
-  tab.add_touch_screen()
-  tab.visit("/")
-  tab.resize(width, 1100)
-  tab
-}
-
-fn streets(tab: BrowserTab) -> Text { text_of(tab, `.sign[aria-pressed="true"]`) }
-
 test "a tap that wobbles picks the home, and brushes nothing" {
   tab = open_touch_screen(390)
   tab.finger_down(map, 22.0, 36.0)
   tab.finger_move(map, 25.0, 38.0)
   tab.finger_up()
-  expect (text_of(tab, "#address"), streets(tab)) == ("1 Alder Row", "")
+  expect text_of(tab, "#address") == "1 Alder Row" and brushed_streets(tab).is_empty()
 }
 
 test "a stray second finger doesn't replace the hours that are being dragged over" {
@@ -42,7 +33,7 @@ test "a finger brushes streets on a tablet, as the hint there says" {
   tab.finger_down(map, 22.0, 36.0)
   tab.finger_move(map, 300.0, 40.0)
   tab.finger_up()
-  expect streets(tab) == "Alder Row | Beacon Hill"
+  expect brushed_streets(tab) == ["Alder Row", "Beacon Hill"]
 }
 
 // Where a press begins, where a drag from there ends, and where a stray finger lands. They're in
@@ -69,16 +60,9 @@ const surfaces: List<Surface> = [
 // What a gesture leaves chosen and brushed, starting from the same place each time.
 fn outcome(tab: BrowserTab, gesture: fn()) -> Text {
   tab.press("r")
-  tab.click(screen.home("8 Garden Walk"))
+  tab.click(home("8 Garden Walk"))
   gesture()
-  "{text_of(tab, "#address, #hours")} | {streets(tab)}"
-}
-
-fn mouse_drag(tab: BrowserTab, target: Str, from: (F64, F64), to: (F64, F64)) {
-  tab.point_at(target, from.0, from.1)
-  tab.pointer_down()
-  tab.point_at(target, to.0, to.1)
-  tab.pointer_up()
+  "{text_of(tab, "#address, #hours")} | {brushed_streets(tab).join(" | ")}"
 }
 
 test "a tap does what a click does, whichever way it slips" {
@@ -131,5 +115,5 @@ test "on a phone, a swipe still scrolls the map to its east side" {
   tab.finger_down(map, 204.0, 36.0)
   tab.finger_move(map, 22.0, 36.0)
   tab.finger_up()
-  expect tab.bounding_box(map).x < before - 100.0 and streets(tab) == ""
+  expect tab.bounding_box(map).x < before - 100.0 and brushed_streets(tab).is_empty()
 }

@@ -1,7 +1,8 @@
-import test_tabs { BrowserTab, css, open_tab }
+import test_tabs { css, open_tab }
 import ../made_up/town
-import ../model
-import ../screen { home, points, shows_fit, t10, t9, text_of }
+import ../testing/model
+import ../testing/screen { home, points, shows_fit, text_of }
+import ../testing/town_1 { t10, t9 }
 
 with test_tabs
 

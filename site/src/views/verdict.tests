@@ -1,7 +1,10 @@
 import test_tabs { BrowserTab, css, open_tab }
 import ../made_up/town
-import ../model
-import ../screen { home, open_desktop, pole, shows_fit, t10, t9, text_of }
+import ../testing/model
+import ../testing/opening { open_desktop }
+import ../testing/saves { save_heard }
+import ../testing/screen { home, pole, shows_fit, text_of }
+import ../testing/town_1 { accept_five_moves, t10, t9 }
 
 with test_tabs
 
@@ -58,14 +61,7 @@ test "comparing with another transformer doesn't change where a move goes" {
 test "Next goes round the suggestions, and then the doubts" {
   set_time_limit(2m)
   tab = open_desktop()
-  var visited = List<Text>()
-  for _ in 0..5 {
-    visited.push(text_of(tab, "#address"))
-    tab.click(css("#accept"))
-    tab.click("Next")
-  }
-
-  expect visited == ["8 Garden Walk", "9 Alder Row", "9 Dynamo Way", "2 Foundry St", "7 Ember Lane"]
+  accept_five_moves(tab)
   for doubt in [
     "13 Ember Lane | No clear match",
     "9 Beacon Hill | No clear match",
@@ -113,9 +109,9 @@ test "two tabs add to the same list of moves" {
 
 test "a saved move to a transformer that doesn't exist isn't loaded" {
   tab = open_tab("/")
-  tab.store(:unsent, "work", `{"town_number":1,"moves":[{"meter":83,"to":9}]}`)
+  save_heard(tab, `{"town_number":1,"moves":[{"meter":83,"to":9}]}`)
   expect text_of(tab, "#accepted") == "1"
-  tab.store(:unsent, "work", `{"town_number":1,"moves":[{"meter":83,"to":12}]}`)
+  save_heard(tab, `{"town_number":1,"moves":[{"meter":83,"to":12}]}`)
   tab.reload()
   expect text_of(tab, "#suggested, #accepted") == "5 | 0"
 }

@@ -1,22 +1,6 @@
-// Helpers for the page tests, which all begin in town 1. These are its planted mistakes:
-//
-//   8 Garden Walk, 7 Ember Lane   car chargers    recorded on T9, fed by T10
-//   9 Alder Row                   plain           recorded on T2, fed by T1
-//   9 Dynamo Way                  plain           recorded on T8, fed by T7
-//   2 Foundry St                  plain           recorded on T7, fed by T11
-//   13 Ember Lane                 solar roof      recorded on T10, fed by T6
-//   9 Beacon Hill                 rewired         recorded on T4, fed by T3 from Thursday noon
-//   11 Cooper St                  weak radio      recorded on T6, fed by T2
-//   6 Cooper St                   wrong address   recorded on T1, fed by T11
-import json
-import test_tabs { BrowserTab, css, open_tab, role }
-import ./rules/plan { MeterId, address, meters }
-import ./rules/records { Move }
-import ./rules/work { Work }
-
-// The meters that are recorded on T9 and T10 before any move.
-pub const t9: List<Int> = [64, 65, 66, 67, 80, 81, 82, 83]
-pub const t10: List<Int> = [68, 69, 70, 71, 84, 85, 86, 87]
+// Finding things on the page, reading them back, and the steps that several tests take.
+import test_tabs { BrowserTab, css }
+import ../rules/plan { MeterId, address, meters }
 
 pub fn meter_at(wanted: Str) -> MeterId {
   meters.first_where(meter => address(meter) == wanted) else panic("no home at {wanted}")
@@ -29,34 +13,6 @@ pub fn pole(name: Str) -> Text { css(".transformer", text: name) }
 pub fn dot(meter: Int) -> Text { css(`[data-dot="` + "{meter}" + `"]`) }
 
 pub fn text_of(tab: BrowserTab, selector: Str) -> Text { tab.texts(css(selector)).join(" | ") }
-
-// What the page kept in the browser for a town with these moves, before it had a log.
-pub fn work(town_number: Int, moves: [Move]) -> Text {
-  list = moves.map(move => json.encode(move)).join(",")
-  `{"town_number":` + "{town_number}" + `,"moves":[` + list + `]}`
-}
-
-// The town and the moves that are saved now, in that same form.
-pub fn saved_work(tab: BrowserTab) -> Text {
-  saved = json.try_decode<Work>(tab.stored(:unsent, "work") else "") else panic("no audit is saved")
-  work(saved.town_number, saved.log.map(row => row.move()))
-}
-
-// Opens a town whose moves were saved before there was a log, and turns to the log.
-pub fn open_log(town_number: Int = 1, moves: [Move] = []) -> BrowserTab {
-  tab = open_tab("/")
-  tab.store(:unsent, "work", work(town_number, moves))
-  tab.click(role(:tab, "Log"))
-  tab
-}
-
-// The same in a window of 1400 by 1000, with nothing sliding.
-pub fn open_desktop(town_number: Int = 1) -> BrowserTab {
-  tab = open_log(town_number: town_number)
-  tab.set_reduced_motion(true)
-  tab.resize(1400, 1000)
-  tab
-}
 
 // Each row of the log, without its buttons.
 pub fn log_rows(tab: BrowserTab) -> List<Text> {
@@ -79,8 +35,24 @@ pub fn take_back(tab: BrowserTab, wanted: Str) {
   tab.click("Take it back")
 }
 
+pub fn mouse_drag(tab: BrowserTab, target: Str, from: (F64, F64), to: (F64, F64)) {
+  tab.point_at(target, from.0, from.1)
+  tab.pointer_down()
+  tab.point_at(target, to.0, to.1)
+  tab.pointer_up()
+}
+
 pub fn brushed_streets(tab: BrowserTab) -> List<Text> {
   tab.texts(css(`.sign[aria-pressed="true"]`))
+}
+
+// The figures of a move's last test, such as "0.92 vs 0.05": the rival's fit, and the record's.
+pub fn both_fits(tab: BrowserTab) -> Text { tab.texts(css(".tests strong"))[2] }
+
+pub fn chosen_dot_label(tab: BrowserTab) -> Text { tab.name_of(css(".dot.chosen")) }
+
+pub fn says_behind(tab: BrowserTab) -> Bool {
+  tab.is_visible("Another tab has changed this audit, so nothing was done. Look again.")
 }
 
 // The homes on the map that match a selector, by their meters' numbers.

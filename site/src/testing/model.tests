@@ -2,7 +2,7 @@
 // arithmetic with the rules, which round to a hundredth of a volt, so the two can differ by a
 // point.
 import math
-import ./made_up/town { Town }
+import ../made_up/town { Town }
 
 pub type Line = List<F64?>
 
