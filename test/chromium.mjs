@@ -104,6 +104,16 @@ class Page {
     while (await count() === before) await this.settle();
     await this.settle();
   }
+
+  // Replaces the saved audit with what `change` makes of it, and tells the page as a browser would.
+  // Something has to have been saved already, since only the page knows the whole key.
+  async saveFromAnotherTab(change) {
+    const [key, saved] = await this.run(() => Object.entries(localStorage).find(([key]) => key.endsWith("work")));
+    await this.run((key, newValue) => {
+      localStorage[key] = newValue;
+      dispatchEvent(new StorageEvent("storage", { key, newValue, storageArea: localStorage }));
+    }, key, JSON.stringify(change(JSON.parse(saved))));
+  }
 }
 
 // Runs `check` on town 1, as it first opens.

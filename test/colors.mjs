@@ -20,13 +20,7 @@ function colorsOf(name) {
   };
 }
 
-// Saves the same moves without their evidence, as if from another tab.
-function forgetEvidence() {
-  const key = Object.keys(localStorage).find((it) => it.endsWith("work"));
-  const newValue = JSON.stringify(JSON.parse(localStorage[key]), ["town_number", "moves", "meter", "to"]);
-  localStorage[key] = newValue;
-  dispatchEvent(new StorageEvent("storage", { key, newValue, storageArea: localStorage }));
-}
+const withoutEvidence = (audit) => ({ ...audit, moves: audit.moves.map(({ meter, to }) => ({ meter, to })) });
 
 const amber = "rgb(255, 207, 112)";
 const violet = "rgb(177, 156, 255)";
@@ -74,7 +68,7 @@ await withPage(async (page) => {
   await page.click(".home", "9 Beacon Hill");
   await page.click("#week", "", 5.5 / 7);
   await keepColors(["T4", "T3"], "Accept move to T3");
-  await page.run(forgetEvidence);
+  await page.saveFromAnotherTab(withoutEvidence);
   await page.click("#week", "", 0.5 / 7);
   await keepColors(["T4", "T3"], "Accept move to T4", "Undo", "Undo");
 

@@ -15,13 +15,8 @@ function readChart() {
   return { dots, tip, chosen: document.querySelector("#address").textContent };
 }
 
-// Puts every home on T12, as if from another tab.
-function crowdTheLastColumn() {
-  const key = Object.keys(localStorage).find((it) => it.endsWith("work"));
-  const moves = Array.from({ length: 96 }, (_, meter) => ({ meter, to: 11 }));
-  const newValue = localStorage[key] = JSON.stringify({ town_number: 1, moves });
-  dispatchEvent(new StorageEvent("storage", { key, newValue, storageArea: localStorage }));
-}
+// An audit that has put every home in the last column.
+const allOnT12 = { town_number: 1, moves: Array.from({ length: 96 }, (_, meter) => ({ meter, to: 11 })) };
 
 function nearestDot(dots, { x, y }) {
   const distance = (dot) => Math.hypot(dot.x - x, dot.y - y);
@@ -118,7 +113,7 @@ await withPage(async (page) => {
   const resting = (await read()).dots[95];
   await pointAt(resting);
   await checkTip("before a slide", resting);
-  await page.run(crowdTheLastColumn);
+  await page.saveFromAnotherTab(() => allOnT12);
   await page.settle();
   await checkTip("after a slide", resting);
 
