@@ -19,17 +19,17 @@ import ./views/traces { Traces }
 import ./views/verdict { Verdict }
 import ./views/wording { take_back_question }
 
-// No handler saves anything except through these, which each make one of Work's changes.
+// No handler saves anything except through these, which each make one of Audit's changes.
 claim never uses Storage.set except [
   desk.accept,
   desk.send_crew,
   desk.take_back,
-  desk.undo_last,
-  desk.open_next_town,
+  desk.undo,
+  desk.open_new_town,
 ]
 
 // The log is never thrown away without a yes.
-claim before desk.open_next_town(seen) { seen.log.is_empty() or dialog.confirm returned true }
+claim before desk.open_new_town(seen) { seen.log.is_empty() or dialog.confirm returned true }
 
 // Nor is a visit spent without one.
 claim before desk.send_crew(_, _) { dialog.confirm returned true }

@@ -2,25 +2,27 @@
 // and the log are saved. Everything else is worked out from those two.
 import storage
 import ../made_up/town
+import ../rules/audit { Audit, Shown }
 import ../rules/load
 import ../rules/logbook { Row }
 import ../rules/plan { MeterId, transformers }
 import ../rules/week { DayPart, Span }
 import ../rules/wiggles
 import ../rules/witnesses { Witnesses }
-import ../rules/work { Shown, Work }
 
 // Only the area :unsent outlasts a browser that's killed. Earlier versions of the page saved in the
-// plain area, so what's there stands in until the first save.
-live saved_earlier = storage.slot("work", Work())
+// plain area, so what's there stands in until the first save. The key has to stay "work", since
+// that's where people's audits are.
+live saved_earlier = storage.slot("work", Audit())
 live saved = storage.slot("work", @saved_earlier.value, area: :unsent)
 
 pub live is_unreadable =
   @saved.is_unreadable or (@saved.found is none and @saved_earlier.is_unreadable)
 
+// This is the audit as this tab last heard of it.
 pub live audit = @saved.value
-pub live town_number = @saved.value.town_number
-pub live log = @saved.value.log
+pub live town_number = @audit.town_number
+pub live log = @audit.log
 pub live can_undo = logbook.can_take_back(@log, @log.size - 1)
 
 pub live readings = town.make_up(@town_number)
@@ -33,25 +35,26 @@ pub live strains = transformers.map(id => load.strain(@curves[id], @readings.rat
 pub live overloaded = transformers.filter(id => @strains[id].is_overloaded())
 pub live total = load.town_week(@readings.usage, @current)
 
-// Each of these changes nothing if another tab has got ahead of this one, which then catches up.
+// Each of these changes the audit that's `stored` at that moment. It changes nothing if another tab
+// has got ahead of this one, which then catches up.
 pub fn accept(meter: MeterId, witnesses: Witnesses, span: Span, day_part: DayPart) -> Row? {
   original = @readings.wiring.recorded
-  shown = Shown { work: @audit, original, witnesses, span, day_part }
-  @saved.change(latest => latest.accept(shown, meter))
+  shown = Shown { audit: @audit, original, witnesses, span, day_part }
+  @saved.change(stored => stored.accept(shown, meter))
 }
 
-pub fn send_crew(seen: Work, meter: MeterId) -> Bool {
+pub fn send_crew(seen: Audit, meter: MeterId) -> Bool {
   actual = @readings.wiring.actual
-  @saved.change(latest => latest.send_crew(seen, meter, actual))
+  @saved.change(stored => stored.send_crew(seen, meter, actual))
 }
 
-pub fn take_back(seen: Work, at: Int) -> Row? {
-  @saved.change(latest => latest.take_back(seen, at))
+pub fn take_back(seen: Audit, at: Int) -> Row? {
+  @saved.change(stored => stored.take_back(seen, at))
 }
 
-pub fn undo_last() -> Row? {
+pub fn undo() -> Row? {
   seen = @audit
-  @saved.change(latest => latest.undo(seen))
+  @saved.change(stored => stored.undo(seen))
 }
 
-pub fn open_next_town(seen: Work) -> Bool { @saved.change(latest => latest.open_next_town(seen)) }
+pub fn open_new_town(seen: Audit) -> Bool { @saved.change(stored => stored.open_new_town(seen)) }

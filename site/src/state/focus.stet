@@ -1,11 +1,11 @@
 // The meter that's being looked at, and the other transformer that it's being compared with.
 import widgets/toasts
+import ../rules/audit { Audit }
 import ../rules/leads
 import ../rules/logbook { Row }
 import ../rules/plan { MeterId, TransformerId }
 import ../rules/survey
 import ../rules/witnesses { on_streets }
-import ../rules/work { Work }
 import ./brush
 import ./desk
 
@@ -68,21 +68,21 @@ pub fn accept() {
 }
 
 // `seen` is the audit that was on the screen when the crew was asked for.
-pub fn send_crew(seen: Work, meter: MeterId) {
+pub fn send_crew(seen: Audit, meter: MeterId) {
   left = desk.current[meter]
   if not desk.send_crew(seen, meter) { return say_behind() }
   if desk.current[meter] != left { show_both(meter, left) }
 }
 
 // `at` is a row of `seen`, the audit that was on the screen when the question was asked.
-pub fn take_back(seen: Work, at: Int) {
+pub fn take_back(seen: Audit, at: Int) {
   move = desk.take_back(seen, at) else return say_behind()
   show_both(move.meter, move.to)
 }
 
 pub fn undo() {
   if not desk.can_undo { return }
-  move = desk.undo_last() else return say_behind()
+  move = desk.undo() else return say_behind()
   show_both(move.meter, move.to)
 }
 
@@ -100,8 +100,8 @@ fn show_both(meter: MeterId, left: TransformerId) {
 }
 
 // Gives up `seen` for the next town, with its original records and nothing brushed or picked.
-pub fn start_afresh(seen: Work) {
-  if not desk.open_next_town(seen) { return say_behind() }
+pub fn start_afresh(seen: Audit) {
+  if not desk.open_new_town(seen) { return say_behind() }
   brush.clear()
   @picked_meter = none
   @picked_rival = none

@@ -1,8 +1,8 @@
 // Reading and writing the audit that's saved in the browser.
 import json
 import test_tabs { BrowserTab }
+import ../rules/audit { Audit }
 import ../rules/records { Move }
-import ../rules/work { Work }
 
 // An audit whose moves have no evidence, as the page saved them before it had a log.
 pub fn bare_audit(town_number: Int, moves: [Move]) -> Text {
@@ -14,7 +14,7 @@ pub fn saved_text(tab: BrowserTab) -> Text? { tab.stored(:unsent, "work") }
 
 // The town and the moves that are saved now, in the form that `bare_audit` gives.
 pub fn saved_moves(tab: BrowserTab) -> Text {
-  saved = json.try_decode<Work>(saved_text(tab) else "") else panic("no audit is saved")
+  saved = json.try_decode<Audit>(saved_text(tab) else "") else panic("no audit is saved")
   bare_audit(saved.town_number, saved.log.map(row => row.move()))
 }
 

@@ -7,30 +7,30 @@ import ./wiggles { Lines, town_swing, wiggles }
 fn lines_of(town: Town) -> Lines { wiggles(town.volts, town_swing(town.volts)) }
 
 // Tries to move a home, under the brush that shows its kind of mistake.
-fn try_move(edit work: Work, town: Town, lines: Lines, meter: MeterId) -> Row? {
+fn try_move(edit audit: Audit, town: Town, lines: Lines, meter: MeterId) -> Row? {
   (original, trouble) = (town.wiring.recorded, town.wiring.trouble_at(meter))
-  witnesses = Witnesses(lines, applied(original, work.log))
+  witnesses = Witnesses(lines, applied(original, audit.log))
   span = if trouble == :rewired { Span { start: rewired_at, end: slot_count } } else { whole_week }
   day_part: DayPart = if trouble == :solar_roof { :dark } else { :all_day }
-  work.accept(Shown { work: copy work, original, witnesses, span, day_part }, meter)
+  audit.accept(Shown { audit: copy audit, original, witnesses, span, day_part }, meter)
 }
 
 test "seven moves and two visits finish an audit, with every record right" {
   set_time_limit(2m)
   town = make_up(each(1..=20))
   lines = lines_of(town)
-  var work = Work()
+  var audit = Audit()
   for mistake in town.wiring.mistakes {
     if mistake.trouble is :weak_radio | :wrong_address {
-      expect work.send_crew(copy work, mistake.meter, town.wiring.actual)
+      expect audit.send_crew(copy audit, mistake.meter, town.wiring.actual)
     } else {
-      expect try_move(edit work, town, lines, mistake.meter) is not none
+      expect try_move(edit audit, town, lines, mistake.meter) is not none
     }
   }
 
-  witnesses = Witnesses(lines, applied(town.wiring.recorded, work.log))
+  witnesses = Witnesses(lines, applied(town.wiring.recorded, audit.log))
   expect witnesses.records == town.wiring.actual
-  expect progress.count_open(witnesses, progress.conclusions(witnesses, work.log)) == 0
+  expect progress.count_open(witnesses, progress.conclusions(witnesses, audit.log)) == 0
 }
 
 // The steps keep to the nine planted mistakes, so that they often meet at one home.
@@ -42,23 +42,23 @@ test "any steps leave the log and the records of a plain model" (steps: [Step; 1
   town = make_up(1)
   (lines, actual) = (lines_of(town), town.wiring.actual)
   homes = town.wiring.mistakes.map(mistake => mistake.meter)
-  var work = Work(), rows = List<Row>(), visited = List<MeterId>()
+  var audit = Audit(), rows = List<Row>(), visited = List<MeterId>()
   var expected = copy town.wiring.recorded
   for step in steps {
     match step {
-      :accept(i) => if try_move(edit work, town, lines, homes[i]) is some(row) {
+      :accept(i) => if try_move(edit audit, town, lines, homes[i]) is some(row) {
         expect not visited.has(homes[i])
         rows.push(row)
       }
       :send_crew(i) => {
-        _ = work.send_crew(copy work, homes[i], actual)
+        _ = audit.send_crew(copy audit, homes[i], actual)
         if visited.size < 3 and not visited.has(homes[i]) {
           visited.push(homes[i])
           rows.push(Row { meter: homes[i], to: actual[homes[i]], basis: :visit })
         }
       }
       :take_back(at) => {
-        _ = work.take_back(copy work, at)
+        _ = audit.take_back(copy audit, at)
         if rows.get(at)?.meter is some(meter)
             and not visited.has(meter)
             and rows.find_last_where(row => row.meter == meter) == at {
@@ -66,16 +66,16 @@ test "any steps leave the log and the records of a plain model" (steps: [Step; 1
         }
       }
       :undo => {
-        _ = work.undo(copy work)
+        _ = audit.undo(copy audit)
         if rows.last()?.basis != :visit { _ = rows.pop() }
       }
     }
 
-    expect work.log == rows
+    expect audit.log == rows
   }
 
   for row in rows { expected[row.meter] = row.to }
-  expect applied(town.wiring.recorded, work.log) == expected
+  expect applied(town.wiring.recorded, audit.log) == expected
   expect visited.all(meter => expected[meter] == actual[meter])
-  expect json.try_decode<Work>(json.encode(work)) == work
+  expect json.try_decode<Audit>(json.encode(audit)) == audit
 }

@@ -1,5 +1,5 @@
-// What's saved: the town that's being audited, and its log. A tab may have missed what another tab
-// saved, so each change says what that tab was showing, and is refused if that's out of date.
+// An audit is all that's saved: a town's number, and its log. A tab may have missed what another
+// tab saved, so each change says what that tab was showing, and is refused if that's out of date.
 import json { Json }
 import ./logbook { Brush, Evidence, Row, applied, can_take_back, can_visit }
 import ./matching { Comparison }
@@ -12,7 +12,7 @@ import ./week { DayPart, Span }
 import ./witnesses { Witnesses }
 
 // Other files can't write the fields, so every change is made here.
-pub type Work { pub readonly town_number: u32 = 1, pub readonly log: List<Row> = [] }
+pub type Audit { pub readonly town_number: u32 = 1, pub readonly log: List<Row> = [] }
   // No town gets a fourth visit, and a visit is the last word on its home.
   claim @log.count(row => row.basis is :visit) <= 3
   // allow(slow-guard): the inner loop runs only for a visit, so three times at most.
@@ -21,7 +21,7 @@ pub type Work { pub readonly town_number: u32 = 1, pub readonly log: List<Row> =
       or every later in at + 1..@log.size { @log[later].meter != @log[at].meter }
   }
   // Every visit stands for as long as its town does.
-  claim every method except [open_next_town] {
+  claim every method except [open_new_town] {
     every row in old @log { row.basis is not :visit or @log.has(row) }
   }
   // Only `accept` and `send_crew` can add a row, and nothing can alter one.
@@ -31,13 +31,13 @@ pub type Work { pub readonly town_number: u32 = 1, pub readonly log: List<Row> =
   }
 
 // Earlier versions of the page saved only moves, and those read as rows.
-pub Work is Json { log as "moves" }
+pub Audit is Json { log as "moves" }
 
-pub fn Work.new() -> Work { Work {} }
+pub fn Audit.new() -> Audit { Audit {} }
 
 // What a tab shows: an audit, its town's original records, and the evidence under the brush.
 pub data Shown {
-  work: Work,
+  audit: Audit,
   original: Records,
   witnesses: read Witnesses,
   span: Span,
@@ -54,9 +54,9 @@ spec fn Shown.gives(self, evidence: Evidence, move: Move) -> Bool {
 }
 
 // Adds a row for the move that's suggested for a meter, and returns it.
-pub fn Work.accept(edit self, shown: Shown, meter: MeterId) -> Row? {
+pub fn Audit.accept(edit self, shown: Shown, meter: MeterId) -> Row? {
   spec records = applied(shown.original, old @log)
-  spec is_current = old self == shown.work and shown.witnesses.records == records
+  spec is_current = old self == shown.audit and shown.witnesses.records == records
   spec slots = shown.span.slots(shown.day_part)
   spec facts = Facts { ..shown.witnesses.facts(slots), records }
   spec is_done = conclusion(shown.witnesses, old @log, meter) is not none
@@ -105,7 +105,7 @@ pub fn Work.accept(edit self, shown: Shown, meter: MeterId) -> Row? {
     if is_current and facts.allows(Move { meter, to }) { result is not none or is_done }
   }
 
-  if self != shown.work { return none }
+  if self != shown.audit { return none }
   if shown.witnesses.records != applied(shown.original, @log) { return none }
   finding = survey.finding(shown.witnesses, meter, shown.span.slots(shown.day_part))
   prove finding?.verdict is some(:move(_))
@@ -129,7 +129,7 @@ pub fn Work.accept(edit self, shown: Shown, meter: MeterId) -> Row? {
 }
 
 // Adds a row for a visit, which puts a meter where the real wiring has it.
-pub fn Work.send_crew(edit self, seen: Work, meter: MeterId, actual: Records) -> Bool {
+pub fn Audit.send_crew(edit self, seen: Audit, meter: MeterId, actual: Records) -> Bool {
   claim result == (old self == seen and can_visit(seen.log, meter))
   claim @town_number == old @town_number
   claim if result {
@@ -144,13 +144,13 @@ pub fn Work.send_crew(edit self, seen: Work, meter: MeterId, actual: Records) ->
 }
 
 // Whatever else has been done, a visited home is recorded where the crew found it.
-pub proof fn visited_homes_stay(work: Work, original: Records, at: Int) {
-  require 0 <= at < work.log.size and work.log[at].basis is :visit
-  claim applied(original, work.log)[work.log[at].meter] == work.log[at].to
+pub proof fn visited_homes_stay(audit: Audit, original: Records, at: Int) {
+  require 0 <= at < audit.log.size and audit.log[at].basis is :visit
+  claim applied(original, audit.log)[audit.log[at].meter] == audit.log[at].to
 }
 
 // Removes one move from the log, and returns it.
-pub fn Work.take_back(edit self, seen: Work, at: Int) -> Row? {
+pub fn Audit.take_back(edit self, seen: Audit, at: Int) -> Row? {
   claim (result is not none) == (old self == seen and can_take_back(seen.log, at))
   claim @town_number == old @town_number
   claim if result is some(row) {
@@ -164,7 +164,7 @@ pub fn Work.take_back(edit self, seen: Work, at: Int) -> Row? {
 }
 
 // Takes back the last row if it's a move, and returns it.
-pub fn Work.undo(edit self, seen: Work) -> Row? {
+pub fn Audit.undo(edit self, seen: Audit) -> Row? {
   claim (result is not none)
     == (old self == seen and seen.log.last() is some(last) and last.basis is not :visit)
   claim @town_number == old @town_number
@@ -174,11 +174,11 @@ pub fn Work.undo(edit self, seen: Work) -> Row? {
 }
 
 // Throws the log away, and goes on to the next town.
-pub fn Work.open_next_town(edit self, seen: Work) -> Bool {
+pub fn Audit.open_new_town(edit self, seen: Audit) -> Bool {
   claim result == (old self == seen)
   claim if result { @log.is_empty() and @town_number != seen.town_number } else { self == old self }
 
   if self != seen { return false }
-  self = Work { town_number: @town_number +% 1 }
+  self = Audit { town_number: @town_number +% 1 }
   true
 }
