@@ -36,7 +36,8 @@ claim before desk.send_crew(_, _) { dialog.confirm returned true }
 
 // Nor is a move taken back, except by Undo, and the yes has to be to a question about that row.
 claim before desk.take_back(seen, at) {
-  seen.log.get(at) is some(row) and dialog.confirm(title: take_back_question(row)) returned true
+  seen.log.get(at) is some(row)
+    and dialog.confirm(title: take_back_question(row).title) returned true
 }
 
 // An open filter, list of choices or dialog. Tooltips and toasts are manual popovers, so they don't

@@ -1,6 +1,4 @@
 // The meter that's being looked at, and the other transformer that it's being compared with.
-import widgets/toasts
-import ../rules/audit { Audit }
 import ../rules/leads
 import ../rules/logbook { Row }
 import ../rules/plan { MeterId, TransformerId }
@@ -16,6 +14,7 @@ var picked_rival: TransformerId? = none
 pub live meter = @picked_meter else desk.readings.wiring.mistakes[0].meter
 pub live recorded = desk.current[@meter]
 pub live finding = brush.findings[@meter]
+pub live suggestion = survey.suggestion(brush.findings, @meter)
 
 pub live rival = if @picked_rival is some(id) and id != @recorded {
   id
@@ -41,6 +40,12 @@ pub fn show_row(row: Row) {
   pick_meter(row.meter)
 }
 
+// Keeps the transformer that a meter has left in view, so that both loads are seen to change.
+pub fn show_move(meter: MeterId, left: TransformerId) {
+  @picked_meter = meter
+  @picked_rival = left
+}
+
 pub fn pick_rival(id: TransformerId) {
   if id != @recorded { @picked_rival = id }
 }
@@ -58,51 +63,7 @@ pub fn follow_streets() {
   pick_meter(@next_meter else on_streets(plan.meters, brush.streets)[0])
 }
 
-// This takes no move of its own, so the only one that can be accepted is the one that's suggested
-// now.
-pub fn accept() {
-  if survey.suggestion(brush.findings, @meter) is none { return }
-  left = @recorded
-  move = desk.accept(@meter, brush.witnesses, brush.span, brush.day_part) else return say_behind()
-  show_both(move.meter, left)
-}
-
-// `seen` is the audit that was on the screen when the crew was asked for.
-pub fn send_crew(seen: Audit, meter: MeterId) {
-  left = desk.current[meter]
-  if not desk.send_crew(seen, meter) { return say_behind() }
-  if desk.current[meter] != left { show_both(meter, left) }
-}
-
-// `at` is a row of `seen`, the audit that was on the screen when the question was asked.
-pub fn take_back(seen: Audit, at: Int) {
-  move = desk.take_back(seen, at) else return say_behind()
-  show_both(move.meter, move.to)
-}
-
-pub fn undo() {
-  if not desk.can_undo { return }
-  move = desk.undo() else return say_behind()
-  show_both(move.meter, move.to)
-}
-
-fn say_behind() {
-  toasts.show(
-    "Another tab has changed this audit, so nothing was done. Look again.",
-    kind: :warning,
-  )
-}
-
-// Keeps the transformer that a meter is leaving in view, so that both loads are seen to change.
-fn show_both(meter: MeterId, left: TransformerId) {
-  @picked_meter = meter
-  @picked_rival = left
-}
-
-// Gives up `seen` for the next town, with its original records and nothing brushed or picked.
-pub fn start_afresh(seen: Audit) {
-  if not desk.open_new_town(seen) { return say_behind() }
-  brush.clear()
+pub fn clear() {
   @picked_meter = none
   @picked_rival = none
 }

@@ -6,6 +6,7 @@ import ../rules/plan
 import ../state/brush
 import ../state/cursor
 import ../state/focus
+import ./changes
 import ./wording { hundredths }
 
 pub type Shortcut = next | accept | undo | replay | reset
@@ -21,8 +22,8 @@ pub const commands: List<Command<Shortcut>> = [
 pub fn run(shortcut: Shortcut) {
   match shortcut {
     :next => focus.go_to_next()
-    :accept => focus.accept()
-    :undo => focus.undo()
+    :accept => changes.accept()
+    :undo => changes.undo()
     :replay => cursor.toggle_replay()
     :reset => brush.clear()
   }

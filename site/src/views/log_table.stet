@@ -1,12 +1,12 @@
 // The log: what was done to the records and why, oldest first.
 import fields { Fields }
 import extra/data_table { column }
-import widgets/dialog
 import ../rules/logbook { Row }
 import ../rules/plan { transformer_name }
 import ../state/desk
 import ../state/focus
-import ./wording { brush_text, fit_text, take_back_question }
+import ./changes
+import ./wording { brush_text, fit_text }
 
 // `id` stays the same when another row is taken back, so no button passes to the next row.
 data Line { key id: Text, at: Int, address: Text, from: Text, to: Text, why: Text, figures: Text? }
@@ -90,21 +90,10 @@ view Actions(line: Line) {
       <button
         class="small"
         aria-label="Take back {line.address}"
-        on.click={ask_to_take_back(line.at)}
+        on.click={changes.take_back(line.at)}
       >
         "Take back"
       </button>
     }
   </span>
-}
-
-action ask_to_take_back(at: Int) {
-  skip if running
-
-  seen = desk.audit
-  question = take_back_question(seen.log[at])
-  detail = "Its row and its evidence will leave the log."
-  if await dialog.confirm(question, detail, accept: "Take it back", is_destructive: true) {
-    focus.take_back(seen, at)
-  }
 }

@@ -1,11 +1,10 @@
 // The page's title, its running totals and its buttons.
 import icons { Icon }
-import widgets/dialog
 import ../rules/plan { transformer_name }
 import ../state/brush
 import ../state/desk
-import ../state/focus
 import ./answers { Answers }
+import ./changes
 import ./help { Help }
 import ./wording { energy }
 
@@ -42,10 +41,10 @@ view Buttons() {
   var shows_help = false
 
   <div class="buttons">
-    <button class="ghost small" disabled={not desk.can_undo} on.click={focus.undo()}>
+    <button class="ghost small" disabled={not desk.can_undo} on.click={changes.undo()}>
       <Icon name={icons.undo_2}/>"Undo"
     </button>
-    <button class="ghost small" on.click={open_new_town()}>
+    <button class="ghost small" on.click={changes.open_new_town()}>
       <Icon name={icons.dices}/>"New town"
     </button>
     <button class="small" on.click={@shows_answers = true}>
@@ -62,23 +61,4 @@ view Buttons() {
   </div>
   if @shows_help { <Help on.close={@shows_help = false}/> }
   if @shows_answers { <Answers on.close={@shows_answers = false}/> }
-}
-
-action open_new_town() {
-  skip if running
-
-  seen = desk.audit
-  if not seen.log.is_empty() {
-    detail = "It has new readings and new mistakes. This town's log will be lost, with all its moves and visits."
-    if not await dialog.confirm(
-      "Open a new town?",
-      detail,
-      accept: "Open it",
-      is_destructive: true,
-    ) {
-      return
-    }
-  }
-
-  focus.start_afresh(seen)
 }

@@ -1,23 +1,20 @@
 // What the readings say about the chosen meter, and the button that accepts its move.
 import icons { Icon }
-import widgets/dialog
 import ../rules/logbook
 import ../rules/matching { Comparison, Finding, Objection, clear_lead, good_fit, least_shared }
 import ../rules/plan { transformer_name }
-import ../rules/survey
-import ../state/brush
 import ../state/desk
 import ../state/focus
-import ./wording { brush_text, fit_text, hundredths, standing }
+import ./changes
+import ./wording { brush_text, fit_text, hundredths, standing, visits_text }
 
 pub view Verdict() {
   live status = standing(focus.finding)
-  live suggestion = survey.suggestion(brush.findings, focus.meter)
   live original = desk.readings.wiring.recorded[focus.meter]
 
   fn accept() {
-    focus.accept()
-    pass_focus_on()
+    changes.accept()
+    changes.pass_keyboard_on()
   }
 
   <section class="panel" aria-labelledby="address">
@@ -27,12 +24,12 @@ pub view Verdict() {
       <div class="buttons">
         <button
           class="small"
-          class.primary={@suggestion is not none}
+          class.primary={focus.suggestion is not none}
           id="accept"
-          disabled={@suggestion is none}
+          disabled={focus.suggestion is none}
           on.click={accept()}
         >
-          if @suggestion is some(move) {
+          if focus.suggestion is some(move) {
             "Accept move to {transformer_name(move.to)}"
           } else {
             "No move to accept"
@@ -60,38 +57,18 @@ pub view Verdict() {
   </section>
 }
 
-// The button that was pressed is about to be disabled, which would leave a keyboard nowhere.
-fn pass_focus_on() {
-  Window.focus(if focus.next_meter is none { "address" } else { "next" })
-}
-
 view Crew() {
   <div class="crew">
     <button
       class="small"
       aria-describedby="visits"
       disabled={not logbook.can_visit(desk.log, focus.meter)}
-      on.click={send_crew()}
+      on.click={changes.send_crew()}
     >
       <Icon name={icons.hard_hat}/>"Send a crew"
     </button>
-    <span id="visits">{visits_text()}</span>
+    <span id="visits">{visits_text(desk.log)}</span>
   </div>
-}
-
-fn visits_text() -> Text {
-  "{logbook.visits_left(desk.log).with_noun("visit", "visits")} left"
-}
-
-action send_crew() {
-  skip if running
-
-  (seen, meter) = (desk.audit, focus.meter)
-  question = "Send a crew to {plan.address(meter)}?"
-  detail = "Its record will go to the transformer that really feeds it. This town has {visits_text()}, and a visit can't be taken back."
-  if not await dialog.confirm(question, detail, accept: "Send it", is_destructive: true) { return }
-  focus.send_crew(seen, meter)
-  pass_focus_on()
 }
 
 fn explanation(finding: Finding?, recorded: Str) -> Text {

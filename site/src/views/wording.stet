@@ -1,8 +1,8 @@
-// How the page writes its numbers and verdicts.
+// How the page writes its numbers, verdicts and questions.
 import ../rules/load { Energy, Strain }
-import ../rules/logbook { Brush, Row }
+import ../rules/logbook { Brush, Row, visits_left }
 import ../rules/matching { Finding }
-import ../rules/plan { Street, address, transformer_name }
+import ../rules/plan { MeterId, Street, address, transformer_name }
 import ../rules/series { Fit }
 import ../rules/week { time_label, whole_week }
 
@@ -45,8 +45,31 @@ pub fn brush_text(brush: Brush) -> Text {
   "{span} · {brush.day_part.label} · {streets}"
 }
 
-pub fn take_back_question(row: Row) -> Text {
-  "Take back the move of {address(row.meter)} to {transformer_name(row.to)}?"
+pub fn visits_text(log: [Row]) -> Text { "{visits_left(log).with_noun("visit", "visits")} left" }
+
+// What the page asks before a change that can't be undone. `yes` is the button that agrees.
+pub data Question { title: Text, detail: Text, yes: Text }
+
+pub fn take_back_question(row: Row) -> Question {
+  Question {
+    title: "Take back the move of {address(row.meter)} to {transformer_name(row.to)}?",
+    detail: "Its row and its evidence will leave the log.",
+    yes: "Take it back",
+  }
+}
+
+pub fn crew_question(meter: MeterId, log: [Row]) -> Question {
+  Question {
+    title: "Send a crew to {address(meter)}?",
+    detail: "Its record will go to the transformer that really feeds it. This town has {visits_text(log)}, and a visit can't be taken back.",
+    yes: "Send it",
+  }
+}
+
+pub const new_town_question = Question {
+  title: "Open a new town?",
+  detail: "It has new readings and new mistakes. This town's log will be lost, with all its moves and visits.",
+  yes: "Open it",
 }
 
 // While readings are missing, nobody can say that a transformer stayed within its rating.
