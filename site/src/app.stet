@@ -1,7 +1,5 @@
 // The page: the town on one side, the chosen meter on the other, and the tables below.
-import page
 import widgets/dialog { ConfirmDialog }
-import widgets/shortcuts
 import widgets/toasts { ToastList }
 import widgets/tooltips { Tooltips }
 import ./state/brush
@@ -9,8 +7,8 @@ import ./state/desk
 import ./state/focus
 import ./views/ending { Ending }
 import ./views/fit_chart { FitChart }
-import ./views/help
 import ./views/hours { Hours }
+import ./views/keys
 import ./views/loads { Loads }
 import ./views/masthead { Masthead }
 import ./views/street_map { StreetMap }
@@ -40,20 +38,8 @@ claim before desk.take_back(seen, at) {
     and dialog.confirm(title: take_back_question(row).title) returned true
 }
 
-// An open filter, list of choices or dialog. Tooltips and toasts are manual popovers, so they don't
-// count. Inside :is, a browser skips a part that it doesn't know.
-const open_list_or_dialog = `:is([popover="auto"]:popover-open, select:open, dialog[open])`
-
 view Page() {
-  var keys = shortcuts.Listener()
-
-  // A key that's held acts once, since Undo would otherwise run through the whole audit.
-  fn press(event: KeyEvent) {
-    if page.exists(open_list_or_dialog) { return }
-    if @keys.press(event, help.commands) is some(id) and not event.repeat { help.run(id) }
-  }
-
-  <main class="dark" class.traded={focus.has_traded_roles} on.keydown={press(event)}>
+  <main class="dark" class.traded={focus.has_traded_roles} on.keydown={keys.press(event)}>
     <Masthead/>
     if desk.is_unreadable {
       <p class="alert warning" role="alert">

@@ -35,13 +35,6 @@ test "a move waits until the tab has shown what another tab moved" {
   expect saved_moves(tab) == bare_audit(1, [alder_row_move, garden_walk_move])
 }
 
-test "a key with nothing to do saves nothing, and blames no other tab" {
-  tab = open_tab("/")
-  tab.click(home("6 Cooper St"))
-  for key in ["a", "ctrl+z"] { tab.press(key) }
-  expect saved_text(tab) is none and not says_behind(tab)
-}
-
 test "Undo takes back no move that this tab hasn't shown" {
   (tab, newer) = (
     open_tab("/"),

@@ -1,33 +1,10 @@
-// How the matching works, and the keyboard's shortcuts.
+// How the matching works, and a list of the keyboard's shortcuts.
 import widgets/dialog { Dialog }
-import widgets/shortcuts { Command }
+import widgets/shortcuts
 import ../rules/matching { clear_lead, good_fit, least_shared }
 import ../rules/plan
-import ../state/brush
-import ../state/cursor
-import ../state/focus
-import ./changes
+import ./keys
 import ./wording { hundredths }
-
-pub type Shortcut = next | accept | undo | replay | reset
-
-pub const commands: List<Command<Shortcut>> = [
-  Command { id: :next, label: "Next meter to look at", keys: "n" },
-  Command { id: :accept, label: "Accept the suggested move", keys: "a" },
-  Command { id: :undo, label: "Undo the last move", keys: "mod+z" },
-  Command { id: :replay, label: "Start or stop the replay", keys: "p" },
-  Command { id: :reset, label: "Reset the hours and the streets", keys: "r" },
-]
-
-pub fn run(shortcut: Shortcut) {
-  match shortcut {
-    :next => focus.go_to_next()
-    :accept => changes.accept()
-    :undo => changes.undo()
-    :replay => cursor.toggle_replay()
-    :reset => brush.clear()
-  }
-}
 
 pub view Help(on.close) {
   <Dialog aria-labelledby="help-title" class="help" on.close={on.close()}>
@@ -64,7 +41,7 @@ pub view Help(on.close) {
       <b>"Show answers"</b>
       " when you want to see every mistake."
     </p>
-    <shortcuts.Sheet commands={commands}/>
+    <shortcuts.Sheet commands={keys.commands}/>
     <footer><button class="primary" on.click={on.close()}>"Got it"</button></footer>
   </Dialog>
 }

@@ -1,9 +1,62 @@
-// When the shortcuts act, and when a key is left to a list or a dialog.
+// What the shortcuts do, and when a key is left to a list or a dialog.
 import test_tabs { css, open_tab, role, wait }
-import ../testing/saves { bare_audit, save_unheard }
-import ../testing/screen { text_of }
+import ../testing/saves { bare_audit, save_unheard, saved_text }
+import ../testing/screen { home, says_behind, text_of }
 
 with test_tabs
+
+test "the keys do what the help says, but not while someone is typing or reading it" {
+  tab = open_tab("/")
+  for key in ["n", "a", "a"] { tab.press(key) }
+  expect text_of(tab, "#accepted, #address") == "1 | 9 Alder Row"
+  tab.press("ctrl+z")
+  tab.click("Dark")
+  tab.press("r")
+  tab.press("p")
+  expect text_of(tab, "#accepted") == "0"
+    and tab.is_disabled("Reset hours")
+    and tab.is_visible("Stop")
+
+  tab.press_in(css(`input[type="search"]`), "a")
+  tab.click("How it works")
+  expect tab.has_text(role(:dialog), "within 100 m that shares 48 readings or more")
+  tab.press("a")
+  tab.click("Got it")
+  expect text_of(tab, "#accepted") == "0"
+}
+
+test "holding the keys for Undo takes back one move, and not the whole audit" {
+  tab = open_tab("/")
+  for key in ["a", "n", "a", "n", "a"] { tab.press(key) }
+  for key in ["ctrl", "z"] { tab.key_down(key) }
+  for _ in 0..3 { tab.key_repeat("z") }
+  expect text_of(tab, "#accepted") == "2"
+}
+
+test "a shortcut acts once, however long its key is held" {
+  set_time_limit(2m)
+  tab = open_tab("/")
+  for key in ["a", "n", "a", "n"] { tab.press(key) }
+  tab.click("Dark")
+  shown = "#accepted, #address, #hours, .replay"
+  for command in commands {
+    keys = command.keys.replace("mod", "ctrl").split('+').list()
+    before = text_of(tab, shown)
+    for key in keys { tab.key_down(key) }
+    after = text_of(tab, shown)
+    expect after != before
+    tab.key_repeat(keys[keys.size - 1])
+    expect text_of(tab, shown) == after
+    for key in keys { tab.key_up(key) }
+  }
+}
+
+test "a key with nothing to do saves nothing, and blames no other tab" {
+  tab = open_tab("/")
+  tab.click(home("6 Cooper St"))
+  for key in ["a", "ctrl+z"] { tab.press(key) }
+  expect saved_text(tab) is none and not says_behind(tab)
+}
 
 test "typing in an open list changes nothing, and the keys work again once it's closed" {
   set_time_limit(2m)
