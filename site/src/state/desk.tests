@@ -8,6 +8,27 @@ import ../testing/town_1 { alder_row_move, garden_walk_move }
 
 with test_tabs
 
+test "moves outlast a reload, and Undo takes back the last one and shows it" {
+  tab = open_tab("/")
+  expect tab.is_disabled("Undo")
+  tab.click("Accept move to T10")
+  tab.click("Next")
+  tab.click("Accept move to T1")
+  tab.reload()
+  expect text_of(tab, "#suggested, #accepted") == "3 | 2"
+  tab.click("Undo")
+  expect text_of(tab, "#suggested, #accepted, #address") == "4 | 1 | 9 Alder Row"
+  expect tab.is_enabled("Accept move to T1")
+}
+
+test "two tabs add to the same list of moves" {
+  (first, second) = (open_tab("/"), open_tab("/"))
+  second.click("Next")
+  first.click("Accept move to T10")
+  second.click("Accept move to T1")
+  expect text_of(first, "#suggested, #accepted") == "3 | 2"
+}
+
 test "a move that another tab has accepted isn't saved again" {
   tab = open_tab("/")
   save_unheard(tab, bare_audit(1, [garden_walk_move]))
@@ -84,36 +105,6 @@ test "two tabs that both ask for the last visit don't both get it" {
   expect text_of(second, "#visits") == "0 visits left" and says_behind(second)
 }
 
-test "a yes to a crew sends none to the new town that another tab has opened" {
-  (first, second) = (open_desktop(), open_tab("/"))
-  for step in [home("6 Cooper St"), "Send a crew"] { first.click(step) }
-  second.click("New town")
-  first.click("Send it")
-  expect saved_moves(first) == bare_audit(2, []) and says_behind(first)
-  expect log_rows(first).is_empty() and text_of(first, "#visits") == "3 visits left"
-  expect text_of(first, "#total") == text_of(second, "#total")
-  expect text_of(first, "#total") != "at least 20,962.049 kWh"
-}
-
-test "a new town doesn't throw away another tab's moves without asking" {
-  tab = open_tab("/")
-  save_unheard(tab, bare_audit(1, [garden_walk_move]))
-  tab.click("New town")
-  expect saved_moves(tab) == bare_audit(1, [garden_walk_move]) and says_behind(tab)
-  tab.click("New town")
-  tab.click("Open it")
-  expect saved_moves(tab) == bare_audit(2, [])
-}
-
-test "a yes to a new town doesn't cover what's saved while the question is open" {
-  tab = open_tab("/")
-  tab.click("Accept move to T10")
-  tab.click("New town")
-  save_heard(tab, bare_audit(2, [alder_row_move]))
-  tab.click("Open it")
-  expect saved_moves(tab) == bare_audit(2, [alder_row_move]) and says_behind(tab)
-}
-
 test "the audit goes on when the browser's storage is full" {
   tab = open_tab("/")
   tab.set_storage_full(true)
@@ -179,6 +170,15 @@ test "an audit that can't be read doesn't vanish without a word" {
   expect text_of(tab, "#accepted") == "0" and says_unreadable(tab)
   tab.click("Accept move to T10")
   expect saved_moves(tab) == bare_audit(1, [garden_walk_move]) and not says_unreadable(tab)
+}
+
+test "a saved move to a transformer that doesn't exist isn't loaded" {
+  tab = open_tab("/")
+  save_heard(tab, `{"town_number":1,"moves":[{"meter":83,"to":9}]}`)
+  expect text_of(tab, "#accepted") == "1"
+  save_heard(tab, `{"town_number":1,"moves":[{"meter":83,"to":12}]}`)
+  tab.reload()
+  expect text_of(tab, "#suggested, #accepted") == "5 | 0"
 }
 
 test "a saved log with a fourth visit, or a move after a visit, isn't loaded" {

@@ -19,6 +19,8 @@ pub fn log_rows(tab: BrowserTab) -> List<Text> {
   tab.texts(css("tr:has(.why) td:nth-child(-n+4)")).chunks(4).map(cells => cells.join(" | "))
 }
 
+pub fn logged_homes(tab: BrowserTab) -> List<Text> { tab.texts(css("tr:has(.why) td:first-child")) }
+
 pub fn accept_move(tab: BrowserTab, wanted: Str, to: Str) {
   tab.click(home(wanted))
   tab.click("Accept move to {to}")

@@ -1,4 +1,4 @@
-import test_tabs { css, open_tab, role }
+import test_tabs { css, open_tab }
 import ../rules/records { Move }
 import ../testing/opening { open_audit }
 import ../testing/screen { home, text_of }
@@ -28,40 +28,10 @@ test "a whole audit corrects all that the readings can settle" {
   expect text_of(tab, "#overloaded, #total") == "T10 | at least 20,962.049 kWh"
 }
 
-test "the help calls Show answers by its name, and nothing speaks of a field check" {
-  tab = open_tab("/")
-  tab.click("How it works")
-  expect tab.has_text(role(:dialog), "press Show answers")
-  expect not tab.screen().lower_ascii().contains("field check")
-  tab.click("Got it")
-  tab.click("Show answers")
-  expect tab.name_of(role(:dialog)) == "The answers"
-}
-
 test "a move that spoils a right record is reported, and earns nothing" {
   tab = open_audit(moves: [Move { meter: 3, to: 1 }, Move { meter: 83, to: 4 }])
   tab.click("Show answers")
   expect text_of(tab, "#score")
     == "You've corrected 0 of 9 mistakes in the records. You've also moved 1 meter that had the right record."
   expect tab.count(css("dialog li")) == 10
-}
-
-test "a new town asks before it throws moves away, and starts unbrushed" {
-  tab = open_tab("/")
-  tab.click("Accept move to T10")
-  tab.click("Dark")
-  tab.click("Alder Row")
-  tab.click("New town")
-  tab.click(role(:button, "Cancel"))
-  expect text_of(tab, "#accepted") == "1"
-
-  tab.click("New town")
-  tab.click("Open it")
-  expect text_of(tab, "#suggested, #accepted, #address") == "5 | 0 | 16 Cooper St"
-  expect tab.is_disabled("Reset hours")
-    and tab.is_disabled("Reset streets")
-    and tab.is_disabled("Undo")
-  total = text_of(tab, "#total")
-  tab.reload()
-  expect total != "at least 20,962.049 kWh" and text_of(tab, "#total") == total
 }

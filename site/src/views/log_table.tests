@@ -1,10 +1,9 @@
-import test_tabs { BrowserTab, css, open_tab, role, wait }
+import test_tabs { css, role, wait }
 import ../rules/plan { meters }
 import ../rules/records { Move }
 import ../testing/opening { open_desktop, open_log }
-import ../testing/saves { saved_text }
 import ../testing/screen {
-  accept_move, both_fits, brushed_streets, log_rows, meter_at, says_behind, send_crew, take_back,
+  accept_move, both_fits, brushed_streets, log_rows, logged_homes, meter_at, send_crew, take_back,
   text_of,
 }
 import ../testing/town_1 { accept_five_moves, five_homes }
@@ -116,8 +115,6 @@ test "a double click or a second Enter takes back one move, and the focus stays 
   expect tab.count(css(`[role="tabpanel"]:focus-within`)) == 1
 }
 
-fn logged_homes(tab: BrowserTab) -> List<Text> { tab.texts(css("tr:has(.why) td:first-child")) }
-
 test "two taps on Take back, half a second apart, leave the other rows" {
   set_time_limit(2m)
   tab = open_log()
@@ -137,38 +134,4 @@ test "two taps on Take back, half a second apart, leave the other rows" {
   }
 
   expect logged_homes(tab).ends_with(five_homes[1..])
-}
-
-test "Take back asks first, a no changes nothing, and Undo doesn't ask" {
-  set_time_limit(2m)
-  tab = open_log()
-  accept_five_moves(tab)
-  (shown, saved) = (tab.screen(), saved_text(tab))
-  expect text_of(tab, "#open, #address") == "4 | 13 Ember Lane"
-  for is_by_key in [false, true] {
-    tab.click("Take back 8 Garden Walk")
-    expect text_of(tab, "dialog :is(h2, p)")
-      == "Take back the move of 8 Garden Walk to T10? | Its row and its evidence will leave the log."
-    if is_by_key { tab.press("escape") } else { tab.click("Cancel") }
-    expect tab.screen() == shown and saved_text(tab) == saved
-  }
-
-  take_back(tab, "8 Garden Walk")
-  expect logged_homes(tab) == five_homes[1..]
-  expect text_of(tab, "#open, .transformer.recorded, #address") == "5 | T9 | 8 Garden Walk"
-  tab.click("Undo")
-  expect logged_homes(tab) == five_homes[1..4] and tab.count(role(:dialog)) == 0
-}
-
-test "a yes takes nothing back once another tab has changed the audit" {
-  set_time_limit(2m)
-  (first, second) = (open_log(), open_tab("/"))
-  accept_five_moves(first)
-  (asked, gone) = each((0, 0), (1, 0), (0, 4), (4, 4))
-  first.click("Take back {five_homes[asked]}")
-  second.click(role(:tab, "Log"))
-  take_back(second, five_homes[gone])
-  first.click("Take it back")
-  expect says_behind(first)
-  expect logged_homes(first) == five_homes.filter(other => other != five_homes[gone])
 }

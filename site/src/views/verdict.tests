@@ -2,7 +2,6 @@ import test_tabs { BrowserTab, css, open_tab }
 import ../made_up/town
 import ../testing/model
 import ../testing/opening { open_desktop }
-import ../testing/saves { save_heard }
 import ../testing/screen { home, pole, shows_fit, text_of }
 import ../testing/town_1 { accept_five_moves, t10, t9 }
 
@@ -84,34 +83,4 @@ test "a home with no better match has the best fit nearby for its rival, or else
   for step in ["Harbor Road", home("7 Cooper St")] { tab.click(step) }
   expect text_of(tab, ".transformer.rival, #standing") == "T6 | Not brushed"
   expect text_of(tab, ".tests :is(.name, strong)") == "T6 is nearby | 68 m"
-}
-
-test "moves outlast a reload, and Undo takes back the last one and shows it" {
-  tab = open_tab("/")
-  expect tab.is_disabled("Undo")
-  tab.click("Accept move to T10")
-  tab.click("Next")
-  tab.click("Accept move to T1")
-  tab.reload()
-  expect text_of(tab, "#suggested, #accepted") == "3 | 2"
-  tab.click("Undo")
-  expect text_of(tab, "#suggested, #accepted, #address") == "4 | 1 | 9 Alder Row"
-  expect tab.is_enabled("Accept move to T1")
-}
-
-test "two tabs add to the same list of moves" {
-  (first, second) = (open_tab("/"), open_tab("/"))
-  second.click("Next")
-  first.click("Accept move to T10")
-  second.click("Accept move to T1")
-  expect text_of(first, "#suggested, #accepted") == "3 | 2"
-}
-
-test "a saved move to a transformer that doesn't exist isn't loaded" {
-  tab = open_tab("/")
-  save_heard(tab, `{"town_number":1,"moves":[{"meter":83,"to":9}]}`)
-  expect text_of(tab, "#accepted") == "1"
-  save_heard(tab, `{"town_number":1,"moves":[{"meter":83,"to":12}]}`)
-  tab.reload()
-  expect text_of(tab, "#suggested, #accepted") == "5 | 0"
 }
