@@ -36,8 +36,8 @@
 The field hears a pointer as far from its dots as aim.reach, even past its own edge. Only the dot that's
 pointed at can be hovered, from that far too, which gives it the tooltip.
 */
-.field::before, .pointed::before { content: ""; position: absolute; inset: -13px }
-.field:hover .dot:not(.pointed) { pointer-events: none }
+.field::before, .hovered::before { content: ""; position: absolute; inset: -13px }
+.field:hover .dot:not(.hovered) { pointer-events: none }
 
 .stem { width: 1px; background: var(--to); translate: -50% 0; pointer-events: none }
 .stem::before {

@@ -7,39 +7,41 @@ import ../rules/records { members }
 import ../state/brush
 import ../state/desk
 import ../state/focus
+import ./pointer { Gesture, spot_of }
 import ./wording { fit_text, hundredths, standing }
 
 pub view FitChart() {
   live lowest = brush.findings.filter_map(finding => finding?.fit).min() else 0
   live floor = min(@lowest, -25).floor_div(25) * 25
 
-  var pointer: Spot? = none
-  var pointed: MeterId? = none
-  var pressed: Spot? = none
+  var gesture = Gesture<()>(:chart)
+
+  // Where the pointer is hovering, and the home whose dot is nearest to that.
+  var hover: Spot? = none
+  var hovered_home: MeterId? = none
 
   // The dots can slide under a pointer that's at rest, so this looks again at each frame.
-  task follow_pointer {
-    run while @pointer is not none
+  task find_hovered_home {
+    run while @hover is not none
 
-    on_exit(() => @pointed = none)
+    on_exit(() => @hovered_home = none)
     loop {
-      @pointed = meter_near(@pointer else return)
+      @hovered_home = meter_near(@hover else return)
       _ = await Window.next_frame()
     }
   }
 
-  // A press that's dragged away isn't a click.
   fn follow(event: PointerEvent) {
-    spot = spot_of(event)
-    @pointer = spot
-    if @pressed is some(start) and start.distance_to(spot) > aim.reach { @pressed = none }
+    @hover = spot_of(event)
+    _ = @gesture.follow(event)
   }
 
   // This goes by where the press began, since a browser rounds a click to a whole pixel, and nudges
   // a tap toward a button.
-  fn choose(click: PointerEvent) {
-    spot = @pressed.take() else return
-    if click.click_count > 0 and meter_near(spot) is some(meter) { focus.pick_meter(meter) }
+  fn finish(click: PointerEvent) {
+    press = @gesture.finish(click) else return
+    if press.dragged_to is not none or click.click_count == 0 { return }
+    if meter_near(spot_of(press.down)) is some(meter) { focus.pick_meter(meter) }
   }
 
   <section class="panel fits" aria-labelledby="fits-title">
@@ -59,9 +61,9 @@ pub view FitChart() {
         class="field"
         role="presentation"
         on.pointermove={follow(event)}
-        on.pointerleave={@pointer = none}
-        on.pointerdown={@pressed = spot_of(event)}
-        on.click={choose(event)}
+        on.pointerleave={@hover = none}
+        on.pointerdown={@gesture.begin(event, ())}
+        on.click={finish(event)}
       >
         for level in [100, good_fit, 0] {
           <div class="level" class.good={level == good_fit} style.top="{depth(level, @floor)}%">
@@ -71,15 +73,18 @@ pub view FitChart() {
         <div class="level shelf" style.top="{shelf}%"><span>"No fit"</span></div>
         for meter in meters {
           if brush.findings[meter] is some(finding) {
-            <Dot meter={meter} finding={finding} floor={@floor} is_pointed={meter == @pointed}/>
+            <Dot
+              meter={meter}
+              finding={finding}
+              floor={@floor}
+              is_hovered={meter == @hovered_home}
+            />
           }
         }
       </div>
     </div>
   </section>
 }
-
-fn spot_of(event: PointerEvent) -> Spot { Spot { x: event.client_x, y: event.client_y } }
 
 // The dots are measured as they're drawn, since one may be partway through a slide.
 fn meter_near(spot: Spot) -> MeterId? {
@@ -105,7 +110,7 @@ fn across(meter: MeterId) -> F64 {
   100.0 * (F64(id) + within) / F64(transformer_count)
 }
 
-view Dot(meter: MeterId, finding: Finding, floor: Int, is_pointed: Bool) {
+view Dot(meter: MeterId, finding: Finding, floor: Int, is_hovered: Bool) {
   live left = across(meter)
   live top = finding.fit.map(fit => depth(fit, floor)) else shelf
   live label = "{plan.address(meter)}: fit {fit_text(finding.fit)}"
@@ -126,10 +131,10 @@ view Dot(meter: MeterId, finding: Finding, floor: Int, is_pointed: Bool) {
     id="dot-{meter}"
     class="plain dot"
     class.chosen={meter == focus.meter}
-    class.pointed={is_pointed}
+    class.hovered={is_hovered}
     tabindex="-1"
     aria-label={@label}
-    data-tip={if is_pointed { some(@label) } else { none }}
+    data-tip={if is_hovered { some(@label) } else { none }}
     data-dot={meter}
     data-standing={standing(brush.findings[meter]).name}
     style.left="{@left}%"

@@ -2,11 +2,11 @@
 import widgets/range_slider { Range }
 import ../rules/matching { least_shared }
 import ../rules/series { present }
-import ../rules/week { DayPart, Slot, Span, slot_count, time_label, whole_week }
+import ../rules/week { DayPart, Span, slot_count, time_label, whole_week }
 import ../state/brush
 import ../state/desk
 import ./plot { Playhead }
-import ./pointer { slip }
+import ./pointer { Gesture, slot_under }
 import ./shapes { bars, broken_line, percent_along, scale_around, time_ticks }
 
 pub view Hours() {
@@ -42,39 +42,25 @@ pub view Hours() {
   </section>
 }
 
-// `before` is put back if the browser takes the gesture away.
-data Drag { pointer: Int, from: Slot, from_x: F64, before: Span, has_moved: Bool = false }
-
 view WeekStrip() {
-  var drag: Drag? = none
+  var gesture = Gesture<Span>(:week)
 
   live scale = scale_around(present(desk.swing), 100)
   live left_out =
     List.filled_by(slot_count, slot => if brush.slots.has(slot) { none } else { some(@scale.high) })
 
-  // A drag belongs to the finger that began it.
-  fn is_stray(event: PointerEvent) -> Bool { @drag is some(held) and held.pointer != event.id }
-
-  fn press(event: PointerEvent) {
-    if event.button != 0 or is_stray(event) { return }
-    @drag = Drag { pointer: event.id, from: slot_under(event), from_x: event.x, before: brush.span }
+  fn follow(event: PointerEvent) {
+    down = @gesture.follow(event) else return
+    brush.set_span(Span.between(slot_under(down), slot_under(event)))
   }
 
-  fn move(event: PointerEvent) {
-    held = @drag else return
-    if is_stray(event) { return }
-    if not held.has_moved and (event.x - held.from_x).abs() < slip(event) { return }
-    @drag = Drag { ..held, has_moved: true }
-    brush.set_span(Span.between(held.from, slot_under(event)))
-  }
-
-  fn release(event: PointerEvent) {
-    if is_stray(event) { return }
-    if @drag.take() is some(held) and not held.has_moved { brush.set_span(Span.day_of(held.from)) }
+  fn finish(event: PointerEvent) {
+    press = @gesture.finish(event) else return
+    if press.dragged_to is none { brush.set_span(Span.day_of(slot_under(press.down))) }
   }
 
   fn cancel() {
-    if @drag.take() is some(held) { brush.set_span(held.before) }
+    if @gesture.cancel() is some(press) { brush.set_span(press.kept) }
   }
 
   <div class="strip">
@@ -84,9 +70,9 @@ view WeekStrip() {
       preserveAspectRatio="none"
       role="img"
       aria-label="The voltage swing that the whole town shares"
-      on.pointerdown={press(event)}
-      on.pointermove={move(event)}
-      on.pointerup={release(event)}
+      on.pointerdown={@gesture.begin(event, brush.span)}
+      on.pointermove={follow(event)}
+      on.pointerup={finish(event)}
       on.pointercancel={cancel()}
     >
       <path class="swing" d={broken_line(desk.swing, whole_week.slots(:all_day))}/>
@@ -100,8 +86,6 @@ view WeekStrip() {
     <Playhead span={whole_week}/>
   </div>
 }
-
-fn slot_under(event: PointerEvent) -> Slot { whole_week.slot_at(event.x / event.width) }
 
 fn brushed_range() -> Range { Range { low: brush.span.start, high: brush.span.end } }
 

@@ -5,7 +5,7 @@ import ../testing/screen { brushed_streets, dot, home, meter_at, mouse_drag, tex
 
 with test_tabs
 
-const week = css("#week")
+const strip = css("#week")
 const all_hours = "Mon 00:00 to Sun 24:00 · 336 readings"
 
 // On a new page, presses the middle of a target, moves so many pixels to the right, and lets go.
@@ -28,9 +28,9 @@ test "on the map, a slip of 2 pixels chooses a home, and one of 8 brushes its st
 }
 
 test "on the week, a slip of 2 pixels brushes a day, and one of 8 just the hours under it" {
-  expect text_of(after_slipping(week, 2.0), "#hours") == "Thu 00:00 to Fri 00:00 · 48 readings"
+  expect text_of(after_slipping(strip, 2.0), "#hours") == "Thu 00:00 to Fri 00:00 · 48 readings"
 
-  dragged = after_slipping(week, 8.0)
+  dragged = after_slipping(strip, 8.0)
   expect text_of(dragged, "#hours").starts_with("Thu 12:00 to ")
   expect dragged.value("To").to_int() is some(end) and end - 168 < 10
 }
@@ -43,7 +43,7 @@ test "in the fit chart, a slip of 2 or 8 pixels chooses a home, and brushes noth
 
 test "the right button neither chooses nor brushes" {
   tab = open_desktop()
-  for target in [home("1 Alder Row"), week, dot(meter_at("9 Alder Row"))] {
+  for target in [home("1 Alder Row"), strip, dot(meter_at("9 Alder Row"))] {
     tab.right_click(target)
     expect text_of(tab, "#hours, #address") == "{all_hours} | 8 Garden Walk"
     expect brushed_streets(tab).is_empty()

@@ -1,13 +1,13 @@
 // The street diagram. Its lights show which homes wiggle like the one that's being looked at, and a
 // drag across it brushes the streets.
 import icons { Icon }
-import ../rules/plan { MeterId, Point, Street, TransformerId, meters, transformers }
+import ../rules/plan { MeterId, Street, TransformerId, meters, transformers }
 import ../rules/week { time_label }
 import ../state/brush
 import ../state/cursor
 import ../state/focus
 import ./map_parts { Ground, Home, Proposal, ServiceLine, Transformer }
-import ./pointer { slip }
+import ./pointer { Gesture, point_under }
 
 pub view StreetMap() {
   <section class="panel" aria-labelledby="map-title">
@@ -44,50 +44,34 @@ pub view StreetMap() {
 
 type Target = ground | home(MeterId) | transformer(TransformerId)
 
-// A press is a click on its target until it has moved far enough to have a second corner.
-data Press {
-  pointer: Int,
-  target: Target,
-  from: Point,
-  to: Point? = none,
-  streets_before: List<Street>,
-}
+data Start { target: Target, streets: List<Street> }
 
 view Diagram() {
-  var press: Press? = none
+  var gesture = Gesture<Start>(:map)
 
   // A home or a transformer hears a press just before the diagram does, and leaves its name here.
   var touched = Target.ground
 
-  // A press belongs to the finger that began it.
-  fn is_stray(event: PointerEvent) -> Bool { @press is some(held) and held.pointer != event.id }
+  live corners = if @gesture.press is some(press) and press.dragged_to is some(now) {
+    some((point_under(press.down), point_under(now)))
+  } else {
+    none
+  }
 
   fn begin(event: PointerEvent) {
     target = replace(edit @touched, :ground)
-    if event.button != 0 or is_stray(event) { return }
-    @press = Press {
-      pointer: event.id,
-      target,
-      from: point_under(event),
-      streets_before: brush.streets,
-    }
+    @gesture.begin(event, Start { target, streets: brush.streets })
   }
 
-  fn stretch(event: PointerEvent) {
-    held = @press else return
-    if is_stray(event) { return }
-    to = point_under(event)
-    meters_moved = F64(to.x - held.from.x).hypot(F64(to.y - held.from.y))
-    if held.to is none and meters_moved * event.width / F64(plan.width) <= slip(event) { return }
-    @press = Press { ..held, to }
-    brush.set_streets(plan.streets_in(held.from, to))
+  fn follow(event: PointerEvent) {
+    down = @gesture.follow(event) else return
+    brush.set_streets(plan.streets_in(point_under(down), point_under(event)))
   }
 
   fn finish(event: PointerEvent) {
-    if is_stray(event) { return }
-    held = @press.take() else return
-    if held.to is not none { return focus.follow_streets() }
-    match held.target {
+    press = @gesture.finish(event) else return
+    if press.dragged_to is not none { return focus.follow_streets() }
+    match press.kept.target {
       :home(meter) => focus.pick_meter(meter)
       :transformer(id) => focus.pick_rival(id)
       :ground => {}
@@ -95,7 +79,7 @@ view Diagram() {
   }
 
   fn cancel() {
-    if @press.take() is some(held) { brush.set_streets(held.streets_before) }
+    if @gesture.cancel() is some(press) { brush.set_streets(press.kept.streets) }
   }
 
   <svg
@@ -104,7 +88,7 @@ view Diagram() {
     role="img"
     aria-label="Street diagram"
     on.pointerdown={begin(event)}
-    on.pointermove={stretch(event)}
+    on.pointermove={follow(event)}
     on.pointerup={finish(event)}
     on.pointercancel={cancel()}
   >
@@ -115,18 +99,10 @@ view Diagram() {
     for id in transformers {
       <Transformer id={id} on.press={@touched = :transformer(id)}/>
     }
-    if @press is some(held) and held.to is some(to) {
-      <path class="box" d="M{held.from.x} {held.from.y}H{to.x}V{to.y}H{held.from.x}Z"/>
+    if @corners is some((from, to)) {
+      <path class="box" d="M{from.x} {from.y}H{to.x}V{to.y}H{from.x}Z"/>
     }
   </svg>
-}
-
-fn point_under(event: PointerEvent) -> Point {
-  scale = F64(plan.width) / event.width
-  Point {
-    x: (event.x * scale).round().to_int_clamped(0, plan.width),
-    y: (event.y * scale).round().to_int_clamped(0, plan.height),
-  }
 }
 
 view StreetSign(street: Street) {
