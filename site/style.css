@@ -80,9 +80,6 @@ main > * { min-width: 0 }
 .standing:is([data-standing="settled"], [data-standing="confirmed"]) { color: var(--done) }
 .standing:is([data-standing="fits"], [data-standing="left_out"]) { color: var(--quiet) }
 
-/* A dot's tooltip lies over other dots, so the pointer goes through it. */
-main:has(.dot[aria-describedby]) .floating-panel { pointer-events: none }
-
 /* The chosen meter's side fits the window, so that a move and its loads are seen together. */
 @media (min-width: 1041px) {
   .case { position: sticky; top: 0.75rem; align-self: start; min-height: min(100%, 100dvh - 5.4rem) }

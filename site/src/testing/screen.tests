@@ -10,7 +10,7 @@ pub fn home(wanted: Str) -> Text { css(`.home[data-meter="` + "{meter_at(wanted)
 
 pub fn pole(name: Str) -> Text { css(".transformer", text: name) }
 
-pub fn dot(meter: Int) -> Text { css(`[data-dot="` + "{meter}" + `"]`) }
+pub fn dot(meter: Int) -> Text { css("#dot-{meter}") }
 
 pub fn text_of(tab: BrowserTab, selector: Str) -> Text { tab.texts(css(selector)).join(" | ") }
 

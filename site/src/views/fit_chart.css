@@ -29,15 +29,21 @@
 .dot:not([data-standing="fits"]) { z-index: 1; width: 16px; height: 16px; --dot: var(--doubt) }
 .dot[data-standing="suggested"] { --dot: var(--to) }
 .dot:is([data-standing="settled"], [data-standing="confirmed"]) { --dot: var(--done) }
-.dot.dot.chosen { z-index: 2; width: 16px; height: 16px; outline: 1.5px solid var(--ink); --dot: var(--meter) }
 .dot:hover { outline: 1.5px solid light-dark(#00000080, #ffffff80) }
 
+/* This comes last, so that the chosen dot keeps its look whatever its finding, and under the pointer. */
+.dot.chosen { z-index: 2; width: 16px; height: 16px; outline: 1.5px solid var(--ink); --dot: var(--meter) }
+
 /*
-The field hears a pointer as far from its dots as aim.reach, even past its own edge. Only the dot that's
-pointed at can be hovered, from that far too, which gives it the tooltip.
+The field hears a pointer as far from its dots as they reach, even past its own edge, and a pixel more
+since a browser rounds where the pointer is. Only the nearest dot can be hovered, from that far too, which
+gives it the tooltip.
 */
-.field::before, .hovered::before { content: ""; position: absolute; inset: -13px }
+.field::before, .hovered::before { content: ""; position: absolute; inset: calc(-1px - var(--reach)) }
 .field:hover .dot:not(.hovered) { pointer-events: none }
+
+/* That tooltip lies over other dots, so the pointer goes through it. */
+:global(main):has(.dot[aria-describedby]) :global(.floating-panel) { pointer-events: none }
 
 .stem { width: 1px; background: var(--to); translate: -50% 0; pointer-events: none }
 .stem::before {

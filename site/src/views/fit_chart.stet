@@ -60,6 +60,7 @@ pub view FitChart() {
       <div
         class="field"
         role="presentation"
+        style.--reach="{aim.reach}px"
         on.pointermove={follow(event)}
         on.pointerleave={@hover = none}
         on.pointerdown={@gesture.begin(event, ())}
@@ -135,7 +136,6 @@ view Dot(meter: MeterId, finding: Finding, floor: Int, is_hovered: Bool) {
     tabindex="-1"
     aria-label={@label}
     data-tip={if is_hovered { some(@label) } else { none }}
-    data-dot={meter}
     data-standing={standing(brush.findings[meter]).name}
     style.left="{@left}%"
     style.top="{@top}%"
