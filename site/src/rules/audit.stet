@@ -1,14 +1,14 @@
 // An audit is all that's saved: a town's number, and its log. A tab may have missed what another
 // tab saved, so each change says what that tab was showing, and is refused if that's out of date.
 import json { Json }
-import ./logbook { Brush, Evidence, Row, applied, can_take_back, can_visit }
+import ./brushes { Brush }
+import ./logbook { Evidence, Row, applied, can_take_back, can_visit }
 import ./matching { Comparison }
 import ./plan { MeterId, TransformerId }
 import ./progress { conclusion }
 import ./records { Move, Records }
 import ./rulebook { Facts }
 import ./survey
-import ./week { DayPart, Span }
 import ./witnesses { Witnesses }
 
 // Other files can't write the fields, so every change is made here.
@@ -35,29 +35,25 @@ pub Audit is Json { log as "moves" }
 
 pub fn Audit.new() -> Audit { Audit {} }
 
-// What a tab shows: an audit, its town's original records, and the evidence under the brush.
-pub data Shown {
-  audit: Audit,
-  original: Records,
-  witnesses: read Witnesses,
-  span: Span,
-  day_part: DayPart,
-}
+// What a tab shows: an audit, its town's original records, the brush, and the witnesses on its
+// streets. Those are passed in, since the tab has worked them out already.
+pub data Shown { audit: Audit, original: Records, brush: Brush, witnesses: read Witnesses }
+  where witnesses.streets == brush.streets
 
 // Whether `evidence` has the brush that's shown, and the figures that it gives for a move.
 spec fn Shown.gives(self, evidence: Evidence, move: Move) -> Bool {
   Evidence { brush, distance, shared, fit, recorded_fit } = evidence
   figures = Comparison { transformer: move.to, shared, fit, recorded_fit }
-  brush == Brush { span: @span, day_part: @day_part, streets: @witnesses.streets }
+  brush == @brush
     and distance == plan.distance(move.meter, move.to)
-    and @witnesses.facts(@span.slots(@day_part)).measures(move.meter, figures)
+    and @witnesses.facts(@brush.slots()).measures(move.meter, figures)
 }
 
 // Adds a row for the move that's suggested for a meter, and returns it.
 pub fn Audit.accept(edit self, shown: Shown, meter: MeterId) -> Row? {
   spec records = applied(shown.original, old @log)
   spec is_current = old self == shown.audit and shown.witnesses.records == records
-  spec slots = shown.span.slots(shown.day_part)
+  spec slots = shown.brush.slots()
   spec facts = Facts { ..shown.witnesses.facts(slots), records }
   spec is_done = conclusion(shown.witnesses, old @log, meter) is not none
 
@@ -107,7 +103,7 @@ pub fn Audit.accept(edit self, shown: Shown, meter: MeterId) -> Row? {
 
   if self != shown.audit { return none }
   if shown.witnesses.records != applied(shown.original, @log) { return none }
-  finding = survey.finding(shown.witnesses, meter, shown.span.slots(shown.day_part))
+  finding = survey.finding(shown.witnesses, meter, shown.brush.slots())
   prove finding?.verdict is some(:move(_))
     or every other: TransformerId { not facts.allows(Move { meter, to: other }) }
 
@@ -116,7 +112,7 @@ pub fn Audit.accept(edit self, shown: Shown, meter: MeterId) -> Row? {
   prove every earlier in @log { earlier.basis is not :visit or earlier.meter != meter }
 
   evidence = Evidence {
-    brush: Brush { span: shown.span, day_part: shown.day_part, streets: shown.witnesses.streets },
+    brush: shown.brush,
     distance: plan.distance(meter, to.transformer),
     shared: to.shared,
     fit: to.fit,

@@ -1,7 +1,7 @@
 import ../made_up/town { Town, make_up }
 import ../made_up/wiring { rewired_at }
-import ./plan { meters }
-import ./week { slot_count, whole_week }
+import ./plan { Street, meters }
+import ./week { Span, slot_count, whole_week }
 import ./wiggles { Lines, town_swing, wiggles }
 
 fn lines_of(town: Town) -> Lines { wiggles(town.volts, town_swing(town.volts)) }
@@ -10,9 +10,10 @@ fn lines_of(town: Town) -> Lines { wiggles(town.volts, town_swing(town.volts)) }
 fn try_move(edit audit: Audit, town: Town, lines: Lines, meter: MeterId) -> Row? {
   (original, trouble) = (town.wiring.recorded, town.wiring.trouble_at(meter))
   witnesses = Witnesses(lines, applied(original, audit.log))
-  span = if trouble == :rewired { Span { start: rewired_at, end: slot_count } } else { whole_week }
-  day_part: DayPart = if trouble == :solar_roof { :dark } else { :all_day }
-  audit.accept(Shown { audit: copy audit, original, witnesses, span, day_part }, meter)
+  var brush = Brush { span: whole_week, day_part: :all_day, streets: Street.all }
+  if trouble == :rewired { brush.span = Span { start: rewired_at, end: slot_count } }
+  if trouble == :solar_roof { brush.day_part = :dark }
+  audit.accept(Shown { audit: copy audit, original, brush, witnesses }, meter)
 }
 
 test "seven moves and two visits finish an audit, with every record right" {

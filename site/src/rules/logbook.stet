@@ -1,13 +1,9 @@
 // The log of an audit: what was done to the records, oldest first, and why.
 import json { Json }
-import ./plan { MeterId, Street, TransformerId }
+import ./brushes { Brush }
+import ./plan { MeterId, TransformerId }
 import ./records { Move, Records, after, last_sent }
 import ./series { Fit }
-import ./week { DayPart, Slot, Span }
-
-pub data Brush { span: Span, day_part: DayPart, streets: List<Street> }
-
-pub fn Brush.slots(self) -> List<Slot> { @span.slots(@day_part) }
 
 // What a move's three tests read when it was accepted, and the brush that they were taken under.
 pub data Evidence { brush: Brush, distance: Int, shared: Int, fit: Fit?, recorded_fit: Fit? }

@@ -1,6 +1,6 @@
 // Decides whether one meter's record looks right, and where it belongs if not.
+import ./brushes { Brush }
 import ./lemmas { filter_twice }
-import ./logbook { Brush }
 import ./plan { MeterId, TransformerId, is_nearby, transformer_count, transformers }
 import ./series { Fit, Series, correlation, reported }
 import ./week { Slot }

@@ -1,6 +1,6 @@
 // The rules for judging a meter, stated from the readings and with their numbers written out. None
 // of this runs. The claims hold the code to it, so it must stay separate from that code.
-import ./logbook { Brush }
+import ./brushes { Brush }
 import ./matching { Comparison, Finding, is_backed_by_readings, trusted_fit }
 import ./plan { MeterId, Street, TransformerId, meters, street_of }
 import ./records { Move, Records }

@@ -1,5 +1,5 @@
 // The hours and the streets that have been brushed, and what the readings there show.
-import ../rules/logbook { Brush }
+import ../rules/brushes { Brush }
 import ../rules/plan { Street }
 import ../rules/progress
 import ../rules/survey
@@ -7,10 +7,13 @@ import ../rules/week { DayPart, Span, whole_week }
 import ../rules/witnesses { Witnesses }
 import ./desk
 
+// The parts are vars of their own, to keep a drag quick. A drag over the week then disturbs nothing
+// that reads only the streets, such as the witnesses. Whatever needs them all reads `current`.
 pub var span = whole_week
 pub var day_part = DayPart.all_day
 pub var streets: List<Street> = Street.all
 
+pub live current = Brush { span: @span, day_part: @day_part, streets: @streets }
 pub live slots = @span.slots(@day_part)
 
 // These don't depend on the brush, so a drag needn't redo them.

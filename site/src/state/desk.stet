@@ -3,10 +3,10 @@
 import storage
 import ../made_up/town
 import ../rules/audit { Audit, Shown }
+import ../rules/brushes { Brush }
 import ../rules/load
 import ../rules/logbook { Row }
 import ../rules/plan { MeterId, transformers }
-import ../rules/week { DayPart, Span }
 import ../rules/wiggles
 import ../rules/witnesses { Witnesses }
 
@@ -37,9 +37,9 @@ pub live total = load.town_week(@readings.usage, @current)
 
 // Each of these changes the audit that's `stored` at that moment. It changes nothing if another tab
 // has got ahead of this one, which then catches up.
-pub fn accept(meter: MeterId, witnesses: Witnesses, span: Span, day_part: DayPart) -> Row? {
+pub fn accept(meter: MeterId, brush: Brush, witnesses: Witnesses) -> Row? {
   original = @readings.wiring.recorded
-  shown = Shown { audit: @audit, original, witnesses, span, day_part }
+  shown = Shown { audit: @audit, original, brush, witnesses }
   @saved.change(stored => stored.accept(shown, meter))
 }
 

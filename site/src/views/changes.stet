@@ -15,8 +15,7 @@ import ./wording { Question, crew_question, new_town_question, take_back_questio
 pub fn accept() {
   if focus.suggestion is none { return }
   left = focus.recorded
-  row = desk.accept(focus.meter, brush.witnesses, brush.span, brush.day_part)
-    else return say_behind()
+  row = desk.accept(focus.meter, brush.current, brush.witnesses) else return say_behind()
   focus.show_move(row.meter, left)
 }
 

@@ -1,6 +1,7 @@
 // How the page writes its numbers, verdicts and questions.
+import ../rules/brushes { Brush }
 import ../rules/load { Energy, Strain }
-import ../rules/logbook { Brush, Row, visits_left }
+import ../rules/logbook { Row, visits_left }
 import ../rules/matching { Finding }
 import ../rules/plan { MeterId, Street, address, transformer_name }
 import ../rules/series { Fit }
