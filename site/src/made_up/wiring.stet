@@ -83,5 +83,5 @@ pub fn Wiring.answers(self, records: Records) -> List<Answer> {
   homes.filter(home => home.trouble is not none or not home.is_right)
 }
 
-// No brush can settle these, since the rules for a move rightly refuse them.
+// No brush can correct these, since the rules for a move rightly refuse them.
 pub fn Answer.needs_crew(self) -> Bool { @trouble is some(:weak_radio | :wrong_address) }

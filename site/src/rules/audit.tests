@@ -1,6 +1,6 @@
 import ../made_up/town { Town, make_up }
 import ../made_up/wiring { rewired_at }
-import ./plan { Street, meters }
+import ./plan { Street }
 import ./week { Span, slot_count, whole_week }
 import ./wiggles { Lines, town_swing, wiggles }
 

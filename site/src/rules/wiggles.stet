@@ -1,7 +1,7 @@
 // The whole town's voltage rises and sags together, which makes any two meters look alike. A
 // meter's wiggle is what's left when that swing is taken away. Voltage is in hundredths of a volt.
 import ./plan { MeterId, meter_count }
-import ./series { Series, centered, mean, median, minus, present }
+import ./series { Series, centered, mean, median, minus }
 import ./week { Slot, slot_count }
 
 // A series for each meter.

@@ -29,7 +29,10 @@ pub live readings = town.make_up(@town_number)
 pub live swing = wiggles.town_swing(@readings.volts)
 pub live wiggle_lines = wiggles.wiggles(@readings.volts, @swing)
 
-pub live current = logbook.applied(@readings.wiring.recorded, @log)
+// The records as the town came with them, and as the log has left them.
+pub live original = @readings.wiring.recorded
+pub live current = logbook.applied(@original, @log)
+
 pub live curves = transformers.map(id => load.curve(@readings.usage, @current, id))
 pub live strains = transformers.map(id => load.strain(@curves[id], @readings.rated_watts[id]))
 pub live overloaded = transformers.filter(id => @strains[id].is_overloaded())
@@ -38,8 +41,7 @@ pub live total = load.town_week(@readings.usage, @current)
 // Each of these changes the audit that's `stored` at that moment. It changes nothing if another tab
 // has got ahead of this one, which then catches up.
 pub fn accept(meter: MeterId, brush: Brush, witnesses: Witnesses) -> Row? {
-  original = @readings.wiring.recorded
-  shown = Shown { audit: @audit, original, brush, witnesses }
+  shown = Shown { audit: @audit, original: @original, brush, witnesses }
   @saved.change(stored => stored.accept(shown, meter))
 }
 

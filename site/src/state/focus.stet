@@ -24,8 +24,7 @@ pub live rival = if @picked_rival is some(id) and id != @recorded {
 
 // Each move of this meter turns the rival into the recorded transformer, and taking it back
 // reverses that.
-pub live has_traded_roles =
-  logbook.times_moved(desk.readings.wiring.recorded, desk.log, @meter) % 2 == 1
+pub live has_traded_roles = logbook.times_moved(desk.original, desk.log, @meter) % 2 == 1
 
 // How well each meter's wiggle fits this one's.
 pub live likeness = leads.likeness(desk.wiggle_lines, @meter, brush.slots)

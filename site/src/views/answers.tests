@@ -6,7 +6,7 @@ import ../testing/town_1 { accept_five_moves }
 
 with test_tabs
 
-test "a whole audit corrects all that the readings can settle" {
+test "a whole audit corrects all that the readings can show" {
   set_time_limit(2m)
   tab = open_tab("/")
   accept_five_moves(tab)

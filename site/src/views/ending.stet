@@ -5,7 +5,7 @@ import ../rules/records
 import ../state/desk
 
 pub view Ending() {
-  live changed = records.count_changed(desk.readings.wiring.recorded, desk.current)
+  live changed = records.count_changed(desk.original, desk.current)
   live overloaded = desk.overloaded.map(id => transformer_name(id))
 
   <p id="ending" role="status">

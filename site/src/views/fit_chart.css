@@ -35,9 +35,9 @@
 .dot.chosen { z-index: 2; width: 16px; height: 16px; outline: 1.5px solid var(--ink); --dot: var(--meter) }
 
 /*
-The field hears a pointer as far from its dots as they reach, even past its own edge, and a pixel more
-since a browser rounds where the pointer is. Only the nearest dot can be hovered, from that far too, which
-gives it the tooltip.
+The field hears a pointer as far from its dots as they reach, even past its own edge. It has a pixel to
+spare, so that aim.nearest decides at the very limit. Only the nearest dot can be hovered, from that far too,
+which gives it the tooltip.
 */
 .field::before, .hovered::before { content: ""; position: absolute; inset: calc(-1px - var(--reach)) }
 .field:hover .dot:not(.hovered) { pointer-events: none }

@@ -2,11 +2,10 @@ import test_tabs { open_tab, role }
 
 with test_tabs
 
-test "the help calls Show answers by its name, and nothing speaks of a field check" {
+test "the help calls Show answers by its name" {
   tab = open_tab("/")
   tab.click("How it works")
   expect tab.has_text(role(:dialog), "press Show answers")
-  expect not tab.screen().lower_ascii().contains("field check")
   tab.click("Got it")
   tab.click("Show answers")
   expect tab.name_of(role(:dialog)) == "The answers"

@@ -2,7 +2,7 @@
 import widgets/range_slider { Range }
 import ../rules/matching { least_shared }
 import ../rules/series { present }
-import ../rules/week { DayPart, Span, slot_count, time_label, whole_week }
+import ../rules/week { DayPart, Span, all_week, slot_count, time_label, whole_week }
 import ../state/brush
 import ../state/desk
 import ./plot { Playhead }
@@ -75,7 +75,7 @@ view WeekStrip() {
       on.pointerup={finish(event)}
       on.pointercancel={cancel()}
     >
-      <path class="swing" d={broken_line(desk.swing, whole_week.slots(:all_day))}/>
+      <path class="swing" d={broken_line(desk.swing, all_week)}/>
       <path class="left-out" d={bars(@left_out, @scale.low)}/>
     </svg>
     for tick in time_ticks(whole_week) {

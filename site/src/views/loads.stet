@@ -6,7 +6,7 @@ import ../rules/load { Load }
 import ../rules/load_file
 import ../rules/plan { TransformerId, transformer_name }
 import ../rules/records { members }
-import ../rules/week { slot_count, time_label, whole_week }
+import ../rules/week { all_week, slot_count, time_label, whole_week }
 import ../state/cursor
 import ../state/desk
 import ../state/focus
@@ -51,7 +51,7 @@ fn headroom(id: TransformerId) -> Int {
 }
 
 fn original_curve(id: TransformerId) -> List<Load> {
-  load.curve(desk.readings.usage, desk.readings.wiring.recorded, id)
+  load.curve(desk.readings.usage, desk.original, id)
 }
 
 // The watts in each half-hour that every meter reported.
@@ -87,11 +87,8 @@ view LoadChart(id: TransformerId, scale: Scale) {
       <path class="partial" d={bars(@known, 0)}/>
       <path class="measured" d={bars(measured(@loads), 0)}/>
       <path class="excess" d={bars(@known, @rating)}/>
-      if @group != members(desk.readings.wiring.recorded, id) {
-        <path
-          class="earlier"
-          d={broken_line(measured(original_curve(id)), whole_week.slots(:all_day))}
-        />
+      if @group != members(desk.original, id) {
+        <path class="earlier" d={broken_line(measured(original_curve(id)), all_week)}/>
       }
       <path class="rating" d="M0 {-@rating}H{slot_count}"/>
     </Plot>

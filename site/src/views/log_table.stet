@@ -15,7 +15,7 @@ Line is Fields
 
 fn line_at(at: Int) -> Line {
   row = desk.log[at]
-  from = logbook.origin(desk.readings.wiring.recorded, desk.log, at)
+  from = logbook.origin(desk.original, desk.log, at)
   Line {
     id: "{row.meter}-{desk.log[..at].count(earlier => earlier.meter == row.meter)}",
     at,

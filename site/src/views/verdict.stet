@@ -10,7 +10,7 @@ import ./wording { brush_text, fit_text, hundredths, standing, visits_text }
 
 pub view Verdict() {
   live status = standing(focus.finding)
-  live original = desk.readings.wiring.recorded[focus.meter]
+  live original = desk.original[focus.meter]
 
   fn accept() {
     changes.accept()
