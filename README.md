@@ -1,55 +1,138 @@
 # Meters on the Wrong Transformer
 
-Homes fed by one transformer see their voltage rise and dip together. This page makes up a town of
-96 meters and 12 transformers, with a week of half-hourly readings and nine mistakes in its wiring
-records, and lets you find them. It runs in the browser, with no server. It's written in Stet, whose
-pages are experimental and have been tried mostly in Chromium.
+A utility keeps a *record* of which transformer feeds each home's meter, and some of those records are
+wrong. A wrong record counts a home's power on the wrong transformer. That can hide an *overload*, where
+a transformer carries more than its *rating*, which is the most that it should. Homes that share a
+transformer see their voltage rise and dip together, so the readings can expose the mistake.
 
-    stet run --watch       # serves it at http://127.0.0.1:8080
+This page makes up a town of 96 homes and 12 transformers, named T1 to T12, with a week of half-hourly
+readings and nine mistakes in its records. Finding and correcting them is an *audit*. The page runs in
+the browser, with no server. It's written in Stet, whose pages are experimental and have been tried
+mostly in Chromium.
+
+## Starting it
+
+    stet run --watch       # serves the page at http://127.0.0.1:8080
     stet test --scripts    # runs the tests, some of them in Chromium
-    stet prove             # proves the claims
+    stet prove             # proves the rules
 
-## Limits
+The page begins in town 1. It keeps your audit in the browser, even through a crash, so to get back to
+the beginning, open it in a private window.
 
-- **Where the whole week is itself unclear, a narrow brush can still mislead.** The week overrules a
-  brush only when it passes the record or finds a clearly better transformer. Otherwise a chance
-  resemblance in a few hours can still suggest a wrong move, or pass a wrong record. And if both find
-  a better transformer, the brush's is the one that's offered.
-- **A move made on a misleading brush can be Settled too.** "Settled" says that the move's own brush
-  still bears it out, and not that it's the true wiring. Only a crew finds that.
-- **A move or a visit applies to the whole week.** So once the record of the home that was rewired on
-  Thursday has been corrected, its earlier load counts on the new transformer too.
-- **The saved log is trusted.** Its moves and their evidence load without being held to the rules
-  again, even if they were edited into the browser's storage by hand. If two tabs save within about
-  5 ms, one change may be lost without a word.
+## Auditing a town
 
-## Using it
+### How a home is judged
 
-- **Click a home,** and the homes whose voltage wiggles like it light up. Its traces are laid over
-  its recorded group's and a rival's. Click any transformer to make that the rival.
-- **Click or tap in the fit chart** to choose the home whose dot is nearest, within 12 pixels. The
-  tooltip names it first.
-- **Accept a suggested move,** and both load charts redraw. One of them may be over its rating. The
-  two transformers keep their colors, through an Undo too.
-- **Brush** hours by dragging over the week, and streets by dragging over the map or clicking their
-  names. Some mistakes only show in the right hours.
-- **Send a crew** to the chosen home, to put its record where its line really goes. A town has three
-  visits, and none can be taken back.
-- **Read the Log,** beside the two tables, for each move and its evidence, and each visit. **Show**
-  chooses a row's home and restores its brush, and **Take back** asks, and then removes that move
-  alone. **Undo** takes back the last row without asking, if that's a move.
-- **Bring Open down to 0,** and the audit is finished.
-- **Replay** plays the week on the map, **Show answers** gives away all nine mistakes, and **New town**
-  makes up another. The town and its log are kept in the browser, even if it crashes.
-- **Print it,** and it comes out dark on white, drawings included, with whichever table is showing.
-- **Download loads,** in the Load panel, saves every transformer's week for a spreadsheet.
+The whole town's voltage rises and sags together. That *swing* is the median of how far each meter's
+voltage is from its own mean. A home's *wiggle* is its voltage less the swing, centered on zero.
 
-## The file of loads
+The *brush* is the hours and the streets that you're looking at. It begins as the *whole week*, which
+means every hour on every street, but some mistakes only show in the right hours. Only the homes on the
+brushed streets are judged, though the swing always comes from every street.
 
-It's a CSV file named for the town, such as `town-1-loads.csv`, in plain ASCII with CR LF after each
-line. After the headings come 4,032 rows: T1's 336 half-hours in order of time, then T2's, up to
-T12's. Like the charts, it goes by the records as they now stand, and covers the whole week and every
-street, whatever is brushed or chosen. Downloading it changes nothing.
+A transformer's *average* is the mean wiggle of the homes that are recorded on it and on a brushed
+street. It leaves out the home that's being judged, and needs two others to have reported. A home's
+*fit* with a transformer is the correlation of its wiggle with that average over the brushed hours,
+rounded to two places. A fit of 1.00 is perfect, and 0.00 is no likeness at all.
+
+Another transformer fits *clearly better* if its fit is 0.70 or more and at least 0.20 above the recorded
+one's, over 48 or more *shared readings*. Those are the brushed half-hours in which the home and both
+averages have a value. A transformer is *nearby* if it's within 100 m. A brush *passes* a record if the
+home fits it at 0.70 or more, over 48 or more half-hours, and no other transformer fits clearly better,
+however far away it is.
+
+A *move* changes a home's record to another transformer. For a home that the readings can't place, you
+can send a crew, whose *visit* puts the record where the line really goes at the week's end. The *log*
+has a row for each move and each visit. A move's row keeps its *evidence*, which is the brush, the
+distance, the count of shared readings and both fits.
+
+Each home has one *finding*, which is the first of these that applies. Every finding goes by the records
+as they now stand.
+
+| Finding | What it means |
+|-|-|
+| Not brushed | The home is off the brushed streets. |
+| Confirmed by crew | The home has been visited. |
+| Settled | The home's latest row is a move with evidence, and that move's brush passes the record, while the whole week gives "No clear match". |
+| The week disagrees | One of the brush and the whole week passes the record, and the other finds a clearly better transformer. |
+| Move suggested | A nearby transformer fits clearly better. If several do, the best of them is suggested. |
+| Match is too far | A transformer fits clearly better, but it isn't nearby. |
+| Fits its record | The brush passes the record. |
+| Too few readings | The home shares fewer than 48 readings with its recorded transformer's average. |
+| No clear match | None of the others applies. |
+
+A home is *done* if it's confirmed by crew or settled. It's *open* unless it's done or the whole week
+passes its record. The top of the page counts the open homes, and the audit is finished when Open is 0.
+
+### An example in town 1
+
+1. The page opens on 8 Garden Walk, with Open at 9. The home is recorded on T9, but T10 is 68 m away
+   and fits it better over 336 shared readings, at 0.92 vs 0.05. Press **Accept move to T10**. T10 now
+   carries that home's car charger, and turns out to be overloaded.
+2. **Next** goes to the next home that's worth a look. Press it and then **Accept move**, four times over.
+   That moves 9 Alder Row to T1, 9 Dynamo Way to T7, 2 Foundry St to T11 and 7 Ember Lane to T10, and
+   Open falls to 4.
+3. Press **Next**. 13 Ember Lane has "No clear match", because its solar roof drowns its wiggle by day.
+   In the Hours panel, press **Dark**. Press **Accept move to T6**, and then **Reset hours**. The home is
+   "Settled".
+4. Press **Next**. 9 Beacon Hill has "No clear match", because its line was moved on Thursday. In the
+   Hours panel, click **Sat** to brush that day. Press **Accept move to T3**, and then **Reset hours**.
+5. Press **Next**. 6 Cooper St says "Match is too far", because its address is wrong, so no move can
+   correct it. Press **Send a crew**, and then **Send it**. The crew finds that T11 feeds it.
+6. Press **Next**. 11 Cooper St has "Too few readings", because its radio is weak, so it needs a visit
+   too. Press **Send a crew**, and then **Send it**. The crew finds that T2 feeds it.
+
+Open is now 0, and the page says "Audit finished. 9 records changed. T10 overloaded."
+
+### Looking around
+
+- **Click a home** on the map to choose it, and the homes that wiggle like it light up. The Voltage panel
+  lays its wiggle over the averages of its recorded transformer and of one other, called its *rival*.
+  Click any other transformer to make that the rival.
+- **The Load panel** charts the *load* on those two transformers, which is the power that their recorded
+  homes drew. A load always covers the whole week, so that a brush can't hide an overload. Its kilowatts
+  are compared directly with the transformer's rating.
+- **The recorded transformer starts out violet, and the rival teal.** A move, a visit that changes the
+  record, or undoing a move trades their roles and not their colors. So once a home has been moved, it's
+  the recorded one that's teal.
+- **The fit chart** has a dot for each home, at the height of its fit with its recorded transformer. A
+  click or a tap chooses the home whose dot has its middle nearest, within 12 pixels, and the tooltip
+  names that home first. A press goes by where it began, and chooses nothing if it's dragged over 12 pixels.
+- **To brush hours,** drag over the week in the Hours panel, click a day, or choose Daylight or Dark. To
+  brush streets, drag over the map or click their names.
+- **Replay** plays the brushed hours on the map, and **Show answers** gives away all nine mistakes.
+- **The ⓘ button** lists the keyboard's shortcuts. Each acts once for a press, however long its key is
+  held, and none acts while a filter, a list of choices or a dialog is open.
+- **A printout** is dark on white, drawings included, and has whichever table is showing.
+
+### Changing the audit
+
+There are five ways to change an audit.
+
+- **Accept move** makes the move that's suggested for the chosen home, and both load charts redraw.
+- **Send a crew** asks, and then visits the chosen home. A town has three visits, a home gets one at
+  most, and none can be taken back.
+- **Take back,** in the Log tab beside the two tables, asks and then removes that move alone. The move
+  has to be its home's latest row. A slow second tap can land on the question's own "Take it back", and
+  that counts as a yes for the row that was tapped.
+- **Undo** takes back the last row without asking, if that's a move. Like Take back, it chooses the row's
+  home, so that both loads are seen to change.
+- **New town** makes up another town, and asks first if the log has any rows to lose.
+
+In the Log, **Show** changes nothing in the audit. It chooses a row's home, and restores the row's brush
+if it has one.
+
+A tab that has missed another tab's change refuses to make one of its own. It catches up and says so, and
+the next click acts on what it now shows. A change that the other tab has since undone doesn't count. If
+a saved log names a meter or a transformer that doesn't exist, or breaks the rules for visits, none of it
+is loaded, and the page says so.
+
+### The file of loads
+
+**Download loads,** in the Load panel, saves what the load charts show for all twelve transformers,
+whatever is brushed or chosen. It's a CSV file named for the town, such as `town-1-loads.csv`, in plain
+ASCII with CR LF after each line. After the headings come 4,032 rows, which are T1's 336 half-hours in
+order of time, then T2's, and so on up to T12's.
 
 | Column | What it holds |
 |-|-|
@@ -61,176 +144,150 @@ street, whatever is brushed or chosen. Downloading it changes nothing.
 | Missing readings | How many of the transformer's meters sent no reading for that half-hour. |
 | Note | `Load is at least this and spare is at most this` if any is missing, and otherwise empty. |
 
-Kilowatts are exact, with three decimals, a hyphen for minus, and no unit or thousands separator.
+Kilowatts are exact, with three decimals, a hyphen for minus, and no unit or thousands separator. They're
+plain numbers in every row, so that they can be sorted and charted, and the last two columns keep a
+missing reading from passing for zero.
 
 **Look at Missing readings before you rely on a spare figure.** Where it isn't 0, the real load may be
-higher, and the room may not be there. Those are the half-hours that the charts mark "At least".
-Even at 0, the figure is only as right as the records. The note doesn't warn of a mistake that you
-haven't corrected yet, or of the days before a home was rewired (see Limits).
+higher, and the room may not be there. Those are the half-hours that the charts mark "At least". Even at
+0, the figure is only as right as the records, and the note doesn't warn of a wrong one.
 
-## The rules, and how they're checked
+## What's proved, and what's only tested
 
-Each rule below says what's proved and what's only tested. These gaps apply to all of them:
+A rule that's *proved* is written as a claim, which Stet's prover has shown to hold for every input. A
+rule that's *tested* has been tried on examples. These gaps apply to every rule:
 
 - **The proofs cover the calculations, and not the screen.** It's only tested that the page gives them
-  the right town, brush and home, and shows their answers in its words, charts, marks and tables.
-- **Nothing proves that a suggested move is the true wiring.** That's tested on made-up towns, with
-  every street brushed, for the week and for each day. The making of those towns is only tested too.
-- **Correlations and distances are only tested,** against a second formula and against the map. So is
-  the choice between "Too few readings" and "No clear match".
-- **Saving and reloading are only tested,** and a browser's crash was tried only by hand.
+  the right town, brush and home, that it shows their answers, and that each button does its own job.
+- **Nothing proves that a suggested move is the true wiring.** That's tested on made-up towns, with every
+  street brushed, for the week and for each day. The making of those towns is only tested too.
+- **Correlations and distances are only tested,** against a second formula and against the map.
+- **Saving, reloading and the check on a saved log are only tested.** A browser's crash was tried only
+  by hand.
 - **A proof doesn't rule out a panic,** where a calculation stops with an error and gives no answer.
 
-The town's *swing* is the median of how far each meter's voltage is from its own mean. A meter's
-*wiggle* is its voltage less that swing, centered on zero. Its *fit* with a transformer is the
-correlation of its wiggle with the average wiggle of that transformer's homes, rounded to two places.
-*Clearly better* means a fit of 0.70 or more that's at least 0.20 above the fit with the recorded
-transformer, over 48 or more brushed half-hours in which the meter and both averages have a value.
-
 **A move is suggested only to a nearby transformer that fits clearly better over enough shared
-readings.** It's proved that:
+readings.** That's proved, and so is that:
 
-- The swing and the wiggles are worked out as above.
-- A transformer's average counts each home that's recorded on it and on a brushed street, once. It
-  leaves out the meter that's being judged.
-- Every suggestion is for another transformer, within 100 m, that fits clearly better.
-- If a meter on a brushed street has any such transformer, the one that fits best is suggested, unless
-  the week disagrees or the home is done (both below).
-- A meter "Fits its record" only at 0.70 or more, over 48 or more half-hours, and only if no other
-  transformer, however far away, fits clearly better.
+- The swing, the wiggles and the averages are worked out as above, with each home counted once.
+- If a home on a brushed street has any such transformer, the one that fits best is suggested, unless
+  the week disagrees or the home is done.
+- "Fits its record" is said only where the brush passes the record.
 
-**A brush can't overrule the whole week.** Each meter is also judged over every hour and every street,
-on the records as they now stand. It's proved that, whatever is brushed:
+The choice between "Too few readings" and "No clear match" is only tested.
 
-- A meter that fits its record over the whole week is never offered a move, and Accept adds none.
-- A meter is never said to fit its record while the whole week finds a clearly better transformer.
-- Unless the home is done, the finding is "The week disagrees" just when the brush passes the record
-  and the week finds a clearly better transformer, or the other way round. It offers no move, and
-  gives the week's fit with the recorded transformer. Which transformer it names is only tested.
+**A brush can't overrule the whole week.** It's proved that, whatever is brushed:
+
+- A home whose record the whole week passes is never offered a move, and Accept adds none for it.
+- A home is never said to fit its record while the whole week finds a clearly better transformer.
+- "The week disagrees" is said just when the table above says, and gives the week's fit with the recorded
+  transformer. Which other transformer it names is only tested.
 - Any other finding is the brush's own, unless the home is done. The other figures are the brush's.
 
-**Only a suggested move can be accepted.** It's proved that Accept adds just the move that's suggested
-on the records as they're saved, so never the same move twice running. A tab that's up to date is
-never refused that move.
+**A home that's done is offered no move,** and Accept adds none for it. That's proved, and so is that a
+home is "Confirmed by crew" or "Settled" just when the table says, going by the last of its rows where it
+has several. Its finding is the same under any brush that includes its street, and changes no figure and
+no other home's finding. Finding the hours of a move's brush is only tested.
 
-**The log isn't changed behind your back.** It's proved that a tab makes no change unless what's saved
-is what it showed (but see Limits, on two tabs at once). So is that New town asks before it drops any
-rows, and that Send a crew always asks. The compiler checks that the page saves only by an Accept, a
-visit, a Take back, an Undo or a New town. Which button does which is only tested.
+**Open is 0 just when no home is open.** That's proved. Its other values are only tested, and so is that
+seven moves and two visits finish each of twenty towns.
 
-**Take back removes no move without a yes, and then only the one that its question named.** It's proved
-that the page takes a row back only after a yes to the question that's made from that row, and only if
-what's saved is still the audit that it asked about. The question's wording is only tested, and so is
-that a no changes nothing, and that the page says when another tab has changed the audit.
+**Only a suggested move can be accepted.** It's proved that Accept adds just the move that's suggested on
+the records as they're saved, so never the same move twice running, and that a tab that's up to date is
+never refused it. So is that the row's evidence is what passed the rules at that moment.
 
-**The records are the original ones with just the log's rows applied in order.** That's proved, and
-so is each change to the log. Accept and a visit add one row at its end. Take back removes just the
-one row, and only a move that's its home's latest. Undo removes the last row if that's a move, and
-otherwise does nothing. The Log's From column is only tested.
+**The log changes only as you ask.** The compiler checks that the page saves only by the five changes.
+It's proved that:
 
-**A move's evidence is what passed the rules at Accept, and never changes.** It's proved that the row
-keeps the brush, the distance, the count of shared readings and both fits, and that no later change
-alters a row.
+- A tab makes no change unless what's saved is the audit that it showed, or that it asked about.
+- Accept and a visit each add one row at the end. Take back and Undo each remove just the one row, and
+  only where they're said to above. No change alters a row.
+- Send a crew always needs a yes, and New town needs one before it drops any rows. Take back needs a yes
+  to the question that's made from that very row.
 
-**A visited home stays where the crew found it, and no town gets a fourth visit.** Both are proved.
-So is that only New town removes a visit, and that a tab that's up to date is refused one only if none
-is left or the home has had one. That the crew finds the real wiring at the week's end is only tested.
+The questions' wording is only tested. So is that a no changes nothing, that the page says when another
+tab has changed the audit, and that the Log's From column is right.
 
-**A home that's done is offered no move.** A home is *done* if it has either of these findings:
+**A visited home stays where the crew found it, and no town gets a fourth visit.** Both are proved. So is
+that only New town removes a visit, and that a tab that's up to date is refused one only if none is left
+or the home has had one. That the crew finds the real wiring is only tested.
 
-- "Confirmed by crew", once it has been visited, and never before. That's proved.
-- "Settled", while its latest row is a move with evidence, the whole week gives "No clear match", and
-  that move's brush passes the record as it now stands. That's proved, and so is that the row which
-  is used is the home's last in the log, where it has several. A page test also settles a home by its
-  second row, and undoes that. Finding the hours of that brush is only tested.
+**Every meter belongs to one transformer.** It's proved that the records are the original ones with just
+the log's rows applied in order. So each meter is counted once, on the transformer where its last row
+sent it, or else where it began.
 
-It's proved that a done home has no suggestion, and that Accept adds no move for it. Its finding is
-the same under any brush that includes its street, and changes no figure and no other home's finding.
-
-**Open is 0 just when every home is done or fits its record over the whole week.** That's proved, but
-it doesn't mean that every record is right (see Limits). Open's other values are only tested, and so
-is that seven moves and two visits finish each of twenty towns.
+**Moves and visits leave total consumption exactly unchanged.** Energy is counted in whole watt-hours.
+It's proved that the transformers' totals add up to the readings that arrived whatever the records say,
+both for the week and for each half-hour. So is that a transformer's week is the sum of its own load
+chart, and that a move takes just that meter's readings off one chart and puts them on the other.
 
 **Missing readings are never treated as zero.** It's proved that:
 
 - A missing reading gets no wiggle, and is left out of every mean, median and correlation.
-- A load or a week's energy counts as complete just if every reading behind it arrived. The wording
-  for any other begins "at least".
+- A load or a week's energy counts as complete just if every reading behind it arrived. The wording for
+  any other begins "at least".
 - "Within its rating" is the wording just for a complete week with no half-hour over the rating.
 - A transformer's peak and its overloaded hours are those of the readings that arrived. Where some are
   missing, the real ones may be higher.
 
-**Every meter belongs to one transformer.** It's proved that, after any number of rows, each meter is
-counted once, on the transformer where its last row sent it or else where it began. A saved log is
-checked as it's read, which is only tested. If a row names a meter or a transformer that doesn't
-exist, or breaks the rules for visits, none is loaded, and the page says so.
-
-**Moves and visits leave total consumption exactly unchanged.** Energy is in whole watt-hours. It's
-proved that the transformers' totals add up to the readings that arrived whatever the records say,
-both for the week and for each half-hour. So is that a transformer's week is the sum of its own load
-chart, and that a move takes just that meter's readings off one chart and puts them on the other.
-
 **The file of loads agrees with the charts.** It's proved that each transformer and half-hour gets one
-row, in order, with its load, rating and spare exact to the watt. A row has its count of missing
-readings, and has the note just if any is missing. The rest is only tested: that the button uses the
-charts' loads, that the headings, names and times are the right ones, and that the rows are written
-out as plain ASCII. Tests compare the file with all twelve charts after moves, a visit, an Undo and a
-Take back, and with the raw readings.
+row, in order, with its load, rating and spare exact to the watt, its count of missing readings, and the
+note just if any is missing. It's only tested that the button uses the charts' loads, that the headings,
+names and times are right, and that the rows are written out as plain ASCII. Tests compare the file with
+the raw readings, and with all twelve charts after moves, a visit, an Undo and a Take back. They also
+check that downloading changes nothing in the log, the records, the brush or the chosen home.
 
-**Downloading changes nothing.** That's only tested, for the log and the records as well as for the
-brush and the chosen home.
+**The fit chart chooses the nearest dot.** Given the distance to each dot's middle, it's proved that a
+home is found just if a dot is within 12 pixels, and that no dot is nearer than that home's. Measuring
+those distances is only tested, and so is that the click and the tooltip use the answer.
 
-**A press in the fit chart chooses the home whose dot has its middle nearest, within 12 pixels.** Given
-the distance to each dot's middle, it's proved that a home is found just if a dot is within 12 pixels,
-and that no dot is nearer than that home's. Measuring those distances is only tested, and so is that
-the click and the tooltip use the answer. A script presses all 96 middles on three screens, by mouse
-and by finger, and other places around them.
+**The rest is only tested.** Page tests run the example above. They read back the figures, traces, loads,
+dots and lights, and compare them with the raw readings or with a second, plain model of the fits. They
+also interrupt drags, compare a finger with a mouse, use two tabs at once, and use a tab that has missed
+another's saves. They try each shortcut under each list and dialog as Tab moves the focus, apart from a
+phone's Sort by list, which was tried only by hand.
 
-**No shortcut acts while a filter, a list of choices or a dialog is open.** That's only tested, for
-each shortcut under each list and dialog, as Tab moves the focus. A phone's Sort by list was tried
-only by hand.
+A page test can't read colors or press with a wide finger, so three scripts in test/ drive Chromium from
+Node. One presses the middles of all 96 dots, and places around them, on three screens, by mouse and by
+finger. One checks that transformers keep their colors. The third measures the contrast of every text and
+key in print, in six states of the page. Where the sheets break was checked only by eye, for Letter and
+A4, and before there was a log.
 
-Page tests read back the figures, traces, loads, dots and lights, and compare them with the raw
-readings or with a second, plain model of the fits. They also play a whole audit, interrupt drags,
-compare a finger with a mouse, use two tabs at once, and use a tab that has missed another's saves.
+### Limits
 
-A page test can't read colors, or press with a wide finger, so three scripts in test/ drive Chromium
-from Node. One presses the dots, and one checks that transformers keep their colors. The third measures
-the contrast of every text and key in print, in six states of the page. Where the sheets break was
-checked only by eye, for Letter and A4, and before there was a log.
-
-## Choices that the brief left open
-
-- Brushed streets limit both the meters that are examined and the meters that stand for each
-  transformer. A group needs two of them reporting. The town's swing always comes from every street.
-- Loads always cover the whole week and every street, so that a brush can't hide an overload.
-  Kilowatts are compared directly with a transformer's rating.
-- Two of the nine mistakes, a weak radio and a wrong address, can't be corrected under the rules,
-  so each needs a visit.
-- A tab that has missed another tab's change refuses to make one of its own. It catches up and
-  says so, and the next click acts on what it now shows. A change that the other tab has since undone
-  doesn't count.
-- A home's recorded transformer starts out violet, and its rival teal. A move trades their roles and
-  not their colors, so once a home has been moved, it's the recorded one that's teal. A visit that
-  changes the record does the same.
-- Take back chooses the row's home, as Undo does, so that both loads are seen to change.
-- The file of loads has two columns after the five that were asked for, so that a missing reading
-  can't pass for zero. Load and Spare stay plain numbers in every row, to sort and chart.
-- A press in the fit chart goes by where it began, and chooses nothing if it's dragged over 12 pixels.
-- A slow second tap on Take back can land on the question's own "Take it back". That's a yes, for the
-  row that was tapped.
-- A shortcut acts once for each press, however long its key is held.
+- **Where the whole week is itself unclear, a narrow brush can still mislead.** A chance resemblance in a
+  few hours can then suggest a wrong move, or pass a wrong record. And if the brush and the week both find
+  a better transformer, the brush's is the one that's offered.
+- **A finished audit can still have a wrong record.** A move that was made on a misleading brush can be
+  Settled too, since that says only that its own brush still bears it out. Only a crew finds the true wiring.
+- **A move or a visit applies to the whole week.** So once the record of the home that was rewired on
+  Thursday has been corrected, its earlier load counts on the new transformer too. Neither the charts nor
+  the file of loads warns of that.
+- **The saved log is trusted.** Its moves and their evidence load without being held to the rules for a
+  move again, even if they were edited into the browser's storage by hand. If two tabs save within about
+  5 ms, one change may be lost without a word.
 
 ## The code
 
 | In site/src | What's there |
 |-|-|
-| rules/ | The rules and their claims, with no vars or views. Begin at matching.stet. Longer lemmas are in rules/proofs/. |
-| made_up/ | The town's wiring, homes and readings, from a seed. |
-| state/ | The saved log, the brush, the chosen meter and the replay. |
-| views/ | The panels, each with its styles and its page tests. |
+| app.stet | It lays out the page, and claims when the page may save. |
+| rules/ | These are the rules and their claims, with no vars or views. Longer lemmas are in rules/proofs/. |
+| made_up/ | These make a town's wiring, homes and readings from its number. |
+| state/ | These hold the saved audit (desk.stet), the brush, the chosen home (focus.stet) and the replay (cursor.stet). |
+| views/ | These are the panels, each with its styles and its page tests, and the files that they share. |
+| testing/ | These are the page tests' helpers, and the plain model of the fits, which must stay separate from the rules. |
+
+- **To see how a home is judged,** begin at rules/rulebook.stet, which states the rules for the claims.
+  The code is in witnesses.stet, which works out the averages, matching.stet, which compares a home with
+  them, survey.stet, which weighs that against the whole week, and progress.stet, which finds the homes
+  that are done. leads.stet chooses the rival and the next home.
+- **To follow a change to the audit,** begin at views/changes.stet, which asks any question. It calls
+  state/desk.stet, which saves, and rules/audit.stet makes the change. Each change has the same name in all
+  three.
+- **For the controls,** views/keys.stet has the shortcuts, and views/pointer.stet tells a click from a drag.
 
 The page uses Stet's look, data table, tabs, dialogs, toasts, tooltips, shortcuts, range slider and
 icons. It leaves out extra/zoomable, since a drag on the map brushes streets and can't also pan. It
-leaves out extra/undo, since the saved log is already the history, and outlasts a reload. A
-toast only tells of a refusal, since one for a move would cover the load charts just as those change.
+leaves out extra/undo, since the saved log is already the history, and outlasts a reload. A toast only
+tells of a refusal, since one for a move would cover the load charts just as those change.

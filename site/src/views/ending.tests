@@ -1,7 +1,7 @@
-import test_tabs { BrowserTab, css }
+import test_tabs { BrowserTab, css, open_tab }
 import ../rules/records { Move }
 import ../testing/opening { open_log }
-import ../testing/screen { accept_move, send_crew, take_back, text_of }
+import ../testing/screen { accept_move, mouse_drag, send_crew, take_back, text_of }
 import ../testing/town_1 { accept_five_moves }
 
 with test_tabs
@@ -19,6 +19,38 @@ fn finish_town_1(tab: BrowserTab) {
 }
 
 const finished = "Audit finished. 9 records changed. T10 overloaded."
+
+test "the example in README.md runs as shown" {
+  set_time_limit(2m)
+  tab = open_tab("/")
+  expect text_of(tab, "#open, #address, .tests strong")
+    == "9 | 8 Garden Walk | 68 m | 336 shared | 0.92 vs 0.05"
+  accept_five_moves(tab)
+  shown = "#open, #address, #standing"
+  expect text_of(tab, "#overloaded, {shown}") == "4 | T10 | 13 Ember Lane | No clear match"
+
+  for step in ["Dark", "Accept move to T6", "Reset hours"] { tab.click(step) }
+  expect text_of(tab, shown) == "3 | 13 Ember Lane | Settled"
+
+  tab.click("Next")
+  expect text_of(tab, shown) == "3 | 9 Beacon Hill | No clear match"
+  saturday_noon = (5.5 * 48.0, 10.0)
+  mouse_drag(tab, css("#week"), saturday_noon, saturday_noon)
+  for step in ["Accept move to T3", "Reset hours"] { tab.click(step) }
+  expect text_of(tab, shown) == "2 | 9 Beacon Hill | Settled"
+
+  for (doubt, feeder) in [
+    ("2 | 6 Cooper St | Match is too far", "T11"),
+    ("1 | 11 Cooper St | Too few readings", "T2"),
+  ] {
+    tab.click("Next")
+    expect text_of(tab, shown) == doubt
+    for step in ["Send a crew", "Send it"] { tab.click(step) }
+    expect text_of(tab, ".transformer.recorded, #standing") == "{feeder} | Confirmed by crew"
+  }
+
+  expect text_of(tab, "#open, #ending") == "0 | {finished}"
+}
 
 test "an audit is finished for just as long as no home is open" {
   set_time_limit(2m)
