@@ -116,6 +116,10 @@ test "a list keeps its own keys, and a tooltip or a toast doesn't stop the short
 
   save_unheard(tab, bare_audit(2, []))
   tab.press("a")
+
+  // A scroll hides a tooltip, so the page has to be back at its top before the pointer gets there.
+  tab.hover(css("h1"))
+  wait(100ms)
   tab.hover("How it works")
   wait(500ms)
   expect tab.count(css(`.toast, [role="tooltip"]`)) == 2
